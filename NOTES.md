@@ -1,0 +1,16 @@
+# Notes
+
+## Open questions about the spec
+- **Which XML?** The spec names no format. We read VTK's XML unstructured grids (.vtu) with ASCII arrays and linear tetrahedra, and write the same.
+- **What if two pieces both own a cell?** "Exactly once" and "its original values" can't both hold if their values differ. The copy from the piece that's named first is written, and the report gives the cell, and both values if they disagree.
+- **Is an enclosed space a hole or an obstacle?** A sphere in the flow and a lost block of cells look the same. Each is reported as a hole, unless the user says how many obstacles there are.
+- **Are a piece's own coincident points one point?** We unify them like any others, which closes a wall of no thickness. If the values on its two sides differ, they're flagged.
+- **Do borrowed copies have to agree too?** We compare them, so a solver that doesn't refresh its border before it saves gets flagged. Their values are never written.
+
+## Rules that must always hold
+1. Every owned cell appears exactly once, with its original values. No borrowed cell appears.
+2. A face that's shared by more than two cells is always reported.
+3. Points whose values disagree beyond the tolerance are flagged. Every value that's written is one that a piece held, and never an average.
+4. Unifying points never moves one further than allowed, and never collapses a cell.
+5. A mesh that was cut cleanly comes back whole, with nothing reported.
+6. A damaged piece is refused by name, with nothing written, and no input is ever overwritten.
