@@ -1,0 +1,52 @@
+"""The Python side of grid_xml.stet."""
+import io
+import xml.etree.ElementTree as ElementTree
+
+from stet import NotAGrid, RawArray, RawPiece
+
+
+def raw_array(element):
+    # VTK may put InformationKey elements among the numbers, which splits the text.
+    text = "".join([element.text or "", *(" " + (child.tail or "") for child in element)])
+    return RawArray(
+        name=element.get("Name", ""),
+        number_type=element.get("type", ""),
+        components=element.get("NumberOfComponents", ""),
+        format=element.get("format", ""),
+        text=text,
+    )
+
+
+def raw_piece(element):
+    def arrays_in(section):
+        # VTK writes an array that isn't numeric as Array. It's passed on, so that it can't be lost unnoticed.
+        return [raw_array(child) for child in element.findall(f"{section}/*") if child.tag in ("DataArray", "Array")]
+
+    return RawPiece(
+        point_count=element.get("NumberOfPoints", ""),
+        cell_count=element.get("NumberOfCells", ""),
+        points=arrays_in("Points"),
+        cells=arrays_in("Cells"),
+        point_data=arrays_in("PointData"),
+        cell_data=arrays_in("CellData"),
+    )
+
+
+def parse(document):
+    try:
+        root = ElementTree.parse(io.BytesIO(document)).getroot()
+    except (ElementTree.ParseError, LookupError, ValueError) as error:  # The last two are for a declared encoding.
+        if b"<AppendedData" in document:
+            raise NotAGrid("it has appended binary data, so save it as ASCII")
+        raise NotAGrid(f"it isn't well-formed XML: {error}")
+
+    kind = root.get("type") if root.tag == "VTKFile" else None
+    if kind == "PUnstructuredGrid":
+        raise NotAGrid("it's an index of pieces, so name the .vtu files that it lists")
+    if kind != "UnstructuredGrid":
+        raise NotAGrid("it isn't a VTK unstructured grid")
+
+    pieces = [raw_piece(element) for element in root.findall("UnstructuredGrid/Piece")]
+    if not pieces:
+        raise NotAGrid("it has no Piece element")
+    return pieces

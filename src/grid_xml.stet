@@ -1,0 +1,23 @@
+// Takes a VTK XML file apart with Python's xml.etree.ElementTree. grid_xml.py answers the port.
+//
+// Python only finds the elements. Attributes and numbers come back as they were written, and are
+// checked in Stet.
+
+// A DataArray element. An attribute that's missing is empty.
+pub data RawArray { name: Text, number_type: Text, components: Text, format: Text, text: Text }
+
+// A Piece element, with the arrays in each of its sections.
+pub data RawPiece {
+  point_count: Text,
+  cell_count: Text,
+  points: List<RawArray>,
+  cells: List<RawArray>,
+  point_data: List<RawArray>,
+  cell_data: List<RawArray>,
+}
+
+pub data NotAGrid { reason: Text }
+
+pub port GridXml {
+  parse(document: [u8]) readonly -> List<RawPiece> fails NotAGrid
+}
