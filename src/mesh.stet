@@ -1,0 +1,34 @@
+// A mesh of tetrahedra, with values at its points and in its cells.
+import vectors { Vec3 }
+
+pub type Point = Vec3<F64>
+
+// Four positions in a mesh's points. Seen from the fourth, the first three go counterclockwise.
+pub type Cell = [u32; 4]
+
+// VTK's number for a linear tetrahedron.
+pub const tetrahedron_type = 10
+
+pub table NumberType | vtk_name: Str | is_integer: Bool {
+  float32            | "Float32"     | false
+  float64            | "Float64"     | false
+  int8               | "Int8"        | true
+  int16              | "Int16"       | true
+  int32              | "Int32"       | true
+  int64              | "Int64"       | true
+  uint8              | "UInt8"       | true
+  uint16             | "UInt16"      | true
+  uint32             | "UInt32"      | true
+  uint64             | "UInt64"      | true
+}
+
+// A quantity such as pressure, which has one component, or velocity, which has three. Each
+// component has a value for every point, or for every cell.
+pub data Field { name: Text, number_type: NumberType, components: List<List<F64>> }
+
+pub data Mesh {
+  points: List<Point> = [],
+  cells: List<Cell> = [],
+  point_fields: List<Field> = [],
+  cell_fields: List<Field> = [],
+}

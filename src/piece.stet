@@ -1,0 +1,182 @@
+// Turns the text of a Piece element into a mesh, and refuses one that doesn't add up.
+import arrays
+import ./grid_xml { RawArray, RawPiece }
+import ./mesh { Cell, Field, Mesh, NumberType, Point, tetrahedron_type }
+
+// What one processor wrote. A borrowed cell or point is a copy of one that a neighbor owns.
+pub data Piece { mesh: Mesh, is_borrowed_cell: List<Bool>, is_borrowed_point: List<Bool> }
+
+pub data ReadOptions {
+  fields: List<Text> = [],    // The fields to keep, or empty for all of them.
+  ghost_field: Text? = none,  // A cell field that's nonzero in borrowed cells, in place of VTK's.
+}
+
+pub data BadPiece { reason: Text }
+
+// Within this, no area or volume overflows, and nor does its square.
+const max_coordinate = 1e50
+
+// Values are held as F64s, which have every integer up to this.
+const max_exact_integer = 1 << 53
+
+const ghost_type = "vtkGhostType"
+const ghost_levels = "vtkGhostLevels"  // VTK wrote this before version 6.3.
+
+pub fn decode(raw: RawPiece, options: ReadOptions) -> Piece {
+  point_count = count_in("NumberOfPoints", raw.point_count)
+  cell_count = count_in("NumberOfCells", raw.cell_count)
+
+  // A processor that was given no cells often leaves its arrays out.
+  if cell_count == 0 and raw.cells.all(array => array.text.is_blank()) {
+    return Piece { mesh: Mesh {}, is_borrowed_cell: [], is_borrowed_point: [] }
+  }
+
+  cells = decode_cells(raw.cells, cell_count, point_count)
+  points = decode_points(raw.points, point_count)
+  point_fields = decode_fields(raw.point_data, point_count, options)
+  cell_fields = decode_fields(raw.cell_data, cell_count, options)
+  is_borrowed_cell = if options.ghost_field is some(name) {
+    integers(array_named(raw.cell_data, name), cell_count).map(mark => mark != 0)
+  } else {
+    ghost_marks(raw.cell_data, cell_count)
+  }
+
+  Piece {
+    mesh: Mesh { points, cells, point_fields, cell_fields },
+    is_borrowed_cell,
+    is_borrowed_point: ghost_marks(raw.point_data, point_count),
+  }
+}
+
+fn count_in(attribute: Str, text: Str) -> Int {
+  some(count) = text.trim().parse_digits(10)
+    else fail BadPiece { reason: "{attribute} isn't a count" }
+  u32.of(count) else fail BadPiece { reason: "{attribute} is over {u32.max_value()}" }
+}
+
+fn array_named(section: [RawArray], name: Str) -> read RawArray {
+  section.first_where(array => array.name == name)
+    else fail BadPiece { reason: "it has no array named {name}" }
+}
+
+fn decode_cells(section: [RawArray], cell_count: Int, point_count: Int) -> List<Cell> {
+  for index, kind in integers(array_named(section, "types"), cell_count) {
+    if kind != tetrahedron_type {
+      fail BadPiece { reason: "cell {index} isn't a four-cornered solid: its VTK type is {kind}" }
+    }
+  }
+
+  for index, end in integers(array_named(section, "offsets"), cell_count) {
+    if end != 4 * (index + 1) {
+      fail BadPiece { reason: "the offsets don't give cell {index} four corners" }
+    }
+  }
+
+  corners = integers(array_named(section, "connectivity"), 4 * cell_count)
+  for at, corner in corners {
+    if not (0 <= corner < point_count) {
+      fail BadPiece { reason: "cell {at / 4} uses point {corner}, which doesn't exist" }
+    }
+  }
+
+  List.filled_by(cell_count, cell => arrays.map([0, 1, 2, 3], k => u32(corners[4 * cell + k])))
+}
+
+fn decode_points(section: [RawArray], count: Int) -> List<Point> {
+  [array] = section else fail BadPiece { reason: "Points has to hold one array" }
+  xyz = numbers(array, 3 * count, word => word.to_float())
+  if xyz.find_where(x => x.abs() > max_coordinate) is some(at) {
+    fail BadPiece { reason: "point {at / 3} has a coordinate beyond {max_coordinate}" }
+  }
+
+  List.filled_by(count, i => Point { x: xyz[3 * i], y: xyz[3 * i + 1], z: xyz[3 * i + 2] })
+}
+
+fn ghost_marks(section: [RawArray], count: Int) -> List<Bool> {
+  if section.first_where(array => array.name == ghost_type) is some(array) {
+    // Only the lowest bit means a duplicate. The others describe cells that the piece does own.
+    integers(array, count).map(bits => (bits & 1) == 1)
+  } else if section.first_where(array => array.name == ghost_levels) is some(array) {
+    integers(array, count).map(level => level != 0)
+  } else {
+    List.filled(count, false)
+  }
+}
+
+fn ReadOptions.keeps(self, name: Str) -> Bool {
+  is_ghost_mark = name == ghost_type or name == ghost_levels or @ghost_field == name
+  not is_ghost_mark and (@fields.is_empty() or @fields.has(name))
+}
+
+fn decode_fields(section: [RawArray], count: Int, options: ReadOptions) -> List<Field> {
+  var fields = List<Field>()
+  for array in section {
+    if not options.keeps(array.name) { continue }
+    if fields.any(field => field.name == array.name) {
+      fail BadPiece { reason: "it has two arrays named {array.name}" }
+    }
+
+    fields.push(decode_field(array, count))
+  }
+
+  fields
+}
+
+fn decode_field(array: RawArray, count: Int) -> Field {
+  number_type = NumberType.all.first_where(known => known.vtk_name == array.number_type)
+    else fail problem(array, "isn't numeric, so leave it out by naming the others with --field")
+  width = if array.components.is_empty() {
+    1
+  } else {
+    count_in("NumberOfComponents", array.components)
+  }
+
+  if width == 0 { fail problem(array, "has no components") }
+  size = count.checked_mul(width) else fail problem(array, "has too many components")
+
+  values = if number_type.is_integer {
+    whole = integers(array, size)
+    if whole.first_where(n => not (-max_exact_integer <= n <= max_exact_integer)) is some(n) {
+      fail problem(array, "holds {n}, which is too large to keep exactly")
+    }
+
+    whole.map(n => F64(n))
+  } else {
+    // A run that has diverged writes NaN and infinity, and those are its values.
+    numbers(array, size, word => word.to_float() else word.to_inf_or_nan())
+  }
+
+  components = List.filled_by(width, k => List.filled_by(count, row => values[row * width + k]))
+  Field { name: array.name, number_type, components }
+}
+
+fn integers(array: RawArray, count: Int) -> List<Int> {
+  numbers(array, count, word => word.to_int())
+}
+
+// The list grows with the text, so a false count can't make it large.
+fn numbers<T>(array: RawArray, count: Int, parse: fn([u8]) -> T?) -> List<T> {
+  if array.format != "ascii" { fail problem(array, "isn't plain text, so save it as ASCII") }
+
+  var values = List<T>()
+  for word in array.text.bytes.words() {
+    value = parse(word) else fail problem(array, "can't hold {word.first_items(40).utf8_lossy()}")
+    values.push(value)
+  }
+
+  if values.size != count {
+    fail problem(array, "should have {count} numbers, but has {values.size}")
+  }
+
+  values
+}
+
+fn problem(array: RawArray, what: Str) -> BadPiece {
+  BadPiece {
+    reason: if array.name.is_empty() {
+      "an unnamed array {what}"
+    } else {
+      "the array {array.name} {what}"
+    },
+  }
+}

@@ -1,0 +1,86 @@
+import ./grid_xml { GridXml }
+
+const two_cells = """
+  <VTKFile type="UnstructuredGrid"><UnstructuredGrid><Piece NumberOfPoints="5" NumberOfCells="2">
+  <Points><DataArray type="Float32" NumberOfComponents="3" format="ascii">
+    0 0 0  1 0 0  0 1 0  0 0 1  1 1 1.5
+  </DataArray></Points>
+  <Cells>
+    <DataArray type="Int64" Name="connectivity" format="ascii">0 1 2 3 1 2 3 4</DataArray>
+    <DataArray type="Int64" Name="offsets" format="ascii">4 8</DataArray>
+    <DataArray type="UInt8" Name="types" format="ascii">10 10</DataArray>
+  </Cells>
+  <PointData><DataArray type="Float64" Name="p" format="ascii">1 2.5 -3e2 inf -nan</DataArray></PointData>
+  <CellData>
+    <DataArray type="Int32" Name="U" NumberOfComponents="2" format="ascii">5 6 7 0</DataArray>
+    <DataArray type="UInt8" Name="vtkGhostType" format="ascii">16 17</DataArray>
+  </CellData>
+  </Piece></UnstructuredGrid></VTKFile>
+  """
+
+fn read(document: Str, options: ReadOptions = ReadOptions {}) -> Piece {
+  decode(GridXml.parse(document)[0], options)
+}
+
+fn refusal(before: Str, after: Str) -> Text {
+  _ = read(two_cells.replace(before, after)) catch BadPiece(e) { return e.reason }
+  "accepted"
+}
+
+test "a piece has its points, cells and fields" {
+  mesh = read(two_cells).mesh
+  expect mesh.points[4] == Point { x: 1.0, y: 1.0, z: 1.5 }
+  expect mesh.cells == [[0, 1, 2, 3], [1, 2, 3, 4]]
+  expect "{mesh.point_fields[0].components}" == "[[1, 2.5, -300, Infinity, NaN]]"
+  expect mesh.cell_fields
+    == [Field { name: "U", number_type: :int32, components: [[5.0, 7.0], [6.0, 0.0]] }]
+}
+
+test "each way of marking borrowed cells" {
+  expect read(two_cells).is_borrowed_cell == [false, true]
+  expect read(
+    two_cells.replace("GhostType", "GhostLevels").replace("16 17", "2 0")
+  ).is_borrowed_cell == [true, false]
+
+  custom = two_cells.replace("vtkGhostType", "halo").replace("16 17", "0 2")
+  expect read(custom).is_borrowed_cell == [false, false]
+  marked = read(custom, ReadOptions { ghost_field: "halo" })
+  expect marked.is_borrowed_cell == [false, true] and marked.mesh.cell_fields.size == 1
+  expect read(two_cells, ReadOptions { ghost_field: "halo" }) fails BadPiece {
+    reason: "it has no array named halo",
+  }
+}
+
+test "a field that's left out isn't read" {
+  mesh = read(two_cells.replace("Int32", "String"), ReadOptions { fields: ["p"] }).mesh
+  expect mesh.point_fields.size == 1 and mesh.cell_fields.is_empty()
+}
+
+test "an empty piece needs no arrays" {
+  document = `<VTKFile type="UnstructuredGrid"><UnstructuredGrid>`
+    + `<Piece NumberOfPoints="0" NumberOfCells="0"/></UnstructuredGrid></VTKFile>`
+  expect read(document).mesh == Mesh {}
+}
+
+test "a piece that doesn't add up is refused" {
+  expect refusal(`Cells="2"`, `Cells="-2"`) == "NumberOfCells isn't a count"
+  expect refusal(`Cells="2"`, `Cells="0"`) == "the array types should have 0 numbers, but has 2"
+  expect refusal(`Points="5"`, `Points="4294967296"`) == "NumberOfPoints is over 4294967295"
+  expect refusal(`Points="5"`, `Points="4000000000"`)
+    == "an unnamed array should have 12000000000 numbers, but has 15"
+  expect refusal("10 10", "10 12") == "cell 1 isn't a four-cornered solid: its VTK type is 12"
+  expect refusal(">4 8<", ">3 8<") == "the offsets don't give cell 0 four corners"
+  expect refusal("2 3 4<", "2 3 5<") == "cell 1 uses point 5, which doesn't exist"
+  expect refusal(">0 1 2 3", ">-1 1 2 3") == "cell 0 uses point -1, which doesn't exist"
+  expect refusal("1.5", "nan") == "an unnamed array can't hold nan"
+  expect refusal("1.5", "-1e51") == "point 4 has a coordinate beyond 1e+50"
+  expect refusal("2.5", "2,5") == "the array p can't hold 2,5"
+  expect refusal("7 0", "7 0.5") == "the array U can't hold 0.5"
+  expect refusal("7 0", "7 9007199254740993")
+    == "the array U holds 9007199254740993, which is too large to keep exactly"
+  expect refusal(`Components="2"`, `Components="0"`) == "the array U has no components"
+  expect refusal("Int32", "String").starts_with("the array U isn't numeric")
+  expect refusal("ascii", "binary") == "the array types isn't plain text, so save it as ASCII"
+  expect refusal("offsets", "ends") == "it has no array named offsets"
+  expect refusal("vtkGhostType", "U") == "it has two arrays named U"
+}
