@@ -1,0 +1,36 @@
+import ./samples { lower, pile_of, scalar, upper }
+
+fn empty() -> Piece {
+  Piece { mesh: Mesh {}, is_borrowed_cell: [], is_borrowed_point: [] }
+}
+
+test "pieces are renumbered, and can be found again past empty ones" {
+  pile = pile_of([empty(), upper(), empty(), lower(), empty()])
+  expect pile.mesh.cells == [[0, 1, 2, 3], [4, 6, 5, 7]]
+  expect pile.mesh.cell_fields == [scalar("pressure", [10101.0, -9899.0])]
+  expect pile.cell_origin(0) == Origin { piece: 1, index: 0 }
+  expect pile.cell_origin(1) == Origin { piece: 3, index: 0 }
+  expect pile.point_origin(7) == Origin { piece: 3, index: 3 }
+}
+
+test "fields are matched by name, and widened if their types differ" {
+  var first = upper(), second = lower()
+  first.mesh.cell_fields = [Field { ..scalar("p", [1.0]), number_type: :int8 }, scalar("k", [2.0])]
+  second.mesh.cell_fields = [scalar("k", [3.0]), scalar("p", [0.5])]
+  expect pile_of([first, second]).mesh.cell_fields
+    == [scalar("p", [1.0, 0.5]), scalar("k", [2.0, 3.0])]
+}
+
+fn refusal(pieces: [Piece]) -> Text {
+  _ = pile_of(pieces) catch e { return e.reason }
+  "accepted"
+}
+
+test "pieces with different fields are refused" {
+  var bare = lower(), flat = lower()
+  bare.mesh.cell_fields.clear()
+  flat.mesh.point_fields[0].components.truncate(2)
+  expect refusal([upper(), bare]).starts_with("it lacks the cell field pressure")
+  expect refusal([bare, upper()]).starts_with("earlier pieces lack its cell field pressure")
+  expect refusal([upper(), flat]) == "its point field velocity has 2 components, and not 3"
+}
