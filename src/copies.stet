@@ -1,0 +1,17 @@
+// Points and cells near a seam are in several pieces. One of the copies is chosen as the original,
+// and a list of originals gives its position for each copy, itself included.
+
+// Items with equal keys are copies. Their original is the first that has the lowest rank.
+pub fn choose_originals<K: Key + Copy>(keys: [K], ranks: [u8]) -> List<Size> {
+  require keys.size == ranks.size
+
+  var best = Map<K, Size>()
+  for position, key in keys {
+    edit original = best.get_or_insert(key, position)
+    if ranks[position] < ranks[original] { original = position }
+  }
+
+  keys.map(key => best[key])
+}
+
+expect choose_originals(["a", "b", "a", "a", "b"], [1, 1, 0, 0, 1]) == [2, 1, 2, 2, 1]
