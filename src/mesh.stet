@@ -6,6 +6,13 @@ pub type Point = Vec3<F64>
 // Four positions in a mesh's points. Seen from the fourth, the first three go counterclockwise.
 pub type Cell = [u32; 4]
 
+pub fn sorted_corners(cell: Cell) -> Cell {
+  (a, b) = (min(cell[0], cell[1]), max(cell[0], cell[1]))
+  (c, d) = (min(cell[2], cell[3]), max(cell[2], cell[3]))
+  (second, third) = (max(a, c), min(b, d))
+  [min(a, c), min(second, third), max(second, third), max(b, d)]
+}
+
 // VTK's number for a linear tetrahedron.
 pub const tetrahedron_type = 10
 
@@ -31,4 +38,10 @@ pub data Mesh {
   cells: List<Cell> = [],
   point_fields: List<Field> = [],
   cell_fields: List<Field> = [],
+}
+
+// The same field at just these points or cells.
+pub fn Field.select(self, rows: [Size]) -> Field {
+  components = @components.map(values => rows.map(row => values[row]))
+  Field { name: @name, number_type: @number_type, components }
 }

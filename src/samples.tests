@@ -49,3 +49,53 @@ pub fn pile_of(pieces: [Piece]) -> Pile {
   for index, piece in pieces { pile.add("{Char(u8(97 + index))}", piece) }
   pile
 }
+
+// A block of unit cubes, each cut into six cells around its diagonal. Cell 6 * c + k is in cube c,
+// and cubes are counted along x first, and then y.
+pub fn block(width: Size, depth: Size, height: Size) -> Piece {
+  (row, layer) = (width + 1, (width + 1) * (depth + 1))
+  points = List.filled_by(
+    layer * (height + 1),
+    i => at(F64(i % row), F64(i % layer / row), F64(i / layer)),
+  )
+  var cells = List<Cell>()
+  for cube in 0..width * depth * height {
+    first = cube % width + cube / width % depth * row + cube / (width * depth) * layer
+    last = u32(first + 1 + row + layer)
+    for (a, b) in [(1, row), (row, layer), (layer, 1)] {
+      cells.push([u32(first), u32(first + a), u32(first + a + b), last])
+      cells.push([u32(first), u32(first + a + b), u32(first + b), last])
+    }
+  }
+
+  piece_of(points, cells)
+}
+
+// Cuts a piece up as a solver would. A cell's owner is a number below `count`, or else the cell is
+// lost. With `borrows`, each piece also gets the cells that touch its own.
+pub fn cut(whole: Piece, count: Size, borrows: Bool, owner_of: fn(Size) -> Int) -> List<Piece> {
+  owners = List.filled_by(whole.mesh.cells.size, cell => owner_of(cell))
+  List.filled_by(count, number => {
+    var own_points = Set<u32>()
+    for position, cell in whole.mesh.cells {
+      if owners[position] == number { own_points.extend(cell) }
+    }
+
+    var points = List<Point>(), cells = List<Cell>(), is_borrowed = List<Bool>()
+    for position, cell in whole.mesh.cells {
+      is_owned = owners[position] == number
+      if not is_owned and not (borrows and cell.any(corner => own_points.has(corner))) { continue }
+      is_borrowed.push(not is_owned)
+      var corners = cell
+      for edit corner in corners {
+        point = whole.mesh.points[corner]
+        points.push_unique(point)
+        corner = u32(points.find(point) else panic("it was just added"))
+      }
+
+      cells.push(corners)
+    }
+
+    Piece { ..piece_of(points, cells), is_borrowed_cell: is_borrowed }
+  })
+}

@@ -1,0 +1,47 @@
+import random
+import ./mesh { Point }
+import ./samples { block, cut, lower, pile_of, scalar, upper }
+
+// Each cell's corners in order, with their values and its own, in a form that has no numbering.
+fn contents(mesh: Mesh) -> List<Text> {
+  List
+    .filled_by(mesh.cells.size, cell => {
+      corners = mesh.cells[cell].map(corner => {
+        "{mesh.points[corner]} {mesh.point_fields[0].components.map(values => values[corner])}"
+      })
+
+      "{corners} {mesh.cell_fields[0].components[0][cell]}"
+    })
+    .sorted()
+}
+
+test "a block comes back whole, however it's cut" (seed: u16, borrows: Bool) {
+  var rng = random.new(seed)
+  whole = block(2, 2, 2)
+  count = 1 + rng.below(5)
+  mesh = stitch(pile_of(cut(whole, count, borrows, _ => rng.below(count))), none).mesh
+  expect mesh.points.size == 27
+  expect contents(mesh) == contents(whole.mesh)
+}
+
+test "a borrowed cell's values are never taken, even if it comes first" {
+  var stale = upper()
+  stale.is_borrowed_cell[0] = true
+  stale.mesh.cell_fields[0] = scalar("pressure", [7.0])
+  stale.mesh.point_fields[0].components[0].fill(7.0)
+  expect stitch(pile_of([stale, upper()]), none).mesh == upper().mesh
+}
+
+test "a borrowed cell that nobody owns is dropped, with the point that only it used" {
+  var orphan = lower()
+  orphan.is_borrowed_cell[0] = true
+  expect stitch(pile_of([orphan, upper()]), none).mesh == upper().mesh
+}
+
+test "a cell that's owned twice is kept once, whatever the order of its corners" (a: u8, b: u8) {
+  var again = upper()
+  again.mesh.cells[0].swap(a % 4, b % 4)
+  again.mesh.cells[0].swap(a / 4 % 4, b / 4 % 4)
+  again.mesh.cell_fields[0] = scalar("pressure", [7.0])
+  expect stitch(pile_of([upper(), again]), none).mesh == upper().mesh
+}
