@@ -2,6 +2,7 @@
 import ./mesh { Cell, Field, Mesh, Point }
 import ./piece { Piece }
 import ./pile { Pile }
+import ./vtu
 
 pub fn at(x: F64, y: F64, z: F64) -> Point { Point { x, y, z } }
 
@@ -98,4 +99,13 @@ pub fn cut(whole: Piece, count: Size, borrows: Bool, owner_of: fn(Size) -> Int) 
 
     Piece { ..piece_of(points, cells), is_borrowed_cell: is_borrowed }
   })
+}
+
+// The file that a solver would save for this piece.
+pub fn document(piece: Piece) -> List<u8> {
+  var mesh = copy piece.mesh, bytes = List<u8>()
+  marks = scalar("vtkGhostType", piece.is_borrowed_cell.map(is_borrowed => F64(Int(is_borrowed))))
+  mesh.cell_fields.push(Field { ..marks, number_type: :uint8 })
+  vtu.write(mesh, chunk => bytes.extend(chunk))
+  bytes
 }
