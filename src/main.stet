@@ -1,12 +1,14 @@
 // stitch PIECE... --out FILE
 //
-// Reads the pieces, and saves them as one mesh. Only this module touches files.
+// Reads the pieces, saves them as one mesh, and prints a report. Only this module touches files.
 import cli
 import io
 import system
+import ./findings
 import ./grid_xml { GridXml, NotAGrid }
 import ./piece { BadPiece, ReadOptions }
 import ./pile { Pile }
+import ./report
 import ./stitch
 import ./vtu
 
@@ -80,12 +82,20 @@ fn check_field_names(pile: Pile, names: [Text]) {
   }
 }
 
-fn run(options: Options) {
+// Returns the exit code.
+fn run(options: Options) -> u8 {
   pile = read_pile(options)
   stitched = stitch.stitch(pile, options.distance)
+  found = findings.inspect(pile, stitched)
   io.save_with(options.out.path(), add => vtu.write(stitched.mesh, add)) catch e {
     fail Failure.write_failed("{e.unquoted()}")
   }
+
+  io.write_stdout(report.text(pile, stitched, found)) catch e {
+    fail Failure.write_failed("the mesh is saved, but the report is incomplete: {e.unquoted()}")
+  }
+
+  if found.is_empty() { 0 } else { 1 }
 }
 
 fn report_error(exit_code: u8, message: Str) -> u8 {
@@ -95,11 +105,9 @@ fn report_error(exit_code: u8, message: Str) -> u8 {
 fn main() -> u8 {
   options = cli.read<Options>("stitch") catch e { return cli.report(e) }
   run(options) catch failure {
-    return match failure {
+    match failure {
       :bad_input(message) => report_error(2, message)
       :write_failed(message) => report_error(3, message)
     }
   }
-
-  0
 }

@@ -35,6 +35,26 @@ test "two halves make the whole" with scenarios {
   })
 }
 
+test "a mesh with a problem is still saved, and exits with 1" with scenarios {
+  with_tool(() => {
+    write_file("c.vtu", document(upper()))
+    write_file("d.vtu", document(upper()))
+    stdout = """
+      Stitched 2 pieces into 1 cell and 4 points.
+      Problems: 1 repeated cell.
+
+      piece  cells kept  borrowed  repeated
+      c.vtu           1         0         0
+      d.vtu           0         0         1
+
+      repeated cell at (0.25, 0.25, 0.25): d.vtu cell 0 is also owned as c.vtu cell 0, which is kept
+
+      """
+    expect run_command("c.vtu d.vtu -o all.vtu") == CommandResult { exit_code: 1, stdout }
+    expect mesh_in("all.vtu").cells.size == 1
+  })
+}
+
 test "one file can hold several pieces" with scenarios {
   with_tool(() => {
     first = text_of("a.vtu").cut_text("</UnstructuredGrid>").0

@@ -75,6 +75,11 @@ fn append_values(edit fields: [Field], added: [Field]) {
 pub fn Pile.cell_origin(self, cell: Int) -> Origin { origin(@first_cells, cell) }
 pub fn Pile.point_origin(self, point: Int) -> Origin { origin(@first_points, point) }
 
+pub fn Pile.cell_name(self, cell: Int) -> Text {
+  Origin { piece, index } = @cell_origin(cell)
+  "{@names[piece]} cell {index}"
+}
+
 fn origin(firsts: [Size], position: Int) -> Origin {
   // An empty piece starts where the next one does, so it's the last match that counts.
   piece = firsts.partition_point(first => first <= position) - 1

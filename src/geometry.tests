@@ -1,0 +1,24 @@
+import ./samples { at }
+
+test "the side is exact for whole numbers" (xyz: [i8; 12]) {
+  n = xyz.map(value => Int(value) % 4)
+  [a, b, c, d] = List.filled_by(4, i => at(F64(n[3 * i]), F64(n[3 * i + 1]), F64(n[3 * i + 2])))
+    else panic("four")
+  e = List.filled_by(9, i => n[i + 3] - n[i % 3])
+  determinant = e[0] * (e[4] * e[8] - e[5] * e[7])
+    - e[1] * (e[3] * e[8] - e[5] * e[6])
+    + e[2] * (e[3] * e[7] - e[4] * e[6])
+  expect side_of(a, b, c, d)
+    == if determinant > 0 { :in_front } else if determinant < 0 { :behind } else { :level }
+}
+
+test "a very thin or very small cell isn't level" {
+  scale = each(1e-40, 1.0, 1e50)
+  (a, b, c) = (at(0.0, 0.0, 0.0), at(scale, 0.0, 0.0), at(0.0, scale, 0.0))
+  expect side_of(a, b, c, at(0.3, 0.3, 1e-20) * scale) == :in_front
+}
+
+test "rounding doesn't give a repeated corner a side" {
+  (a, b, c) = (at(0.1, 0.2, 0.3), at(0.7, 1.1, 0.9), at(1.3, 0.6, 1.7))
+  expect side_of(a, b, c, each(a, b, c)) == :level
+}
