@@ -1,22 +1,26 @@
 // Looks for all that's wrong with a stitched mesh, and puts each thing into words.
 import printf
+import ./faces { Faces, MatchedFace }
 import ./geometry { center_of, corners_of }
 import ./mesh { Point }
 import ./pile { Pile }
 import ./stitch { Stitched }
 
-pub table Kind  | label: Str {
-  missing_cell  | "missing cell"
-  repeated_cell | "repeated cell"
-  inverted_cell | "inverted cell"
-  flat_cell     | "flat cell"
+pub table Kind    | label: Str {
+  overshared_face | "overshared face"
+  folded_face     | "folded face"
+  missing_cell    | "missing cell"
+  repeated_cell   | "repeated cell"
+  inverted_cell   | "inverted cell"
+  flat_cell       | "flat cell"
 }
 
 pub data Finding { kind: Kind, at: Point, detail: Text }
 
-pub fn inspect(pile: Pile, stitched: Stitched) -> List<Finding> {
+pub fn inspect(pile: Pile, stitched: Stitched, matching: Faces) -> List<Finding> {
   var found = ownership_findings(pile, stitched)
   found.append(shape_findings(pile, stitched))
+  found.append(face_findings(pile, stitched, matching))
   found.sort_by_int(finding => Int(finding.kind))
   found
 }
@@ -49,6 +53,27 @@ fn shape_findings(pile: Pile, stitched: Stitched) -> List<Finding> {
 
     detail = "{pile.cell_name(source)} {problem}"
     found.push(Finding { kind, at: cell_center(pile, source), detail })
+  }
+
+  found
+}
+
+fn face_findings(pile: Pile, stitched: Stitched, matching: Faces) -> List<Finding> {
+  mesh = stitched.mesh
+  var found = List<Finding>()
+  for face, sharers in matching.overshared {
+    names = sharers.map(cell => pile.cell_name(stitched.cell_sources[cell]))
+    detail = "it's shared by {sharers.size} cells: {names.join(", ")}"
+    found.push(Finding { kind: :overshared_face, at: center_of(corners_of(mesh, face)), detail })
+  }
+
+  // This finds a tangle even if the solver has reordered the corners to make each volume positive.
+  for MatchedFace { face, first, second } in matching.matched {
+    side = faces.side_of_cell(mesh, face, first)
+    if side == :level or side != faces.side_of_cell(mesh, face, second) { continue }
+    names = [first, second].map(cell => pile.cell_name(stitched.cell_sources[cell]))
+    detail = "{names.join(" and ")} are on the same side of it"
+    found.push(Finding { kind: :folded_face, at: center_of(corners_of(mesh, face)), detail })
   }
 
   found

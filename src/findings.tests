@@ -4,7 +4,8 @@ import ./samples { at, block, cut, lower, pile_of, tent, upper }
 
 fn inspected(pieces: [Piece]) -> List<Finding> {
   pile = pile_of(pieces)
-  inspect(pile, stitch.stitch(pile, none))
+  stitched = stitch.stitch(pile, none)
+  inspect(pile, stitched, faces.match_faces(stitched.mesh.cells))
 }
 
 fn lines(pieces: [Piece]) -> List<Text> {
@@ -44,4 +45,23 @@ test "an inverted cell and a flat one are found" {
     == ["inverted cell at (0.25, 0.25, -0.25): b cell 0 has a volume of -0.1667"]
   expect lines([tent(at(1.0, 1.0, 0.0))]) == ["flat cell at (0.5, 0.5, 0): a cell 0 has no volume"]
   expect lines([tent(at(1.0, 0.0, 0.0))]) == ["flat cell at (0.5, 0.25, 0): a cell 0 has no volume"]
+}
+
+test "a face with three cells is found" {
+  expect lines([upper(), lower(), tent(at(0.0, 0.0, 2.0))]) == [
+    "overshared face at (0.333333333, 0.333333333, 0): it's shared by 3 cells: a cell 0, b cell 0, c cell 0",
+  ]
+}
+
+test "two cells on the same side of a face are found, though neither is inverted" {
+  expect lines([upper(), tent(at(0.0, 0.0, 2.0))]) == [
+    "folded face at (0.333333333, 0.333333333, 0): a cell 0 and b cell 0 are on the same side of it",
+  ]
+}
+
+test "a point that's pushed through its neighbors inverts cells and folds faces" {
+  var tangled = block(2, 2, 2)
+  tangled.mesh.points[13] = at(2.5, 1.25, 1.125)
+  kinds = inspected([tangled]).map(finding => finding.kind)
+  expect Set.of(kinds) == Set.of([Kind.folded_face, Kind.inverted_cell])
 }

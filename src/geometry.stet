@@ -1,4 +1,6 @@
-import ./mesh { Cell, Mesh, Point }
+// Measures triangles and tetrahedra.
+import arrays
+import ./mesh { Mesh, Point }
 
 // Which side of a triangle a point is on. From in front, the triangle's corners go
 // counterclockwise.
@@ -22,8 +24,9 @@ pub fn volume(a: Point, b: Point, c: Point, d: Point) -> F64 {
   (b - a).cross(c - a).dot(d - a) / 6.0
 }
 
-pub fn corners_of(mesh: Mesh, cell: Cell) -> [Point; 4] {
-  [mesh.points[cell[0]], mesh.points[cell[1]], mesh.points[cell[2]], mesh.points[cell[3]]]
+// Where the corners of a cell or a face are.
+pub fn corners_of<n>(mesh: Mesh, corners: [u32; n]) -> [Point; n] {
+  arrays.map(corners, corner => mesh.points[corner])
 }
 
 pub fn center_of(points: [Point]) -> Point {

@@ -4,6 +4,7 @@
 import cli
 import io
 import system
+import ./faces
 import ./findings
 import ./grid_xml { GridXml, NotAGrid }
 import ./piece { BadPiece, ReadOptions }
@@ -86,7 +87,8 @@ fn check_field_names(pile: Pile, names: [Text]) {
 fn run(options: Options) -> u8 {
   pile = read_pile(options)
   stitched = stitch.stitch(pile, options.distance)
-  found = findings.inspect(pile, stitched)
+  matching = faces.match_faces(stitched.mesh.cells)
+  found = findings.inspect(pile, stitched, matching)
   io.save_with(options.out.path(), add => vtu.write(stitched.mesh, add)) catch e {
     fail Failure.write_failed("{e.unquoted()}")
   }
