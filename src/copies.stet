@@ -15,3 +15,15 @@ pub fn choose_originals<K: Key + Copy>(keys: [K], ranks: [u8]) -> List<Size> {
 }
 
 expect choose_originals(["a", "b", "a", "a", "b"], [1, 1, 0, 0, 1]) == [2, 1, 2, 2, 1]
+
+// For each original that has other copies, all of its copies, starting with itself.
+pub fn groups(originals: [Size]) -> Map<Size, List<Size>> {
+  var found = Map<Size, List<Size>>()
+  for position, original in originals {
+    if position != original { found.get_or_insert(original, [original]).push(position) }
+  }
+
+  found
+}
+
+expect groups([2, 1, 2, 2]).entry_list().map(entry => entry.value) == [[2, 0, 3]]

@@ -2,25 +2,33 @@
 import printf
 import ./faces { Faces, MatchedFace }
 import ./geometry { center_of, corners_of }
-import ./mesh { Point }
+import ./mesh { Field, Point }
 import ./pile { Pile }
 import ./stitch { Stitched }
+import ./values { Tolerances }
+import ./vtu
 
-pub table Kind    | label: Str {
-  overshared_face | "overshared face"
-  folded_face     | "folded face"
-  missing_cell    | "missing cell"
-  repeated_cell   | "repeated cell"
-  inverted_cell   | "inverted cell"
-  flat_cell       | "flat cell"
+pub table Kind      | label: Str {
+  overshared_face   | "overshared face"
+  folded_face       | "folded face"
+  missing_cell      | "missing cell"
+  repeated_cell     | "repeated cell"
+  inverted_cell     | "inverted cell"
+  flat_cell         | "flat cell"
+  disagreeing_point | "disagreeing point"
+  disagreeing_cell  | "disagreeing cell"
 }
 
 pub data Finding { kind: Kind, at: Point, detail: Text }
 
-pub fn inspect(pile: Pile, stitched: Stitched, matching: Faces) -> List<Finding> {
+pub data Checks { tolerances: Tolerances }
+
+pub fn inspect(pile: Pile, stitched: Stitched, matching: Faces, checks: Checks) -> List<Finding> {
   var found = ownership_findings(pile, stitched)
   found.append(shape_findings(pile, stitched))
   found.append(face_findings(pile, stitched, matching))
+  found.append(point_value_findings(pile, stitched, checks.tolerances))
+  found.append(cell_value_findings(pile, stitched, checks.tolerances))
   found.sort_by_int(finding => Int(finding.kind))
   found
 }
@@ -77,6 +85,52 @@ fn face_findings(pile: Pile, stitched: Stitched, matching: Faces) -> List<Findin
   }
 
   found
+}
+
+fn point_value_findings(pile: Pile, stitched: Stitched, tolerances: Tolerances) -> List<Finding> {
+  fields = pile.mesh.point_fields
+  is_owned = pile.points_in_owned_cells()
+  values.disagreements(fields, stitched.point_originals, tolerances).map(points => {
+    detail = describe_values(fields, points, tolerances, point => {
+      pile.point_name(point) + role(is_owned[point], point == points[0])
+    })
+
+    Finding { kind: :disagreeing_point, at: pile.mesh.points[points[0]], detail }
+  })
+}
+
+fn cell_value_findings(pile: Pile, stitched: Stitched, tolerances: Tolerances) -> List<Finding> {
+  fields = pile.mesh.cell_fields
+  values.disagreements(fields, stitched.cell_originals, tolerances).map(cells => {
+    detail = describe_values(fields, cells, tolerances, cell => {
+      pile.cell_name(cell) + role(not pile.is_borrowed_cell[cell], cell == cells[0])
+    })
+
+    Finding { kind: :disagreeing_cell, at: cell_center(pile, cells[0]), detail }
+  })
+}
+
+table role(is_owned: Bool, is_original: Bool) -> Str {
+  false | _     => " (borrowed)"
+  true  | true  => " (kept)"
+  true  | false => ""
+}
+
+// Gives every copy's exact value, in each field that disagrees.
+fn describe_values(
+  fields: [Field],
+  rows: [Size],
+  tolerances: Tolerances,
+  name_of: fn(Size) -> Text,
+) -> Text {
+  var parts = List<Text>()
+  for field in fields {
+    if not values.field_disagrees(field, rows, tolerances) { continue }
+    held = rows.map(row => "{vtu.row_text(field, row)} in {name_of(row)}")
+    parts.push("{field.name} is {held.join(", ")}")
+  }
+
+  parts.join("; ")
 }
 
 fn cell_center(pile: Pile, cell: Int) -> Point {

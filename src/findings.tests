@@ -1,11 +1,13 @@
 import random
 import ./piece { Piece }
-import ./samples { at, block, cut, lower, pile_of, tent, upper }
+import ./samples { at, block, cut, lower, pile_of, scalar, tent, upper }
 
 fn inspected(pieces: [Piece]) -> List<Finding> {
   pile = pile_of(pieces)
   stitched = stitch.stitch(pile, none)
-  inspect(pile, stitched, faces.match_faces(stitched.mesh.cells))
+  inspect(pile, stitched, faces.match_faces(stitched.mesh.cells), Checks {
+    tolerances: Tolerances { usual: 1e-6 },
+  })
 }
 
 fn lines(pieces: [Piece]) -> List<Text> {
@@ -64,4 +66,25 @@ test "a point that's pushed through its neighbors inverts cells and folds faces"
   tangled.mesh.points[13] = at(2.5, 1.25, 1.125)
   kinds = inspected([tangled]).map(finding => finding.kind)
   expect Set.of(kinds) == Set.of([Kind.folded_face, Kind.inverted_cell])
+}
+
+test "a point's values are all given, and the original's are the ones in the mesh" {
+  var second = lower()
+  second.mesh.point_fields[0].components[2][1] = 0.5
+  expect lines([upper(), second]) == [
+    "disagreeing point at (1, 0, 0): velocity is 0 -1 0 in a point 1 (kept), 0 -1 0.5 in b point 1",
+  ]
+
+  mesh = stitch.stitch(pile_of([upper(), second]), none).mesh
+  expect vtu.row_text(mesh.point_fields[0], 1) == "0 -1 0"
+}
+
+test "a stale borrowed copy is found" {
+  var stale = Piece { ..upper(), is_borrowed_cell: [true] }
+  stale.mesh.point_fields[0].components[0][3] = F64.nan()
+  stale.mesh.cell_fields[0] = scalar("pressure", [7.0])
+  expect lines([stale, upper()]) == [
+    "disagreeing point at (0, 0, 1): velocity is 0 0 0.25 in b point 3 (kept), nan 0 0.25 in a point 3 (borrowed)",
+    "disagreeing cell at (0.25, 0.25, 0.25): pressure is 10101 in b cell 0 (kept), 7 in a cell 0 (borrowed)",
+  ]
 }

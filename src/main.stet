@@ -5,22 +5,25 @@ import cli
 import io
 import system
 import ./faces
-import ./findings
+import ./findings { Checks }
 import ./grid_xml { GridXml, NotAGrid }
 import ./piece { BadPiece, ReadOptions }
 import ./pile { Pile }
 import ./report
 import ./stitch
+import ./values { Tolerances }
 import ./vtu
 
 // Joins the pieces of a tetrahedral mesh, which are ASCII .vtu files, into one.
 data Options {
   pieces: Pieces,
   out: cli.File,       // where to save the joined mesh
-  fields: List<Text>,  // keep only this field, which can be repeated (default: all of them)
+  fields: List<Text>,  // keep only this field and not all of them
   ghost_field: Text?,  // the cell field that's nonzero in borrowed cells (default: vtkGhostType)
   // how far apart a point's copies may be (default: 1/1000 of its shortest edge)
   distance: Amount?,
+  tolerance: Amount = 1e-6,  // how far apart the values of a point's or a cell's copies may be
+  field_tolerances: List<(Text, Amount)>,  // the same for one field
 }
 
 Options is cli.Cli {
@@ -28,11 +31,18 @@ Options is cli.Cli {
   out as "-o --out FILE",
   fields as "--field NAME",
   ghost_field as "--ghost-field NAME",
-  distance as "--distance LENGTH"
+  distance as "--distance LENGTH",
+  tolerance as "--tolerance AMOUNT",
+  field_tolerances as "--field-tolerance NAME=AMOUNT"
 }
 
 type Pieces = List<cli.File> where it.size > 0
 type Amount = F64 where it >= 0.0, "can't be negative"
+
+fn Options.checks(self) -> Checks {
+  by_field = Map.of(@field_tolerances, ((name, amount)) => (name, F64(amount)))
+  Checks { tolerances: Tolerances { usual: @tolerance, by_field } }
+}
 
 // Each holds the message for the user.
 type Failure = bad_input(Text) | write_failed(Text)
@@ -71,7 +81,7 @@ fn read_pile(options: Options) -> Pile {
     fail Failure.bad_input("no piece owns any cells")
   }
 
-  check_field_names(pile, options.fields)
+  check_field_names(pile, options.fields + options.field_tolerances.map(((name, _)) => name))
   pile
 }
 
@@ -88,7 +98,7 @@ fn run(options: Options) -> u8 {
   pile = read_pile(options)
   stitched = stitch.stitch(pile, options.distance)
   matching = faces.match_faces(stitched.mesh.cells)
-  found = findings.inspect(pile, stitched, matching)
+  found = findings.inspect(pile, stitched, matching, options.checks())
   io.save_with(options.out.path(), add => vtu.write(stitched.mesh, add)) catch e {
     fail Failure.write_failed("{e.unquoted()}")
   }

@@ -1,7 +1,7 @@
 // These tests run the real main, and the real Python, on a simulated machine.
 import server/scenarios { CommandResult, check_all_or_nothing, read_file, run_command, write_file }
 import ./mesh { Mesh }
-import ./samples { block, cut, document, upper }
+import ./samples { block, cut, document, lower, upper }
 
 // The machine starts with a.vtu and b.vtu, which are the halves of a block of two cubes.
 fn with_tool(scene: fn()) {
@@ -52,6 +52,24 @@ test "a mesh with a problem is still saved, and exits with 1" with scenarios {
       """
     expect run_command("c.vtu d.vtu -o all.vtu") == CommandResult { exit_code: 1, stdout }
     expect mesh_in("all.vtu").cells.size == 1
+  })
+}
+
+test "the tolerance can be set for all fields, or for one" with scenarios {
+  with_tool(() => {
+    var drifted = lower()
+    drifted.mesh.point_fields[0].components[0][0] = 0.01
+    write_file("c.vtu", document(upper()))
+    write_file("d.vtu", document(drifted))
+    command = "c.vtu d.vtu -o all.vtu"
+    expect run_command(command).stdout.contains("Problems: 1 disagreeing point.")
+    expect run_command("{command} --tolerance 0.01").exit_code == 0
+    expect run_command("{command} --field-tolerance velocity=0.01").exit_code == 0
+    expect run_command("{command} --tolerance 1 --field-tolerance velocity=0.009").exit_code == 1
+    expect run_command("{command} --field-tolerance pressure=1").exit_code == 1
+    expect run_command("{command} --field-tolerance U=1") == refused("there's no field named U")
+    expect run_command("{command} --field-tolerance velocity={each("-1", "nan", "inf")}").exit_code
+      == 2
   })
 }
 

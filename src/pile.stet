@@ -80,6 +80,22 @@ pub fn Pile.cell_name(self, cell: Int) -> Text {
   "{@names[piece]} cell {index}"
 }
 
+pub fn Pile.point_name(self, point: Int) -> Text {
+  Origin { piece, index } = @point_origin(point)
+  "{@names[piece]} point {index}"
+}
+
+// For each point, whether it's a corner of a cell that its piece owns.
+pub fn Pile.points_in_owned_cells(self) -> List<Bool> {
+  var is_in = List.filled(@mesh.points.size, false)
+  for position, cell in @mesh.cells {
+    if @is_borrowed_cell[position] { continue }
+    for corner in cell { is_in[corner] = true }
+  }
+
+  is_in
+}
+
 fn origin(firsts: [Size], position: Int) -> Origin {
   // An empty piece starts where the next one does, so it's the last match that counts.
   piece = firsts.partition_point(first => first <= position) - 1

@@ -32,8 +32,12 @@ pub fn write<E>(mesh: Mesh, add: fn([u8]) fails E) {
 
 fn write_field<E>(field: Field, rows: Size, add: fn([u8]) fails E) {
   write_array(field.name, field.number_type.vtk_name, field.components.size, rows, add, row => {
-    field.components.map(values => number_text(values[row])).join(" ")
+    row_text(field, row)
   })
+}
+
+pub fn row_text(field: Field, row: Size) -> Text {
+  field.components.map(values => number_text(values[row])).join(" ")
 }
 
 fn write_array<E>(
@@ -42,12 +46,12 @@ fn write_array<E>(
   components: Size,
   rows: Size,
   add: fn([u8]) fails E,
-  row_text: fn(Size) -> Text,
+  line: fn(Size) -> Text,
 ) {
   add("<DataArray type=\"{number_type}\" Name=\"{escaped(name)}\"")
   add(" NumberOfComponents=\"{components}\" format=\"ascii\">\n")
   for row in 0..rows {
-    add(row_text(row))
+    add(line(row))
     add("\n")
   }
 
@@ -55,7 +59,7 @@ fn write_array<E>(
 }
 
 // NaN and infinity are spelled as VTK spells them, and a zero keeps its sign.
-pub fn number_text(value: F64) -> Text {
+fn number_text(value: F64) -> Text {
   if value == 0.0 and value.bits() != 0 {
     "-0"
   } else if value.is_finite() {
