@@ -60,3 +60,9 @@ pub fn side_of_cell(mesh: Mesh, face: Face, cell: u32) -> Side {
   [a, b, c] = corners_of(mesh, face)
   geometry.side_of(a, b, c, mesh.points[apex(mesh.cells[cell], face)])
 }
+
+// The corners of an open face, so that they go counterclockwise as seen from outside its cell.
+pub fn OpenFace.outward(self, mesh: Mesh) -> [u32; 3] {
+  [a, b, c] = @face
+  if side_of_cell(mesh, @face, @cell) == :in_front { [a, c, b] } else { [a, b, c] }
+}

@@ -1,14 +1,17 @@
 // Looks for all that's wrong with a stitched mesh, and puts each thing into words.
 import printf
-import ./faces { Faces, MatchedFace }
+import ./bounds { Bounds }
+import ./cracks { Crack }
+import ./faces { Faces, MatchedFace, OpenFace }
 import ./geometry { center_of, corners_of }
-import ./mesh { Field, Point }
+import ./mesh { Field, Mesh, Point }
 import ./pile { Pile }
 import ./stitch { Stitched }
 import ./values { Tolerances }
 import ./vtu
 
 pub table Kind      | label: Str {
+  crack             | "crack"
   overshared_face   | "overshared face"
   folded_face       | "folded face"
   missing_cell      | "missing cell"
@@ -21,16 +24,37 @@ pub table Kind      | label: Str {
 
 pub data Finding { kind: Kind, at: Point, detail: Text }
 
-pub data Checks { tolerances: Tolerances }
+pub data Checks { tolerances: Tolerances, crack_width: F64? = none }
 
 pub fn inspect(pile: Pile, stitched: Stitched, matching: Faces, checks: Checks) -> List<Finding> {
-  var found = ownership_findings(pile, stitched)
+  open_pieces = matching.open.map(open => pile.cell_origin(stitched.cell_sources[open.cell]).piece)
+  all_cracks = cracks.find(stitched.mesh, matching.open, open_pieces, checks.crack_width)
+
+  var found = all_cracks.map(crack => crack_finding(pile, stitched, matching.open, crack))
+  found.append(ownership_findings(pile, stitched))
   found.append(shape_findings(pile, stitched))
   found.append(face_findings(pile, stitched, matching))
   found.append(point_value_findings(pile, stitched, checks.tolerances))
   found.append(cell_value_findings(pile, stitched, checks.tolerances))
   found.sort_by_int(finding => Int(finding.kind))
   found
+}
+
+fn crack_finding(pile: Pile, stitched: Stitched, open: [OpenFace], crack: Crack) -> Finding {
+  (near, far) = (open[crack.widest.near], open[crack.widest.far])
+  names = [near, far].map(side => pile.cell_name(stitched.cell_sources[side.cell]))
+  Finding {
+    kind: :crack,
+    at: center_of(corners_of(stitched.mesh, near.face)),
+    detail: "{names.join(" and ")} are {measure(crack.widest.gap)} apart, and it has "
+      + extent(stitched.mesh, crack.faces.map(position => open[position])),
+  }
+}
+
+fn extent(mesh: Mesh, open: [OpenFace]) -> Text {
+  Bounds { low, high } =
+    Bounds.of(open.flat_map(side => side.face.map(corner => mesh.points[corner])))
+  "{open.size.with_noun("open face")} from {place(low)} to {place(high)}"
 }
 
 fn ownership_findings(pile: Pile, stitched: Stitched) -> List<Finding> {

@@ -88,3 +88,12 @@ test "a stale borrowed copy is found" {
     "disagreeing cell at (0.25, 0.25, 0.25): pressure is 10101 in b cell 0 (kept), 7 in a cell 0 (borrowed)",
   ]
 }
+
+test "a crack is located" {
+  var sunk = lower()
+  sunk.mesh.points[0].z = -0.03
+  expect lines([upper(), sunk]) == [
+    "crack at (0.333333333, 0.333333333, -0.01): b cell 0 and a cell 0 are 0.01 apart, and it has "
+      + "2 open faces from (0, 0, -0.03) to (1, 1, 0)",
+  ]
+}

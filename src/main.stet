@@ -24,6 +24,8 @@ data Options {
   distance: Amount?,
   tolerance: Amount = 1e-6,  // how far apart the values of a point's or a cell's copies may be
   field_tolerances: List<(Text, Amount)>,  // the same for one field
+  // the widest gap that counts as a crack (default: 1/4 of the cells beside it)
+  crack_width: Amount?,
 }
 
 Options is cli.Cli {
@@ -33,7 +35,8 @@ Options is cli.Cli {
   ghost_field as "--ghost-field NAME",
   distance as "--distance LENGTH",
   tolerance as "--tolerance AMOUNT",
-  field_tolerances as "--field-tolerance NAME=AMOUNT"
+  field_tolerances as "--field-tolerance NAME=AMOUNT",
+  crack_width as "--crack-width LENGTH"
 }
 
 type Pieces = List<cli.File> where it.size > 0
@@ -41,7 +44,7 @@ type Amount = F64 where it >= 0.0, "can't be negative"
 
 fn Options.checks(self) -> Checks {
   by_field = Map.of(@field_tolerances, ((name, amount)) => (name, F64(amount)))
-  Checks { tolerances: Tolerances { usual: @tolerance, by_field } }
+  Checks { tolerances: Tolerances { usual: @tolerance, by_field }, crack_width: @crack_width }
 }
 
 // Each holds the message for the user.

@@ -16,6 +16,13 @@ pub type Pile {
 // Where a point or a cell came from: a piece, and its position in that piece.
 pub data Origin { piece: Int, index: Int }
 
+// Two pieces that meet. The first was named first.
+pub data PiecePair { first: Int, second: Int }
+
+pub fn PiecePair.of(a: Int, b: Int) -> PiecePair {
+  PiecePair { first: min(a, b), second: max(a, b) }
+}
+
 pub fn Pile.new() -> Pile { Pile {} }
 
 pub fn Pile.add(edit self, name: Str, take piece: Piece) {

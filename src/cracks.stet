@@ -1,0 +1,101 @@
+// Finds where two pieces should have met and didn't. An open face is usually just the outside of
+// the mesh. It's on a crack if an open face of another piece looks back at it from close by.
+import graph { UnionFind }
+import ./bounds { Bounds, BoundsTree }
+import ./faces { OpenFace }
+import ./geometry { center_of, corners_of }
+import ./mesh { Mesh, Point }
+import ./pile { PiecePair }
+
+// The middle of the near face is this far from the far one. Faces are positions in the open ones.
+pub data Facing { near: Size, far: Size, gap: F64 }
+
+pub data Crack { pieces: PiecePair, faces: List<Size>, widest: Facing }
+
+// By default a gap is a crack up to this share of the cells beside it. An overlap always has that
+// limit, since a deeper one can't be told from the two sides of a mesh that's one cell thick.
+const usual_width = 0.25
+
+// Two faces look at each other if their normals are within about 45 degrees of opposite.
+const max_normal_product = -0.7
+
+// A face's middle is often exactly on an edge of the other, so allow for rounding.
+const edge_slack = 1e-6
+
+// A face with its outward normal, which is zero if it has no area. The scale is its shortest edge,
+// or the height of its cell if that's less.
+type Plate { corners: [Point; 3], normal: Point, scale: F64 }
+
+// `pieces` has the piece that each open face came from.
+pub fn find(mesh: Mesh, open: [OpenFace], pieces: [Int], width: F64?) -> List<Crack> {
+  plates = open.map(face => plate_of(mesh, face))
+  tree = BoundsTree.new(plates.size, i => Bounds.of(plates[i].corners))
+  var facings = List<Facing>()
+  for near, plate in plates {
+    var nearest: Facing? = none
+    radius = max(usual_width * plate.scale, width else 0.0)
+    tree.each_touching(Bounds.around(center_of(plate.corners), radius), far => {
+      if pieces[far] != pieces[near]
+          and plate.gap_to(plates[far], width) is some(gap)
+          and gap < (nearest?.gap else F64.infinity()) {
+        nearest = Facing { near, far, gap }
+      }
+    })
+
+    if nearest is some(facing) { facings.push(facing) }
+  }
+
+  join_up(facings, open, pieces)
+}
+
+fn plate_of(mesh: Mesh, open: OpenFace) -> Plate {
+  corners = corners_of(mesh, open.outward(mesh))
+  [a, b, c] = corners
+  normal = (b - a).cross(c - a).normalize_or_zero()
+  height = (mesh.points[faces.apex(mesh.cells[open.cell], open.face)] - a).dot(normal).abs()
+  shortest_edge = min((b - a).length(), min((c - b).length(), (a - c).length()))
+  Plate { corners, normal, scale: min(height, shortest_edge) }
+}
+
+// Returns none unless this face's middle is over the other, and near enough to be on a crack.
+fn Plate.gap_to(self, other: Plate, width: F64?) -> F64? {
+  if @normal.dot(other.normal) > max_normal_product { return none }
+
+  middle = center_of(@corners)
+  height = (middle - other.corners[0]).dot(other.normal)
+  usual = usual_width * min(@scale, other.scale)
+  if height < -usual or height > (width else usual) or not other.is_under(middle) { return none }
+  height.abs()
+}
+
+fn Plate.is_under(self, point: Point) -> Bool {
+  [a, b, c] = @corners
+  slack = edge_slack * (b - a).cross(c - a).length()
+  [(a, b), (b, c), (c, a)].all(
+    ((from, to)) => (to - from).cross(point - from).dot(@normal) >= -slack
+  )
+}
+
+// Facings between the same two pieces belong to one crack if their faces touch.
+fn join_up(facings: [Facing], open: [OpenFace], pieces: [Int]) -> List<Crack> {
+  var sets = UnionFind.new(), first_at = Map<(PiecePair, u32), Size>()
+  for position, facing in facings {
+    pair = PiecePair.of(pieces[facing.near], pieces[facing.far])
+    for side in [facing.near, facing.far] {
+      for corner in open[side].face {
+        _ = sets.union(position, first_at.get_or_insert((pair, corner), position))
+      }
+    }
+  }
+
+  var cracks = Map<Size, Crack>()
+  for position, facing in facings {
+    pair = PiecePair.of(pieces[facing.near], pieces[facing.far])
+    edit crack =
+      cracks.get_or_insert(sets.find(position), Crack { pieces: pair, faces: [], widest: facing })
+    crack.faces.extend([facing.near, facing.far])
+    if facing.gap > crack.widest.gap { crack.widest = facing }
+  }
+
+  cracks.values().map(crack => Crack { ..crack, faces: Set.of(crack.faces).keys() })
+}

@@ -1,0 +1,66 @@
+import ./piece { Piece }
+import ./samples { at, block, cut, pile_of }
+import ./stitch
+
+// Each crack's number of faces, and its widest gap in thousandths.
+fn cracks_in(pieces: [Piece], width: F64? = none) -> List<(Int, F64)> {
+  pile = pile_of(pieces)
+  stitched = stitch.stitch(pile, none)
+  open = faces.match_faces(stitched.mesh.cells).open
+  owners = open.map(face => pile.cell_origin(stitched.cell_sources[face.cell]).piece)
+  find(stitched.mesh, open, owners, width)
+    .map(crack => (crack.faces.size, (crack.widest.gap * 1000.0).round()))
+}
+
+fn moved(take piece: Piece, to: fn(Point) -> Point) -> Piece {
+  for edit point in piece.mesh.points { point = to(point) }
+  piece
+}
+
+fn cubes_apart(gap: F64) -> List<Piece> {
+  [block(1, 1, 1), moved(block(1, 1, 1), point => point + at(1.0 + gap, 0.0, 0.0))]
+}
+
+test "a narrow gap or overlap is a crack, and a wide one isn't" {
+  expect cracks_in(cubes_apart(0.0)).is_empty()
+  expect cracks_in(cubes_apart(each(0.01, -0.01))) == [(4, 10.0)]
+  expect cracks_in(cubes_apart(0.25)) == [(4, 250.0)]
+  expect cracks_in(cubes_apart(0.26)).is_empty()
+}
+
+test "the user can say how wide a crack is" {
+  expect cracks_in(cubes_apart(0.5), 0.6) == [(4, 500.0)]
+  expect cracks_in(cubes_apart(0.1), 0.05).is_empty()
+}
+
+test "faces that touch but are cut along different diagonals are a crack" {
+  turned = moved(block(1, 1, 1), point => at(point.x + 1.0, 1.0 - point.z, point.y))
+  expect cracks_in([block(1, 1, 1), turned]) == [(4, 0.0)]
+}
+
+test "so is a coarse face against fine ones" {
+  fine = moved(block(1, 4, 4), point => point / 4.0 + at(1.0, 0.0, 0.0))
+  expect cracks_in([block(1, 1, 1), fine]) == [(34, 0.0)]
+}
+
+test "two stray points on one seam are two cracks" {
+  strays = [at(0.0, 1.0, 1.0), at(0.0, 4.0, 1.0)]
+  right =
+    moved(block(1, 5, 2), point => point + at(if strays.has(point) { 1.03 } else { 1.0 }, 0.0, 0.0))
+  expect cracks_in([block(1, 5, 2), right]) == [(12, 10.0), (12, 10.0)]
+}
+
+test "the two sides of a thin slab aren't a crack, however wide one may be" {
+  slab = moved(block(2, 2, 1), point => at(point.x, point.y, point.z / 1000.0))
+  expect cracks_in(cut(slab, 3, false, cell => cell % 3), each(none, 5.0)).is_empty()
+}
+
+test "nor is an inside corner, or a thin wall within one piece" {
+  expect cracks_in(cut(block(2, 2, 1), 3, false, cell => cell / 6), 5.0).is_empty()
+
+  slit = moved(
+    block(3, 1, 1),
+    point => at(if point.x >= 2.0 { point.x - 0.99 } else { point.x }, point.y, point.z),
+  )
+  expect cracks_in(cut(slit, 1, false, cell => cell / 6 % 2)).is_empty()
+}
