@@ -4,6 +4,7 @@ import ./bounds { Bounds }
 import ./cracks { Crack }
 import ./faces { Faces, MatchedFace, OpenFace }
 import ./geometry { center_of, corners_of }
+import ./holes { Shell }
 import ./mesh { Field, Mesh, Point }
 import ./pile { Pile }
 import ./stitch { Stitched }
@@ -12,6 +13,9 @@ import ./vtu
 
 pub table Kind      | label: Str {
   crack             | "crack"
+  hole              | "hole"
+  overlap           | "overlap"
+  detached_part     | "detached part"
   overshared_face   | "overshared face"
   folded_face       | "folded face"
   missing_cell      | "missing cell"
@@ -29,8 +33,12 @@ pub data Checks { tolerances: Tolerances, crack_width: F64? = none }
 pub fn inspect(pile: Pile, stitched: Stitched, matching: Faces, checks: Checks) -> List<Finding> {
   open_pieces = matching.open.map(open => pile.cell_origin(stitched.cell_sources[open.cell]).piece)
   all_cracks = cracks.find(stitched.mesh, matching.open, open_pieces, checks.crack_width)
+  part_of = holes.parts(stitched.mesh.cells.size, matching)
+  shells = holes.inner_shells(stitched.mesh, matching.open, part_of)
 
   var found = all_cracks.map(crack => crack_finding(pile, stitched, matching.open, crack))
+  found.append(hole_findings(pile, stitched, matching.open, shells, all_cracks))
+  found.append(part_findings(pile, stitched, part_of))
   found.append(ownership_findings(pile, stitched))
   found.append(shape_findings(pile, stitched))
   found.append(face_findings(pile, stitched, matching))
@@ -49,6 +57,41 @@ fn crack_finding(pile: Pile, stitched: Stitched, open: [OpenFace], crack: Crack)
     detail: "{names.join(" and ")} are {measure(crack.widest.gap)} apart, and it has "
       + extent(stitched.mesh, crack.faces.map(position => open[position])),
   }
+}
+
+fn hole_findings(
+  pile: Pile,
+  stitched: Stitched,
+  open: [OpenFace],
+  shells: [Shell],
+  all_cracks: [Crack],
+) -> List<Finding> {
+  cracked = Set.of(all_cracks.flat_map(crack => crack.faces))
+
+  // A crack that's closed all around is a shell too, and needn't be reported twice.
+  shells.filter(shell => not shell.faces.all(face => cracked.has(face))).map(shell => {
+    wall = shell.faces.map(position => open[position])
+    neighbor = pile.cell_name(stitched.cell_sources[wall[0].cell])
+    Finding {
+      kind: if shell.volume > 0.0 { :overlap } else { :hole },
+      at: center_of(wall.map(side => center_of(corners_of(stitched.mesh, side.face)))),
+      detail: "it has a volume of {measure(shell.volume.abs())} beside {neighbor}, and "
+        + extent(stitched.mesh, wall),
+    }
+  })
+}
+
+// Every part but the largest is detached.
+fn part_findings(pile: Pile, stitched: Stitched, part_of: [Size]) -> List<Finding> {
+  var sizes = Map<Size, Int>()
+  for part in part_of { sizes.increment(part) }
+  by_size = sizes.entry_list().sorted_by(entry => -entry.value)
+  by_size.last_items(max(by_size.size - 1, 0)).map(entry => {
+    source = stitched.cell_sources[entry.key]
+    detail = "{pile.cell_name(source)} is in a part of {entry.value.with_noun("cell")}"
+      + " that shares no face with the rest"
+    Finding { kind: :detached_part, at: cell_center(pile, source), detail }
+  })
 }
 
 fn extent(mesh: Mesh, open: [OpenFace]) -> Text {

@@ -95,5 +95,31 @@ test "a crack is located" {
   expect lines([upper(), sunk]) == [
     "crack at (0.333333333, 0.333333333, -0.01): b cell 0 and a cell 0 are 0.01 apart, and it has "
       + "2 open faces from (0, 0, -0.03) to (1, 1, 0)",
+    "detached part at (0.25, 0.25, -0.2575): b cell 0 is in a part of 1 cell that shares no face with the rest",
   ]
+}
+
+test "a lost cell leaves a hole, and is missed by the pieces that borrowed it" {
+  pieces = cut(block(3, 3, 3), 2, true, cell => if cell == 78 { 2 } else { cell / 81 })
+  expect lines(pieces) == [
+    "hole at (1.75, 1.5, 1.25): it has a volume of 0.1667 beside a cell 28, and 4 open faces from (1, 1, 1) to (2, 2, 2)",
+    "missing cell at (1.75, 1.5, 1.25): a cell 78 is borrowed, but no piece owns it",
+  ]
+}
+
+// The halves of a block, with the right one's copy of the middle point moved along x.
+fn halves_with_stray_point(by: F64) -> List<Piece> {
+  var halves = cut(block(2, 2, 2), 2, false, cell => cell / 6 % 2)
+  stray = halves[1].mesh.points.find(at(1.0, 1.0, 1.0)) else panic("it's on the seam")
+  halves[1].mesh.points[stray].x += by
+  halves
+}
+
+test "a stray point is a crack, or a hole or an overlap if it's too far for that" {
+  expect inspected(halves_with_stray_point(each(0.01, -0.01))).map(found => found.kind) == [:crack]
+  expect inspected(halves_with_stray_point(0.9)).map(found => found.kind) == [:hole]
+  expect inspected(halves_with_stray_point(-1.2)).map(found => found.kind) == [:overlap]
+
+  // Here the cells that were stretched are tall enough for part of it to count as a crack.
+  expect inspected(halves_with_stray_point(-0.9)).map(found => found.kind) == [:crack, :overlap]
 }
