@@ -6,7 +6,7 @@ import ./faces { Faces, MatchedFace, OpenFace }
 import ./geometry { center_of, corners_of }
 import ./holes { Shell }
 import ./mesh { Field, Mesh, Point }
-import ./pile { Pile }
+import ./pile { PiecePair, Pile }
 import ./stitch { Stitched }
 import ./values { Tolerances }
 import ./vtu
@@ -26,7 +26,12 @@ pub table Kind      | label: Str {
   disagreeing_cell  | "disagreeing cell"
 }
 
-pub data Finding { kind: Kind, at: Point, detail: Text }
+pub data Finding {
+  kind: Kind,
+  at: Point,
+  detail: Text,
+  seams: List<PiecePair> = [],  // The seams that it counts against.
+}
 
 pub data Checks { tolerances: Tolerances, crack_width: F64? = none }
 
@@ -56,6 +61,7 @@ fn crack_finding(pile: Pile, stitched: Stitched, open: [OpenFace], crack: Crack)
     at: center_of(corners_of(stitched.mesh, near.face)),
     detail: "{names.join(" and ")} are {measure(crack.widest.gap)} apart, and it has "
       + extent(stitched.mesh, crack.faces.map(position => open[position])),
+    seams: [crack.pieces],
   }
 }
 
@@ -77,8 +83,26 @@ fn hole_findings(
       at: center_of(wall.map(side => center_of(corners_of(stitched.mesh, side.face)))),
       detail: "it has a volume of {measure(shell.volume.abs())} beside {neighbor}, and "
         + extent(stitched.mesh, wall),
+      seams: seams_across(pile, stitched, wall),
     }
   })
+}
+
+// The pieces that meet on the wall of a hole.
+fn seams_across(pile: Pile, stitched: Stitched, wall: [OpenFace]) -> List<PiecePair> {
+  var cells_at = Map<u32, List<Size>>(), seams = Set<PiecePair>()
+  for side in wall {
+    for corner in side.face {
+      cells_at.get_or_insert(corner, []).push(stitched.cell_sources[side.cell])
+    }
+  }
+
+  for _, cells in cells_at { seams.extend(seams_between(pile, cells)) }
+  seams.keys()
+}
+
+fn seams_between(pile: Pile, cells: [Size]) -> List<PiecePair> {
+  PiecePair.among(cells.map(cell => pile.cell_origin(cell).piece))
 }
 
 // Every part but the largest is detached.
@@ -109,7 +133,8 @@ fn ownership_findings(pile: Pile, stitched: Stitched) -> List<Finding> {
       found.push(Finding { kind: :missing_cell, at: cell_center(pile, cell), detail })
     } else if not pile.is_borrowed_cell[cell] and original != cell {
       detail = "{pile.cell_name(cell)} is also owned as {pile.cell_name(original)}, which is kept"
-      found.push(Finding { kind: :repeated_cell, at: cell_center(pile, cell), detail })
+      seams = seams_between(pile, [cell, original])
+      found.push(Finding { kind: :repeated_cell, at: cell_center(pile, cell), detail, seams })
     }
   }
 
@@ -137,18 +162,26 @@ fn face_findings(pile: Pile, stitched: Stitched, matching: Faces) -> List<Findin
   mesh = stitched.mesh
   var found = List<Finding>()
   for face, sharers in matching.overshared {
-    names = sharers.map(cell => pile.cell_name(stitched.cell_sources[cell]))
-    detail = "it's shared by {sharers.size} cells: {names.join(", ")}"
-    found.push(Finding { kind: :overshared_face, at: center_of(corners_of(mesh, face)), detail })
+    cells = sharers.map(cell => stitched.cell_sources[cell])
+    found.push(Finding {
+      kind: :overshared_face,
+      at: center_of(corners_of(mesh, face)),
+      detail: "it's shared by {cells.size} cells: {cells.map(cell => pile.cell_name(cell)).join(", ")}",
+      seams: seams_between(pile, cells),
+    })
   }
 
   // This finds a tangle even if the solver has reordered the corners to make each volume positive.
   for MatchedFace { face, first, second } in matching.matched {
     side = faces.side_of_cell(mesh, face, first)
     if side == :level or side != faces.side_of_cell(mesh, face, second) { continue }
-    names = [first, second].map(cell => pile.cell_name(stitched.cell_sources[cell]))
-    detail = "{names.join(" and ")} are on the same side of it"
-    found.push(Finding { kind: :folded_face, at: center_of(corners_of(mesh, face)), detail })
+    cells = [first, second].map(cell => stitched.cell_sources[cell])
+    found.push(Finding {
+      kind: :folded_face,
+      at: center_of(corners_of(mesh, face)),
+      detail: "{pile.cell_name(cells[0])} and {pile.cell_name(cells[1])} are on the same side of it",
+      seams: seams_between(pile, cells),
+    })
   }
 
   found
@@ -162,7 +195,8 @@ fn point_value_findings(pile: Pile, stitched: Stitched, tolerances: Tolerances) 
       pile.point_name(point) + role(is_owned[point], point == points[0])
     })
 
-    Finding { kind: :disagreeing_point, at: pile.mesh.points[points[0]], detail }
+    seams = seams_in_dispute(fields, points, tolerances, point => pile.point_origin(point).piece)
+    Finding { kind: :disagreeing_point, at: pile.mesh.points[points[0]], detail, seams }
   })
 }
 
@@ -173,7 +207,22 @@ fn cell_value_findings(pile: Pile, stitched: Stitched, tolerances: Tolerances) -
       pile.cell_name(cell) + role(not pile.is_borrowed_cell[cell], cell == cells[0])
     })
 
-    Finding { kind: :disagreeing_cell, at: cell_center(pile, cells[0]), detail }
+    seams = seams_in_dispute(fields, cells, tolerances, cell => pile.cell_origin(cell).piece)
+    Finding { kind: :disagreeing_cell, at: cell_center(pile, cells[0]), detail, seams }
+  })
+}
+
+// Where three pieces meet and one is off, the seam between the other two is sound.
+fn seams_in_dispute(
+  fields: [Field],
+  rows: [Size],
+  tolerances: Tolerances,
+  piece_of: fn(Size) -> Int,
+) -> List<PiecePair> {
+  held_by = rows.group_by(piece_of)
+  PiecePair.among(held_by.keys()).filter(pair => {
+    held = held_by[pair.first] + held_by[pair.second]
+    fields.any(field => values.field_disagrees(field, held, tolerances))
   })
 }
 

@@ -19,6 +19,8 @@ pub fn side_of(a: Point, b: Point, c: Point, point: Point) -> Side {
   if determinant > error { :in_front } else if determinant < -error { :behind } else { :level }
 }
 
+pub fn area(a: Point, b: Point, c: Point) -> F64 { (b - a).cross(c - a).length() / 2.0 }
+
 // This is negative if d is behind the other three.
 pub fn volume(a: Point, b: Point, c: Point, d: Point) -> F64 {
   (b - a).cross(c - a).dot(d - a) / 6.0

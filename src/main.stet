@@ -10,6 +10,7 @@ import ./grid_xml { GridXml, NotAGrid }
 import ./piece { BadPiece, ReadOptions }
 import ./pile { Pile }
 import ./report
+import ./seams
 import ./stitch
 import ./values { Tolerances }
 import ./vtu
@@ -102,11 +103,12 @@ fn run(options: Options) -> u8 {
   stitched = stitch.stitch(pile, options.distance)
   matching = faces.match_faces(stitched.mesh.cells)
   found = findings.inspect(pile, stitched, matching, options.checks())
+  all_seams = seams.survey(pile, stitched, matching, found)
   io.save_with(options.out.path(), add => vtu.write(stitched.mesh, add)) catch e {
     fail Failure.write_failed("{e.unquoted()}")
   }
 
-  io.write_stdout(report.text(pile, stitched, found)) catch e {
+  io.write_stdout(report.text(pile, stitched, all_seams, found)) catch e {
     fail Failure.write_failed("the mesh is saved, but the report is incomplete: {e.unquoted()}")
   }
 

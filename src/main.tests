@@ -25,7 +25,19 @@ fn refused(message: Str) -> CommandResult {
 
 test "two halves make the whole" with scenarios {
   with_tool(() => {
-    expect run_command("a.vtu b.vtu -o all.vtu").exit_code == 0
+    stdout = """
+      Stitched 2 pieces into 12 cells and 12 points.
+      No problems.
+
+      piece  cells kept  borrowed  repeated
+      a.vtu           6         6         0
+      b.vtu           6         6         0
+
+      seam          faces  area  points  gap closed  borrowed  problems
+      a.vtu  b.vtu      2     1       4           0        12  none
+
+      """
+    expect run_command("a.vtu b.vtu -o all.vtu") == CommandResult { stdout }
     mesh = mesh_in("all.vtu")
     expect mesh.points.size == 12
     expect mesh.cell_fields == block(2, 1, 1).mesh.cell_fields
@@ -46,6 +58,9 @@ test "a mesh with a problem is still saved, and exits with 1" with scenarios {
       piece  cells kept  borrowed  repeated
       c.vtu           1         0         0
       d.vtu           0         0         1
+
+      seam          faces  area  points  gap closed  borrowed  problems
+      c.vtu  d.vtu      0     0       4           0         0  1 repeated cell
 
       repeated cell at (0.25, 0.25, 0.25): d.vtu cell 0 is also owned as c.vtu cell 0, which is kept
 

@@ -23,6 +23,17 @@ pub fn PiecePair.of(a: Int, b: Int) -> PiecePair {
   PiecePair { first: min(a, b), second: max(a, b) }
 }
 
+// Every two different pieces among these, which may have repeats.
+pub fn PiecePair.among(pieces: [Int]) -> List<PiecePair> {
+  var different = pieces.sorted(), pairs = List<PiecePair>()
+  different.dedup()
+  for at, first in different {
+    for second in different[at + 1..] { pairs.push(PiecePair { first, second }) }
+  }
+
+  pairs
+}
+
 pub fn Pile.new() -> Pile { Pile {} }
 
 pub fn Pile.add(edit self, name: Str, take piece: Piece) {

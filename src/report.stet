@@ -1,11 +1,12 @@
-// The report: a summary, the pieces, and then every problem, however many there are.
+// The report: a summary, the pieces, the seams, and then every problem, however many there are.
 import printf
 import unicode
-import ./findings { Finding, Kind, place }
+import ./findings { Finding, Kind, measure, place }
 import ./pile { Pile }
+import ./seams { Seam }
 import ./stitch { Stitched }
 
-pub fn text(pile: Pile, stitched: Stitched, found: [Finding]) -> Text {
+pub fn text(pile: Pile, stitched: Stitched, all_seams: [Seam], found: [Finding]) -> Text {
   cells = stitched.mesh.cells.size.with_noun("cell")
   points = stitched.mesh.points.size.with_noun("point")
   var report = "Stitched {pile.names.size.with_noun("piece")} into {cells} and {points}.\n"
@@ -17,6 +18,7 @@ pub fn text(pile: Pile, stitched: Stitched, found: [Finding]) -> Text {
     }
   )
   report.add("\n{piece_table(pile, stitched)}")
+  if not all_seams.is_empty() { report.add("\n{seam_table(pile, all_seams)}") }
 
   if not found.is_empty() { report.add("\n") }
   for finding in found {
@@ -62,4 +64,24 @@ fn piece_table(pile: Pile, stitched: Stitched) -> Text {
   }
 
   unicode.format_table(rows, [:left, :right, :right, :right])
+}
+
+fn seam_table(pile: Pile, all_seams: [Seam]) -> Text {
+  var rows: List<List<Text>> = [
+    ["seam", "", "faces", "area", "points", "gap closed", "borrowed", "problems"],
+  ]
+  for seam in all_seams {
+    rows.push([
+      pile.names[seam.pieces.first],
+      pile.names[seam.pieces.second],
+      seam.faces.with_commas(),
+      measure(seam.area),
+      seam.points.with_commas(),
+      measure(seam.gap_closed),
+      seam.borrowed_cells.with_commas(),
+      if seam.problems.is_empty() { "none" } else { tally(seam.problems) },
+    ])
+  }
+
+  unicode.format_table(rows, [:left, :left, :right, :right, :right, :right, :right, :left])
 }
