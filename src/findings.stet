@@ -11,6 +11,7 @@ import ./stitch { Stitched }
 import ./values { Tolerances }
 import ./vtu
 
+// A kind's position here is also its bit in the saved mesh's marks, so add new ones at the end.
 pub table Kind      | label: Str {
   crack             | "crack"
   hole              | "hole"
@@ -31,6 +32,8 @@ pub data Finding {
   at: Point,
   detail: Text,
   seams: List<PiecePair> = [],  // The seams that it counts against.
+  cells: List<Size> = [],       // The cells and points to mark, as positions in the pile.
+  points: List<Size> = [],
 }
 
 pub data Checks { tolerances: Tolerances, crack_width: F64? = none }
@@ -56,12 +59,14 @@ pub fn inspect(pile: Pile, stitched: Stitched, matching: Faces, checks: Checks) 
 fn crack_finding(pile: Pile, stitched: Stitched, open: [OpenFace], crack: Crack) -> Finding {
   (near, far) = (open[crack.widest.near], open[crack.widest.far])
   names = [near, far].map(side => pile.cell_name(stitched.cell_sources[side.cell]))
+  wall = crack.faces.map(position => open[position])
   Finding {
     kind: :crack,
     at: center_of(corners_of(stitched.mesh, near.face)),
     detail: "{names.join(" and ")} are {measure(crack.widest.gap)} apart, and it has "
-      + extent(stitched.mesh, crack.faces.map(position => open[position])),
+      + extent(stitched.mesh, wall),
     seams: [crack.pieces],
+    cells: wall.map(side => stitched.cell_sources[side.cell]),
   }
 }
 
@@ -84,6 +89,7 @@ fn hole_findings(
       detail: "it has a volume of {measure(shell.volume.abs())} beside {neighbor}, and "
         + extent(stitched.mesh, wall),
       seams: seams_across(pile, stitched, wall),
+      cells: wall.map(side => stitched.cell_sources[side.cell]),
     }
   })
 }
@@ -107,14 +113,16 @@ fn seams_between(pile: Pile, cells: [Size]) -> List<PiecePair> {
 
 // Every part but the largest is detached.
 fn part_findings(pile: Pile, stitched: Stitched, part_of: [Size]) -> List<Finding> {
-  var sizes = Map<Size, Int>()
-  for part in part_of { sizes.increment(part) }
-  by_size = sizes.entry_list().sorted_by(entry => -entry.value)
-  by_size.last_items(max(by_size.size - 1, 0)).map(entry => {
-    source = stitched.cell_sources[entry.key]
-    detail = "{pile.cell_name(source)} is in a part of {entry.value.with_noun("cell")}"
+  var parts = Map<Size, List<Size>>()
+  for cell, part in part_of {
+    parts.get_or_insert(part, []).push(stitched.cell_sources[cell])
+  }
+
+  by_size = parts.values().sorted_by(cells => -cells.size)
+  by_size.last_items(max(by_size.size - 1, 0)).map(cells => {
+    detail = "{pile.cell_name(cells[0])} is in a part of {cells.size.with_noun("cell")}"
       + " that shares no face with the rest"
-    Finding { kind: :detached_part, at: cell_center(pile, source), detail }
+    Finding { kind: :detached_part, at: cell_center(pile, cells[0]), detail, cells }
   })
 }
 
@@ -130,11 +138,18 @@ fn ownership_findings(pile: Pile, stitched: Stitched) -> List<Finding> {
     // An original is only borrowed if every copy is.
     if pile.is_borrowed_cell[cell] and original == cell {
       detail = "{pile.cell_name(cell)} is borrowed, but no piece owns it"
-      found.push(Finding { kind: :missing_cell, at: cell_center(pile, cell), detail })
+      points = pile.mesh.cells[cell].map(corner => stitched.point_originals[corner])
+      found.push(Finding { kind: :missing_cell, at: cell_center(pile, cell), detail, points })
     } else if not pile.is_borrowed_cell[cell] and original != cell {
       detail = "{pile.cell_name(cell)} is also owned as {pile.cell_name(original)}, which is kept"
       seams = seams_between(pile, [cell, original])
-      found.push(Finding { kind: :repeated_cell, at: cell_center(pile, cell), detail, seams })
+      found.push(Finding {
+        kind: :repeated_cell,
+        at: cell_center(pile, cell),
+        detail,
+        seams,
+        cells: [original],
+      })
     }
   }
 
@@ -152,7 +167,7 @@ fn shape_findings(pile: Pile, stitched: Stitched) -> List<Finding> {
     }
 
     detail = "{pile.cell_name(source)} {problem}"
-    found.push(Finding { kind, at: cell_center(pile, source), detail })
+    found.push(Finding { kind, at: cell_center(pile, source), detail, cells: [source] })
   }
 
   found
@@ -168,6 +183,7 @@ fn face_findings(pile: Pile, stitched: Stitched, matching: Faces) -> List<Findin
       at: center_of(corners_of(mesh, face)),
       detail: "it's shared by {cells.size} cells: {cells.map(cell => pile.cell_name(cell)).join(", ")}",
       seams: seams_between(pile, cells),
+      cells,
     })
   }
 
@@ -181,6 +197,7 @@ fn face_findings(pile: Pile, stitched: Stitched, matching: Faces) -> List<Findin
       at: center_of(corners_of(mesh, face)),
       detail: "{pile.cell_name(cells[0])} and {pile.cell_name(cells[1])} are on the same side of it",
       seams: seams_between(pile, cells),
+      cells,
     })
   }
 
@@ -196,7 +213,7 @@ fn point_value_findings(pile: Pile, stitched: Stitched, tolerances: Tolerances) 
     })
 
     seams = seams_in_dispute(fields, points, tolerances, point => pile.point_origin(point).piece)
-    Finding { kind: :disagreeing_point, at: pile.mesh.points[points[0]], detail, seams }
+    Finding { kind: :disagreeing_point, at: pile.mesh.points[points[0]], detail, seams, points }
   })
 }
 
@@ -208,7 +225,7 @@ fn cell_value_findings(pile: Pile, stitched: Stitched, tolerances: Tolerances) -
     })
 
     seams = seams_in_dispute(fields, cells, tolerances, cell => pile.cell_origin(cell).piece)
-    Finding { kind: :disagreeing_cell, at: cell_center(pile, cells[0]), detail, seams }
+    Finding { kind: :disagreeing_cell, at: cell_center(pile, cells[0]), detail, seams, cells }
   })
 }
 

@@ -9,7 +9,7 @@ import ./mesh { Mesh, Point }
 // positive around cells.
 pub data Shell { faces: List<Size>, volume: F64 }
 
-// Gives each cell its part, which is named by the first cell that it's connected to through faces.
+// Gives each cell a number, which is the same for cells that are connected through their faces.
 pub fn parts(cell_count: Size, matching: Faces) -> List<Size> {
   var sets = UnionFind.new()
   for pair in matching.matched { _ = sets.union(pair.first, pair.second) }

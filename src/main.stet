@@ -7,6 +7,7 @@ import system
 import ./faces
 import ./findings { Checks }
 import ./grid_xml { GridXml, NotAGrid }
+import ./marks
 import ./piece { BadPiece, ReadOptions }
 import ./pile { Pile }
 import ./report
@@ -104,7 +105,8 @@ fn run(options: Options) -> u8 {
   matching = faces.match_faces(stitched.mesh.cells)
   found = findings.inspect(pile, stitched, matching, options.checks())
   all_seams = seams.survey(pile, stitched, matching, found)
-  io.save_with(options.out.path(), add => vtu.write(stitched.mesh, add)) catch e {
+  mesh = marks.marked_mesh(pile, stitched, found)
+  io.save_with(options.out.path(), add => vtu.write(mesh, add)) catch e {
     fail Failure.write_failed("{e.unquoted()}")
   }
 

@@ -88,6 +88,15 @@ test "the tolerance can be set for all fields, or for one" with scenarios {
   })
 }
 
+test "a stitched mesh can be a piece, and gets new marks" with scenarios {
+  with_tool(() => {
+    expect run_command("a.vtu -o half.vtu").stdout.contains("Problems: 6 missing cells.")
+    expect run_command("half.vtu b.vtu -o all.vtu").exit_code == 0
+    expect GridXml.parse(text_of("all.vtu"))[0].cell_data.map(array => array.name)
+      == ["pressure", "stitch_piece", "stitch_index", "stitch_problems"]
+  })
+}
+
 test "one file can hold several pieces" with scenarios {
   with_tool(() => {
     first = text_of("a.vtu").cut_text("</UnstructuredGrid>").0

@@ -16,6 +16,11 @@ pub fn sorted_corners(cell: Cell) -> Cell {
 // VTK's number for a linear tetrahedron.
 pub const tetrahedron_type = 10
 
+// The fields that this program adds to the mesh that it saves.
+pub const piece_mark = "stitch_piece"
+pub const index_mark = "stitch_index"
+pub const problems_mark = "stitch_problems"
+
 pub table NumberType | vtk_name: Str | is_integer: Bool {
   float32            | "Float32"     | false
   float64            | "Float64"     | false

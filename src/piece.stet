@@ -1,7 +1,9 @@
 // Turns the text of a Piece element into a mesh, and refuses one that doesn't add up.
 import arrays
 import ./grid_xml { RawArray, RawPiece }
-import ./mesh { Cell, Field, Mesh, NumberType, Point, tetrahedron_type }
+import ./mesh {
+  Cell, Field, Mesh, NumberType, Point, index_mark, piece_mark, problems_mark, tetrahedron_type,
+}
 
 // What one processor wrote. A borrowed cell or point is a copy of one that a neighbor owns.
 pub data Piece { mesh: Mesh, is_borrowed_cell: List<Bool>, is_borrowed_point: List<Bool> }
@@ -105,7 +107,8 @@ fn ghost_marks(section: [RawArray], count: Int) -> List<Bool> {
 
 fn ReadOptions.keeps(self, name: Str) -> Bool {
   is_ghost_mark = name == ghost_type or name == ghost_levels or @ghost_field == name
-  not is_ghost_mark and (@fields.is_empty() or @fields.has(name))
+  is_earlier_mark = name == piece_mark or name == index_mark or name == problems_mark
+  not is_ghost_mark and not is_earlier_mark and (@fields.is_empty() or @fields.has(name))
 }
 
 fn decode_fields(section: [RawArray], count: Int, options: ReadOptions) -> List<Field> {

@@ -1,0 +1,45 @@
+import ./findings { Checks, Kind }
+import ./piece { Piece }
+import ./samples { at, block, cut, lower, pile_of, tent, upper }
+import ./values { Tolerances }
+import ./faces
+
+fn marked(pieces: [Piece]) -> Mesh {
+  pile = pile_of(pieces)
+  stitched = stitch.stitch(pile, none)
+  checks = Checks { tolerances: Tolerances { usual: 1e-6 } }
+  marked_mesh(
+    pile,
+    stitched,
+    findings.inspect(pile, stitched, faces.match_faces(stitched.mesh.cells), checks),
+  )
+}
+
+// The pieces, the indexes and the problems.
+fn marks_in(fields: [Field]) -> Text { "{fields.last_items(3).map(field => field.components[0])}" }
+
+test "marks give each origin, and each problem's bit" {
+  var second = lower()
+  second.mesh.cells[0].swap(0, 1)
+  second.mesh.point_fields[0].components[0][2] = 9.0
+  mesh = marked([upper(), second])
+  expect marks_in(mesh.point_fields) == "[[0, 0, 0, 0, 1], [0, 1, 2, 3, 3], [0, 0, 1024, 0, 0]]"
+  expect marks_in(mesh.cell_fields) == "[[0, 1], [0, 0], [0, 256]]"
+}
+
+test "a cell can have several problems" {
+  mesh = marked([upper(), upper(), lower(), tent(at(0.0, 0.0, 2.0))])
+  expect marks_in(mesh.cell_fields) == "[[0, 2, 3], [0, 0, 0], [144, 16, 16]]"
+}
+
+test "a lost cell marks its neighbors and its corners" {
+  mesh = marked(cut(block(3, 3, 3), 1, true, cell => Int(cell == 80)))
+  expect mesh.cell_fields[3].components[0].filter(bits => bits != 0.0) == [2.0; 4]
+  expect mesh.point_fields[3].components[0].filter(bits => bits != 0.0) == [64.0; 4]
+}
+
+test "the bits are the ones in README.md" {
+  expect Kind.all.map(kind => kind.label).join(", ")
+    == "crack, hole, overlap, detached part, overshared face, "
+      + "folded face, missing cell, repeated cell, inverted cell, flat cell, disagreeing point, disagreeing cell"
+}
