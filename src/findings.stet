@@ -25,6 +25,12 @@ pub table Kind      | label: Str {
   flat_cell         | "flat cell"
   disagreeing_point | "disagreeing point"
   disagreeing_cell  | "disagreeing cell"
+  obstacle          | "obstacle"
+}
+
+// An obstacle is listed only so that the user can see that it's the one they meant.
+pub fn problems(found: [Finding]) -> List<Kind> {
+  found.map(finding => finding.kind).filter(kind => kind != :obstacle)
 }
 
 pub data Finding {
@@ -36,7 +42,7 @@ pub data Finding {
   points: List<Size> = [],
 }
 
-pub data Checks { tolerances: Tolerances, crack_width: F64? = none }
+pub data Checks { tolerances: Tolerances, crack_width: F64? = none, obstacles: Size = 0 }
 
 pub fn inspect(pile: Pile, stitched: Stitched, matching: Faces, checks: Checks) -> List<Finding> {
   open_pieces = matching.open.map(open => pile.cell_origin(stitched.cell_sources[open.cell]).piece)
@@ -45,7 +51,8 @@ pub fn inspect(pile: Pile, stitched: Stitched, matching: Faces, checks: Checks) 
   shells = holes.inner_shells(stitched.mesh, matching.open, part_of)
 
   var found = all_cracks.map(crack => crack_finding(pile, stitched, matching.open, crack))
-  found.append(hole_findings(pile, stitched, matching.open, shells, all_cracks))
+  enclosed = hole_findings(pile, stitched, matching.open, shells, all_cracks)
+  found.append(with_obstacles(enclosed, checks.obstacles))
   found.append(part_findings(pile, stitched, part_of))
   found.append(ownership_findings(pile, stitched))
   found.append(shape_findings(pile, stitched))
@@ -92,6 +99,17 @@ fn hole_findings(
       cells: wall.map(side => stitched.cell_sources[side.cell]),
     }
   })
+}
+
+// Holes come largest first, and the largest are taken to be the solid bodies in the flow.
+fn with_obstacles(take enclosed: List<Finding>, count: Size) -> List<Finding> {
+  for position, edit finding in enclosed {
+    if position < count and finding.kind == :hole {
+      finding = Finding { kind: :obstacle, at: finding.at, detail: finding.detail }
+    }
+  }
+
+  enclosed
 }
 
 // The pieces that meet on the wall of a hole.

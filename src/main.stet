@@ -28,6 +28,7 @@ data Options {
   field_tolerances: List<(Text, Amount)>,  // the same for one field
   // the widest gap that counts as a crack (default: 1/4 of the cells beside it)
   crack_width: Amount?,
+  obstacles: u32 = 0,  // how many of the largest holes are solid bodies in the flow
 }
 
 Options is cli.Cli {
@@ -46,7 +47,11 @@ type Amount = F64 where it >= 0.0, "can't be negative"
 
 fn Options.checks(self) -> Checks {
   by_field = Map.of(@field_tolerances, ((name, amount)) => (name, F64(amount)))
-  Checks { tolerances: Tolerances { usual: @tolerance, by_field }, crack_width: @crack_width }
+  Checks {
+    tolerances: Tolerances { usual: @tolerance, by_field },
+    crack_width: @crack_width,
+    obstacles: @obstacles,
+  }
 }
 
 // Each holds the message for the user.
@@ -114,7 +119,7 @@ fn run(options: Options) -> u8 {
     fail Failure.write_failed("the mesh is saved, but the report is incomplete: {e.unquoted()}")
   }
 
-  if found.is_empty() { 0 } else { 1 }
+  if findings.problems(found).is_empty() { 0 } else { 1 }
 }
 
 fn report_error(exit_code: u8, message: Str) -> u8 {

@@ -97,6 +97,21 @@ test "a stitched mesh can be a piece, and gets new marks" with scenarios {
   })
 }
 
+test "an obstacle is listed, but isn't a problem, and doesn't hide a smaller hole" with scenarios {
+  with_tool(() => {
+    around = cut(block(5, 3, 3), 1, false, cell => Int(cell / 6 == 23))
+    write_file("around.vtu", document(around[0]))
+    expect run_command("around.vtu -o all.vtu").stdout.contains("Problems: 1 hole.")
+    allowed = run_command("around.vtu -o all.vtu --obstacles 1")
+    expect allowed.exit_code == 0 and allowed.stdout.contains("\nobstacle at (3.5, 1.5, 1.5): ")
+
+    holed = cut(block(5, 3, 3), 1, false, cell => Int(cell / 6 == 23 or cell == 126))
+    write_file("holed.vtu", document(holed[0]))
+    flagged = run_command("holed.vtu -o all.vtu --obstacles 1")
+    expect flagged.exit_code == 1 and flagged.stdout.contains("\nhole at (1.75, 1.5, 1.25): ")
+  })
+}
+
 test "one file can hold several pieces" with scenarios {
   with_tool(() => {
     first = text_of("a.vtu").cut_text("</UnstructuredGrid>").0

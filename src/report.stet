@@ -10,13 +10,8 @@ pub fn text(pile: Pile, stitched: Stitched, all_seams: [Seam], found: [Finding])
   cells = stitched.mesh.cells.size.with_noun("cell")
   points = stitched.mesh.points.size.with_noun("point")
   var report = "Stitched {pile.names.size.with_noun("piece")} into {cells} and {points}.\n"
-  report.add(
-    if found.is_empty() {
-      "No problems.\n"
-    } else {
-      "Problems: {tally(found.map(finding => finding.kind))}.\n"
-    }
-  )
+  problems = findings.problems(found)
+  report.add(if problems.is_empty() { "No problems.\n" } else { "Problems: {tally(problems)}.\n" })
   report.add("\n{piece_table(pile, stitched)}")
   if not all_seams.is_empty() { report.add("\n{seam_table(pile, all_seams)}") }
 
