@@ -4,9 +4,22 @@
 // Items with equal keys are copies. Their original is the first that has the lowest rank.
 pub fn choose_originals<K: Key + Copy>(keys: [K], ranks: [u8]) -> List<Size> {
   require keys.size == ranks.size
+  claim result.size == keys.size
+  claim every i in 0..keys.size {
+    result[i] < keys.size and keys[result[i]] == keys[i] and ranks[result[i]] <= ranks[i]
+  }
+
+  claim every i in 0..keys.size {
+    every j in 0..keys.size {
+      if keys[i] == keys[j] { result[i] == result[j] }
+    }
+  }
 
   var best = Map<K, Size>()
   for position, key in keys {
+    invariant every k, at in best { at < position and keys[at] == k }
+    invariant every i in 0..position { best.get(keys[i]) is some(at) and ranks[at] <= ranks[i] }
+
     edit original = best.get_or_insert(key, position)
     if ranks[position] < ranks[original] { original = position }
   }

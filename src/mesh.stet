@@ -7,10 +7,17 @@ pub type Point = Vec3<F64>
 pub type Cell = [u32; 4]
 
 pub fn sorted_corners(cell: Cell) -> Cell {
+  claim result[0] <= result[1] <= result[2] <= result[3]
+  claim every corner: u32 { times_in(result, corner) == times_in(cell, corner) }
+
   (a, b) = (min(cell[0], cell[1]), max(cell[0], cell[1]))
   (c, d) = (min(cell[2], cell[3]), max(cell[2], cell[3]))
   (second, third) = (max(a, c), min(b, d))
   [min(a, c), min(second, third), max(second, third), max(b, d)]
+}
+
+pub spec fn times_in(cell: Cell, corner: u32) -> Int {
+  Int(cell[0] == corner) + Int(cell[1] == corner) + Int(cell[2] == corner) + Int(cell[3] == corner)
 }
 
 // VTK's number for a linear tetrahedron.
@@ -45,8 +52,22 @@ pub data Mesh {
   cell_fields: List<Field> = [],
 }
 
+// Whether each value in `part` is, bit for bit, the one that `whole` has at its row.
+pub spec fn is_selection(part: Field, whole: Field, rows: [Size]) -> Bool {
+  part.name == whole.name
+    and part.number_type == whole.number_type
+    and part.components.size == whole.components.size
+    and every k, values in part.components {
+      values.size == rows.size and every i, row in rows {
+        row < whole.components[k].size and identical(values[i], whole.components[k][row])
+      }
+    }
+}
+
 // The same field at just these points or cells.
 pub fn Field.select(self, rows: [Size]) -> Field {
+  claim is_selection(result, self, rows)
+
   components = @components.map(values => rows.map(row => values[row]))
   Field { name: @name, number_type: @number_type, components }
 }

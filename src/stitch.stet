@@ -1,7 +1,7 @@
 // Makes one mesh from the pile.
 import arrays
 import ./copies
-import ./mesh { Cell, Mesh, sorted_corners }
+import ./mesh { Cell, Field, Mesh, is_selection, sorted_corners }
 import ./pile { Pile }
 import ./unify
 
@@ -16,6 +16,42 @@ pub data Stitched {
 }
 
 pub fn stitch(pile: Pile, distance: F64?) -> Stitched {
+  spec cells_in = pile.mesh.cells
+  spec kept = result.cell_sources
+
+  // No borrowed cell appears, and every owned one appears exactly once.
+  claim result.mesh.cells.size == kept.size
+  claim every source in kept { not pile.is_borrowed_cell[source] }
+  claim every cell in 0..cells_in.size {
+    if not pile.is_borrowed_cell[cell] {
+      any source in kept {
+        is_same_cell(cells_in[source], cells_in[cell], result.point_originals)
+      }
+    }
+  }
+
+  claim every i in 0..kept.size {
+    every j in 0..i {
+      not is_same_cell(cells_in[kept[i]], cells_in[kept[j]], result.point_originals)
+    }
+  }
+
+  // A cell keeps its corners in their order, each at its original.
+  claim every i, cell in result.mesh.cells {
+    every k in 0..4 {
+      result.point_sources[cell[k]] == result.point_originals[cells_in[kept[i]][k]]
+    }
+  }
+
+  claim result.mesh.points.size == result.point_sources.size
+  claim every i, source in result.point_sources {
+    identical(result.mesh.points[i], pile.mesh.points[source])
+  }
+
+  // Every value is one that a piece held.
+  claim are_selections(result.mesh.cell_fields, pile.mesh.cell_fields, kept)
+  claim are_selections(result.mesh.point_fields, pile.mesh.point_fields, result.point_sources)
+
   point_originals = unify.unify_points(pile, distance)
   unified = pile.mesh.cells.map(cell => renumbered(cell, point_originals))
 
@@ -38,11 +74,35 @@ pub fn stitch(pile: Pile, distance: F64?) -> Stitched {
   Stitched { mesh, point_sources, cell_sources, point_originals, cell_originals }
 }
 
+// Whether two cells have the same corners once their points are unified, in any order.
+spec fn is_same_cell(a: Cell, b: Cell, originals: [Size]) -> Bool {
+  sorted_corners(renumbered(a, originals)) == sorted_corners(renumbered(b, originals))
+}
+
+spec fn are_selections(parts: [Field], wholes: [Field], rows: [Size]) -> Bool {
+  parts.size == wholes.size and every i, part in parts { is_selection(part, wholes[i], rows) }
+}
+
 fn renumbered(cell: Cell, numbers: [Size]) -> Cell {
+  claim every k in 0..4 { cell[k] < numbers.size and result[k] == numbers[cell[k]] }
+
   arrays.map(cell, corner => u32(numbers[corner]))
 }
 
 fn owned_originals(originals: [Size], is_borrowed: [Bool]) -> List<Size> {
+  require originals.size == is_borrowed.size
+  claim every cell in result {
+    cell < originals.size and originals[cell] == cell and not is_borrowed[cell]
+  }
+
+  claim every cell in 0..originals.size {
+    if originals[cell] == cell and not is_borrowed[cell] { result.has(cell) }
+  }
+
+  claim every i in 0..result.size {
+    every j in 0..i { result[j] < result[i] }
+  }
+
   var kept = List<Size>()
   for cell, original in originals {
     if original == cell and not is_borrowed[cell] { kept.push(cell) }
@@ -54,13 +114,28 @@ fn owned_originals(originals: [Size], is_borrowed: [Bool]) -> List<Size> {
 // Returns the points that the cells use, in order, and the cells with their corners numbered by
 // that list.
 fn compacted(cells: [Cell], point_count: Size) -> (List<Size>, List<Cell>) {
+  claim result.1.size == cells.size
+  claim every i, cell in result.1 {
+    every k in 0..4 { cell[k] < result.0.size and result.0[cell[k]] == cells[i][k] }
+  }
+
   var is_used = List.filled(point_count, false)
-  for cell in cells {
+  for done, cell in cells {
+    invariant is_used.size == point_count
+    invariant every i in 0..done {
+      every k in 0..4 { cells[i][k] < point_count and is_used[cells[i][k]] }
+    }
+
     for corner in cell { is_used[corner] = true }
   }
 
   var used = List<Size>(), numbers = List<Size>()
   for point in 0..point_count {
+    invariant numbers.size == point
+    invariant every p in 0..point {
+      if is_used[p] { numbers[p] < used.size and used[numbers[p]] == p }
+    }
+
     numbers.push(used.size)
     if is_used[point] { used.push(point) }
   }
