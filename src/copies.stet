@@ -31,6 +31,11 @@ expect choose_originals(["a", "b", "a", "a", "b"], [1, 1, 0, 0, 1]) == [2, 1, 2,
 
 // For each original that has other copies, all of its copies, starting with itself.
 pub fn groups(originals: [Size]) -> Map<Size, List<Size>> {
+  claim every position, original in originals {
+    position == original
+      or (result.get(original) is some(group) and group.has(position) and group.has(original))
+  }
+
   var found = Map<Size, List<Size>>()
   for position, original in originals {
     if position != original { found.get_or_insert(original, [original]).push(position) }

@@ -1,6 +1,6 @@
 // Matches the faces of a mesh's cells with each other.
 import ./geometry { Side, corners_of }
-import ./mesh { Cell, Mesh, sorted_corners }
+import ./mesh { Cell, Mesh, sorted_corners, times_in }
 
 // Three different points, in rising order.
 pub type Face = [u32; 3]
@@ -18,11 +18,36 @@ pub data Faces {
 // How many cells have a face, and the first two of them.
 type Sharing { count: u32, first: u32, second: u32 }
 
+pub spec fn has_face(cell: Cell, face: Face) -> Bool {
+  face[0] < face[1] < face[2] and every k in 0..3 { times_in(cell, face[k]) > 0 }
+}
+
+pub spec fn cells_with(cells: [Cell], face: Face) -> Int {
+  cells.count(cell => has_face(cell, face))
+}
+
 pub fn match_faces(cells: [Cell]) -> Faces {
+  // A face is listed as overshared exactly when more than two cells have it.
+  claim every face: Face { result.overshared.has(face) == (cells_with(cells, face) > 2) }
+
   var sharings = Map<Face, Sharing>(), overshared = Map<Face, List<u32>>()
   for position, corners in cells {
+    invariant every face: Face {
+      count_in(sharings, face) == cells_with(cells[..position], face)
+    }
+
+    invariant every face: Face { overshared.has(face) == (count_in(sharings, face) > 2) }
+
     cell = u32(position)
-    for face in faces_of(corners) {
+    own_faces = faces_of(corners)
+    for done, face in own_faces {
+      invariant every other: Face {
+        count_in(sharings, other)
+          == cells_with(cells[..position], other) + own_faces[..done].count_of(other)
+      }
+
+      invariant every other: Face { overshared.has(other) == (count_in(sharings, other) > 2) }
+
       edit sharing = sharings.get_or_insert(face, Sharing { count: 0, first: cell, second: cell })
       sharing.count += 1
       if sharing.count == 2 { sharing.second = cell }
@@ -41,8 +66,14 @@ pub fn match_faces(cells: [Cell]) -> Faces {
   Faces { open, matched, overshared }
 }
 
+spec fn count_in(sharings: Map<Face, Sharing>, face: Face) -> Int {
+  if sharings.get(face) is some(sharing) { sharing.count } else { 0 }
+}
+
 // A cell with a repeated corner has one face at most.
 fn faces_of(cell: Cell) -> List<Face> {
+  claim every face: Face { result.count_of(face) == Int(has_face(cell, face)) }
+
   [a, b, c, d] = sorted_corners(cell)
   if a < b < c < d { return [[a, b, c], [a, b, d], [a, c, d], [b, c, d]] }
   if a < b < d and (c == b or c == d) { return [[a, b, d]] }

@@ -2,7 +2,7 @@
 import printf
 import ./bounds { Bounds }
 import ./cracks { Crack }
-import ./faces { Faces, MatchedFace, OpenFace }
+import ./faces { Face, Faces, MatchedFace, OpenFace }
 import ./geometry { center_of, corners_of }
 import ./holes { Shell }
 import ./mesh { Field, Mesh, Point }
@@ -45,6 +45,8 @@ pub data Finding {
 pub data Checks { tolerances: Tolerances, crack_width: F64? = none, obstacles: Size = 0 }
 
 pub fn inspect(pile: Pile, stitched: Stitched, matching: Faces, checks: Checks) -> List<Finding> {
+  claim every face, _ in matching.overshared { reports_overshared(result, stitched.mesh, face) }
+
   open_pieces = matching.open.map(open => pile.cell_origin(stitched.cell_sources[open.cell]).piece)
   all_cracks = cracks.find(stitched.mesh, matching.open, open_pieces, checks.crack_width)
   part_of = holes.parts(stitched.mesh.cells.size, matching)
@@ -56,11 +58,18 @@ pub fn inspect(pile: Pile, stitched: Stitched, matching: Faces, checks: Checks) 
   found.append(part_findings(pile, stitched, part_of))
   found.append(ownership_findings(pile, stitched))
   found.append(shape_findings(pile, stitched))
-  found.append(face_findings(pile, stitched, matching))
+  found.append(overshared_findings(pile, stitched, matching))
+  found.append(folded_findings(pile, stitched, matching))
   found.append(point_value_findings(pile, stitched, checks.tolerances))
   found.append(cell_value_findings(pile, stitched, checks.tolerances))
   found.sort_by_int(finding => Int(finding.kind))
   found
+}
+
+spec fn reports_overshared(found: [Finding], mesh: Mesh, face: Face) -> Bool {
+  any finding in found {
+    finding.kind == :overshared_face and identical(finding.at, face_center(mesh, face))
+  }
 }
 
 fn crack_finding(pile: Pile, stitched: Stitched, open: [OpenFace], crack: Crack) -> Finding {
@@ -69,7 +78,7 @@ fn crack_finding(pile: Pile, stitched: Stitched, open: [OpenFace], crack: Crack)
   wall = crack.faces.map(position => open[position])
   Finding {
     kind: :crack,
-    at: center_of(corners_of(stitched.mesh, near.face)),
+    at: face_center(stitched.mesh, near.face),
     detail: "{names.join(" and ")} are {measure(crack.widest.gap)} apart, and it has "
       + extent(stitched.mesh, wall),
     seams: [crack.pieces],
@@ -92,7 +101,7 @@ fn hole_findings(
     neighbor = pile.cell_name(stitched.cell_sources[wall[0].cell])
     Finding {
       kind: if shell.volume > 0.0 { :overlap } else { :hole },
-      at: center_of(wall.map(side => center_of(corners_of(stitched.mesh, side.face)))),
+      at: center_of(wall.map(side => face_center(stitched.mesh, side.face))),
       detail: "it has a volume of {measure(shell.volume.abs())} beside {neighbor}, and "
         + extent(stitched.mesh, wall),
       seams: seams_across(pile, stitched, wall),
@@ -191,28 +200,36 @@ fn shape_findings(pile: Pile, stitched: Stitched) -> List<Finding> {
   found
 }
 
-fn face_findings(pile: Pile, stitched: Stitched, matching: Faces) -> List<Finding> {
+fn overshared_findings(pile: Pile, stitched: Stitched, matching: Faces) -> List<Finding> {
+  claim every face, _ in matching.overshared { reports_overshared(result, stitched.mesh, face) }
+
   mesh = stitched.mesh
   var found = List<Finding>()
   for face, sharers in matching.overshared {
     cells = sharers.map(cell => stitched.cell_sources[cell])
     found.push(Finding {
       kind: :overshared_face,
-      at: center_of(corners_of(mesh, face)),
+      at: face_center(mesh, face),
       detail: "it's shared by {cells.size} cells: {cells.map(cell => pile.cell_name(cell)).join(", ")}",
       seams: seams_between(pile, cells),
       cells,
     })
   }
 
-  // This finds a tangle even if the solver has reordered the corners to make each volume positive.
+  found
+}
+
+// This finds a tangle even if the solver has reordered the corners to make each volume positive.
+fn folded_findings(pile: Pile, stitched: Stitched, matching: Faces) -> List<Finding> {
+  mesh = stitched.mesh
+  var found = List<Finding>()
   for MatchedFace { face, first, second } in matching.matched {
     side = faces.side_of_cell(mesh, face, first)
     if side == :level or side != faces.side_of_cell(mesh, face, second) { continue }
     cells = [first, second].map(cell => stitched.cell_sources[cell])
     found.push(Finding {
       kind: :folded_face,
-      at: center_of(corners_of(mesh, face)),
+      at: face_center(mesh, face),
       detail: "{pile.cell_name(cells[0])} and {pile.cell_name(cells[1])} are on the same side of it",
       seams: seams_between(pile, cells),
       cells,
@@ -283,6 +300,8 @@ fn describe_values(
 
   parts.join("; ")
 }
+
+fn face_center(mesh: Mesh, face: Face) -> Point { center_of(corners_of(mesh, face)) }
 
 fn cell_center(pile: Pile, cell: Int) -> Point {
   center_of(corners_of(pile.mesh, pile.mesh.cells[cell]))

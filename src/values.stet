@@ -24,6 +24,13 @@ pub fn field_disagrees(field: Field, rows: [Size], tolerances: Tolerances) -> Bo
 
 // Whether any two are beyond the tolerance of each other. NaN agrees only with NaN.
 fn disagree(values: [F64], tolerance: F64) -> Bool {
+  require tolerance >= 0.0
+
+  // A proof would need to know that rounding keeps differences in order, for floats of any size.
+  tested claim result == any a in values {
+    any b in values { a.is_nan() != b.is_nan() or a - b > tolerance }
+  }
+
   first = values.first() else return false
   var low = first, high = first
   for value in values {
