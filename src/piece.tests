@@ -84,3 +84,13 @@ test "a piece that doesn't add up is refused" {
   expect refusal("offsets", "ends") == "it has no array named offsets"
   expect refusal("vtkGhostType", "U") == "it has two arrays named U"
 }
+
+test "a damaged piece is read or refused, and never panics" (position: u16, new_byte: u8?) {
+  var document = copy two_cells.bytes
+  index = Int(position) % document.size
+  if new_byte is some(byte) { document[index] = byte } else { _ = document.remove(index) }
+  raw_pieces = GridXml.parse(document) catch _ { return }
+  mesh = decode(raw_pieces[0], ReadOptions {}).mesh catch _ { return }
+  expect mesh.cells.size == 2 and mesh.points.size == 5
+  expect mesh.cells.all(cell => cell.all(corner => corner < 5))
+}
