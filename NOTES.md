@@ -2,7 +2,7 @@
 
 ## Open questions about the spec
 - **Which XML?** The spec names no format. We read VTK's XML unstructured grids (.vtu) with ASCII arrays and linear tetrahedra, and write the same.
-- **What if two pieces both own a cell?** "Exactly once" and "its original values" can't both hold if their values differ. The copy from the piece that's named first is written, and the report gives the cell, and both values if they disagree.
+- **What if two pieces both own a cell?** "Exactly once" and "its original values" can't both hold if their values differ. The copy from the piece that's named first is written, and the report gives the cell, and both values if they disagree. Cells with the same corners in one piece are different cells, and so are cells that have a repeated corner, so those are all written, and reported as bad faces or flat cells.
 - **Is an enclosed space a hole or an obstacle?** A sphere in the flow and a lost block of cells look the same. Each is reported as a hole, unless the user says how many obstacles there are.
 - **Are a piece's own coincident points one point?** We unify them like any others, which closes a wall of no thickness. If the values on its two sides differ, they're flagged.
 - **Do borrowed copies have to agree too?** We compare them, so a solver that doesn't refresh its border before it saves gets flagged. Their values are never written.

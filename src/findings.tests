@@ -123,3 +123,9 @@ test "a stray point is a crack, or a hole or an overlap if it's too far for that
   // Here the cells that were stretched are tall enough for part of it to count as a crack.
   expect inspected(halves_with_stray_point(-0.9)).map(found => found.kind) == [:crack, :overlap]
 }
+
+test "a cell that one piece lists twice is kept twice, and overshares its neighbor's face" {
+  twice = samples.piece_of(upper().mesh.points, [[0, 1, 2, 3], [0, 1, 2, 3]])
+  expect inspected([twice, lower()]).map(found => found.kind)
+    == [:overshared_face, :folded_face, :folded_face, :folded_face]
+}

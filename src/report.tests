@@ -26,12 +26,13 @@ test "the report on any jumble of cells matches a simple model" (seed: u32) {
   scale = [1e-300, 1e-20, 1.0, 1e47][rng.below(4)]
   places = List.filled_by(7, i => at(F64(i), F64(i * i % 5), F64(i * i * i % 4)) * scale)
 
-  var pieces = List<Piece>(), owned = Set<List<Int>>(), held = List.filled(7, Set<Int>())
+  var pieces = List<Piece>(), owned = List<List<Int>>(), held = List.filled(7, Set<Int>())
   for _ in 0..1 + rng.below(20) {
     corners = List.filled_by(4, _ => rng.below(7))
     var piece = piece_of(corners.map(corner => places[corner]), [[0, 1, 2, 3]])
     piece.is_borrowed_cell[0] = rng.below(4) == 0
-    if not piece.is_borrowed_cell[0] { owned.add(corners.sorted()) }
+    is_repeat = Set.of(corners).size == 4 and owned.has(corners.sorted())
+    if not piece.is_borrowed_cell[0] and not is_repeat { owned.push(corners.sorted()) }
     for k, corner in corners {
       value = Int(rng.below(8) == 0)
       piece.mesh.point_fields[0].components[1][k] = F64(value)

@@ -19,20 +19,21 @@ pub fn stitch(pile: Pile, distance: F64?) -> Stitched {
   spec cells_in = pile.mesh.cells
   spec kept = result.cell_sources
 
-  // No borrowed cell appears, and every owned one appears exactly once.
+  // No borrowed cell appears, and every owned one appears exactly once: as itself, or as another
+  // piece's copy of it.
   claim result.mesh.cells.size == kept.size
   claim every source in kept { not pile.is_borrowed_cell[source] }
   claim every cell in 0..cells_in.size {
     if not pile.is_borrowed_cell[cell] {
       any source in kept {
-        is_same_cell(cells_in[source], cells_in[cell], result.point_originals)
+        source == cell or are_one_cell(pile, result.point_originals, source, cell)
       }
     }
   }
 
   claim every i in 0..kept.size {
     every j in 0..i {
-      not is_same_cell(cells_in[kept[i]], cells_in[kept[j]], result.point_originals)
+      kept[j] < kept[i] and not are_one_cell(pile, result.point_originals, kept[i], kept[j])
     }
   }
 
@@ -55,11 +56,7 @@ pub fn stitch(pile: Pile, distance: F64?) -> Stitched {
   point_originals = unify.unify_points(pile, distance)
   unified = pile.mesh.cells.map(cell => renumbered(cell, point_originals))
 
-  // Cells with the same corners, in any order, are copies. An owned one outranks a borrowed one.
-  cell_originals = copies.choose_originals(
-    unified.map(cell => sorted_corners(cell)),
-    pile.is_borrowed_cell.map(is_borrowed => if is_borrowed { u8(1) } else { u8(0) }),
-  )
+  cell_originals = match_cells(pile, unified.map(cell => sorted_corners(cell)))
   cell_sources = owned_originals(cell_originals, pile.is_borrowed_cell)
   (point_sources, cells) =
     compacted(cell_sources.map(source => unified[source]), pile.mesh.points.size)
@@ -74,9 +71,13 @@ pub fn stitch(pile: Pile, distance: F64?) -> Stitched {
   Stitched { mesh, point_sources, cell_sources, point_originals, cell_originals }
 }
 
-// Whether two cells have the same corners once their points are unified, in any order.
-spec fn is_same_cell(a: Cell, b: Cell, originals: [Size]) -> Bool {
-  sorted_corners(renumbered(a, originals)) == sorted_corners(renumbered(b, originals))
+// Whether two pieces each have this cell, which has the same four different corners in both once
+// their points are unified.
+spec fn are_one_cell(pile: Pile, originals: [Size], a: Size, b: Size) -> Bool {
+  corners = sorted_corners(renumbered(pile.mesh.cells[a], originals))
+  pile.cell_origin(a).piece != pile.cell_origin(b).piece
+    and corners == sorted_corners(renumbered(pile.mesh.cells[b], originals))
+    and corners[0] < corners[1] < corners[2] < corners[3]
 }
 
 spec fn are_selections(parts: [Field], wholes: [Field], rows: [Size]) -> Bool {
@@ -87,6 +88,20 @@ fn renumbered(cell: Cell, numbers: [Size]) -> Cell {
   claim every k in 0..4 { cell[k] < numbers.size and result[k] == numbers[cell[k]] }
 
   arrays.map(cell, corner => u32(numbers[corner]))
+}
+
+// Returns each cell's original, given its sorted corners. An owned cell outranks a borrowed one.
+fn match_cells(pile: Pile, corners: [Cell]) -> List<Size> {
+  ranks = pile.is_borrowed_cell.map(is_borrowed => if is_borrowed { u8(1) } else { u8(0) })
+  chosen = copies.choose_originals(corners, ranks)
+  List.filled_by(corners.size, cell => {
+    // Coordinates that were saved with too few digits can give different cells the same corners.
+    // So a piece's own cells are never copies of each other, and nor are owned ones that collapsed.
+    [a, b, c, d] = corners[cell]
+    is_copy = pile.is_borrowed_cell[cell]
+      or (a < b < c < d and pile.cell_origin(cell).piece != pile.cell_origin(chosen[cell]).piece)
+    if is_copy { chosen[cell] } else { cell }
+  })
 }
 
 fn owned_originals(originals: [Size], is_borrowed: [Bool]) -> List<Size> {

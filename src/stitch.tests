@@ -45,3 +45,12 @@ test "a cell that's owned twice is kept once, whatever the order of its corners"
   again.mesh.cell_fields[0] = scalar("pressure", [7.0])
   expect stitch(pile_of([upper(), again]), none).mesh == upper().mesh
 }
+
+test "cells that rounding has squashed together all keep their values" {
+  var pieces = cut(block(2, 1, 2), 2, true, cell => cell / 12)
+  for edit piece in pieces {
+    for edit point in piece.mesh.points { point.z = 0.0 }
+  }
+
+  expect stitch(pile_of(pieces), none).mesh.cell_fields == block(2, 1, 2).mesh.cell_fields
+}
