@@ -136,7 +136,6 @@ fn compacted(cells: [Cell], point_count: Size) -> (List<Size>, List<Cell>) {
 
   var is_used = List.filled(point_count, false)
   for done, cell in cells {
-    invariant is_used.size == point_count
     invariant every i in 0..done {
       every k in 0..4 { cells[i][k] < point_count and is_used[cells[i][k]] }
     }
