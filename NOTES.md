@@ -14,3 +14,16 @@
 4. Unifying points never moves one further than allowed, and never collapses a cell.
 5. A mesh that was cut cleanly comes back whole, with nothing reported.
 6. A damaged piece is refused by name, with nothing written, and no input is ever overwritten.
+
+## Other rules
+- Of a point's copies, the one that's kept is the first that's a corner of an owned cell and isn't marked as a duplicate. Failing that, it's the first that's a corner of an owned cell.
+- Points that no kept cell uses are dropped. Those that no cell at all uses aren't compared either.
+- Cells are written in the order that their pieces were named. Coordinates are written as Float64, and so is a field whose type differs between pieces.
+- Only the lowest bit of `vtkGhostType` means borrowed. A piece with no ghost field owns all its cells. Ghost fields, `FieldData` and an earlier run's `stitch_` marks aren't copied.
+- Every piece that has cells must have the same fields, among those that are kept. At least one piece must own a cell.
+- A file may hold several pieces, which are named FILE#0, FILE#1 and so on. A .pvtu index, binary data and any other shape of cell are refused.
+- A field may hold NaN and infinity, which agree only with themselves.
+- What can't be held or measured exactly is refused: an integer beyond 2^53, a coordinate that's beyond 1e50 or isn't a number, and more than 2^32 - 1 points in all.
+- Two pieces have a seam if they share a point, a borrowed cell or a problem, even with no face in common.
+- A crack's faces have to be within about 45 degrees of facing each other. Its width is measured from the middle of a face. Pieces that run into each other are a crack too, down to a quarter of the cells beside them, whatever `--crack-width` is.
+- A hole that's walled entirely by cracks is reported only as those cracks.
