@@ -1,5 +1,4 @@
 // Measures triangles and tetrahedra.
-import arrays
 import ./mesh { Mesh, Point }
 
 // Which side of a triangle a point is on. From in front, the triangle's corners go
@@ -28,7 +27,9 @@ pub fn volume(a: Point, b: Point, c: Point, d: Point) -> F64 {
 
 // Where the corners of a cell or a face are.
 pub fn corners_of<n>(mesh: Mesh, corners: [u32; n]) -> [Point; n] {
-  arrays.map(corners, corner => mesh.points[corner])
+  var points = [Point.zero(); n]
+  for k, corner in corners { points[k] = mesh.points[corner] }
+  points
 }
 
 pub fn center_of(points: [Point]) -> Point {

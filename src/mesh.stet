@@ -6,6 +6,10 @@ pub type Point = Vec3<F64>
 // Four positions in a mesh's points. Seen from the fourth, the first three go counterclockwise.
 pub type Cell = [u32; 4]
 
+pub fn cell_of(corner: fn(Int) -> Int) -> Cell {
+  [u32(corner(0)), u32(corner(1)), u32(corner(2)), u32(corner(3))]
+}
+
 pub fn sorted_corners(cell: Cell) -> Cell {
   claim result[0] <= result[1] <= result[2] <= result[3]
   claim every corner: u32 { times_in(result, corner) == times_in(cell, corner) }

@@ -1,8 +1,8 @@
 // Turns the text of a Piece element into a mesh, and refuses one that doesn't add up.
-import arrays
 import ./grid_xml { RawArray, RawPiece }
 import ./mesh {
-  Cell, Field, Mesh, NumberType, Point, index_mark, piece_mark, problems_mark, tetrahedron_type,
+  Cell, Field, Mesh, NumberType, Point, cell_of, index_mark, piece_mark, problems_mark,
+  tetrahedron_type,
 }
 
 // What one processor wrote. A borrowed cell or point is a copy of one that a neighbor owns.
@@ -81,7 +81,7 @@ fn decode_cells(section: [RawArray], cell_count: Int, point_count: Int) -> List<
     }
   }
 
-  List.filled_by(cell_count, cell => arrays.map([0, 1, 2, 3], k => u32(corners[4 * cell + k])))
+  List.filled_by(cell_count, cell => cell_of(k => corners[4 * cell + k]))
 }
 
 fn decode_points(section: [RawArray], count: Int) -> List<Point> {

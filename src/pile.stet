@@ -1,7 +1,6 @@
 // All the pieces laid end to end, before anything is unified or dropped. The rest of the program
 // names a piece's point or cell by its position here.
-import arrays
-import ./mesh { Field, Mesh }
+import ./mesh { Field, Mesh, cell_of }
 import ./piece { BadPiece, Piece }
 
 pub type Pile {
@@ -51,9 +50,7 @@ pub fn Pile.add(edit self, name: Str, take piece: Piece) {
     append_values(edit @mesh.point_fields, piece.mesh.point_fields)
     append_values(edit @mesh.cell_fields, piece.mesh.cell_fields)
     @mesh.points.extend(piece.mesh.points)
-    for cell in piece.mesh.cells {
-      @mesh.cells.push(arrays.map(cell, corner => u32(first_point + corner)))
-    }
+    for cell in piece.mesh.cells { @mesh.cells.push(cell_of(k => first_point + cell[k])) }
   }
 
   @names.push(name)

@@ -1,7 +1,6 @@
 // Makes one mesh from the pile.
-import arrays
 import ./copies
-import ./mesh { Cell, Field, Mesh, is_selection, sorted_corners }
+import ./mesh { Cell, Field, Mesh, cell_of, is_selection, sorted_corners }
 import ./pile { Pile }
 import ./unify
 
@@ -87,7 +86,7 @@ spec fn are_selections(parts: [Field], wholes: [Field], rows: [Size]) -> Bool {
 fn renumbered(cell: Cell, numbers: [Size]) -> Cell {
   claim every k in 0..4 { cell[k] < numbers.size and result[k] == numbers[cell[k]] }
 
-  arrays.map(cell, corner => u32(numbers[corner]))
+  cell_of(k => numbers[cell[k]])
 }
 
 // Returns each cell's original, given its sorted corners. An owned cell outranks a borrowed one.
