@@ -22,6 +22,7 @@
 - Only the lowest bit of `vtkGhostType` means borrowed. A piece with no ghost field owns all its cells. Ghost fields, `FieldData` and an earlier run's `stitch_` marks aren't copied.
 - Every piece that has cells must have the same fields, among those that are kept. At least one piece must own a cell.
 - A file may hold several pieces, which are named FILE#0, FILE#1 and so on. A .pvtu index, binary data and any other shape of cell are refused.
+- An array has to be what it declares: each number fits its type, points have three components, and the cells' arrays and ghost marks have one. Those arrays may leave their type or their number of components unsaid, but can't be there twice.
 - A field may hold NaN and infinity, which agree only with themselves.
 - What can't be held or measured exactly is refused: an integer beyond 2^53, a coordinate that's beyond 1e50 or isn't a number, and more than 2^32 - 1 points in all.
 - Two pieces have a seam if they share a point, a borrowed cell or a problem, even with no face in common.

@@ -32,17 +32,24 @@ pub const piece_mark = "stitch_piece"
 pub const index_mark = "stitch_index"
 pub const problems_mark = "stitch_problems"
 
-pub table NumberType | vtk_name: Str | is_integer: Bool {
-  float32            | "Float32"     | false
-  float64            | "Float64"     | false
-  int8               | "Int8"        | true
-  int16              | "Int16"       | true
-  int32              | "Int32"       | true
-  int64              | "Int64"       | true
-  uint8              | "UInt8"       | true
-  uint16             | "UInt16"      | true
-  uint32             | "UInt32"      | true
-  uint64             | "UInt64"      | true
+// A Float32 is saved in decimal, so this is the most that rounds to one and not to infinity.
+const max_float32 = 3.4028235677973362e38
+
+pub table NumberType | vtk_name: Str | is_integer: Bool | lowest: F64          | highest: F64 {
+  float32            | "Float32"     | false            | -max_float32         | max_float32
+  float64            | "Float64"     | false            | F64.min_value()      | F64.max_value()
+  int8               | "Int8"        | true             | -128.0               | 127.0
+  int16              | "Int16"       | true             | -32_768.0            | 32_767.0
+  int32              | "Int32"       | true             | -2_147_483_648.0     | 2_147_483_647.0
+  int64              | "Int64"       | true             | F64(Int.min_value()) | F64(Int.max_value())
+  uint8              | "UInt8"       | true             | 0.0                  | 255.0
+  uint16             | "UInt16"      | true             | 0.0                  | 65_535.0
+  uint32             | "UInt32"      | true             | 0.0                  | 4_294_967_295.0
+  uint64             | "UInt64"      | true             | 0.0                  | F64(u64.max_value())
+}
+
+pub fn NumberType.has_room_for(self, value: F64) -> Bool {
+  if value.is_finite() { @lowest <= value <= @highest } else { not @is_integer }
 }
 
 // A quantity such as pressure, which has one component, or velocity, which has three. Each

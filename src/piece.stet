@@ -38,7 +38,7 @@ pub fn decode(raw: RawPiece, options: ReadOptions) -> Piece {
   point_fields = decode_fields(raw.point_data, point_count, options)
   cell_fields = decode_fields(raw.cell_data, cell_count, options)
   is_borrowed_cell = if options.ghost_field is some(name) {
-    integers(array_named(raw.cell_data, name), cell_count).map(mark => mark != 0)
+    integers_named(raw.cell_data, name, cell_count).map(mark => mark != 0)
   } else {
     ghost_marks(raw.cell_data, cell_count)
   }
@@ -57,24 +57,60 @@ fn count_in(attribute: Str, text: Str) -> Int {
 }
 
 fn array_named(section: [RawArray], name: Str) -> read RawArray {
+  if section.count(array => array.name == name) > 1 {
+    fail BadPiece { reason: "it has two arrays named {name}" }
+  }
+
   section.first_where(array => array.name == name)
     else fail BadPiece { reason: "it has no array named {name}" }
 }
 
+fn integers_named(section: [RawArray], name: Str, count: Int) -> List<Int> {
+  array = array_named(section, name)
+  check_width(array, 1)
+  number_type = layout_type(array)
+  whole = integers(array, count)
+  if whole.first_where(n => not number_type.has_room_for(F64(n))) is some(n) {
+    fail misfit(array, "{n}")
+  }
+
+  whole
+}
+
+// The arrays that lay the mesh out are never copied, so they may leave their type unsaid.
+fn layout_type(array: RawArray) -> NumberType {
+  if array.number_type.is_empty() { return :float64 }
+  declared_type(array) else fail problem(array, "isn't numeric")
+}
+
+fn declared_type(array: RawArray) -> NumberType? {
+  NumberType.all.first_where(known => known.vtk_name == array.number_type)
+}
+
+fn declared_width(array: RawArray) -> Int? {
+  if array.components.is_empty() { none } else { count_in("NumberOfComponents", array.components) }
+}
+
+fn check_width(array: RawArray, width: Int) {
+  if declared_width(array) is some(declared) and declared != width {
+    fail problem(array, "should have {width.with_noun("component")}, but declares {declared}")
+  }
+}
+
 fn decode_cells(section: [RawArray], cell_count: Int, point_count: Int) -> List<Cell> {
-  for index, kind in integers(array_named(section, "types"), cell_count) {
+  for index, kind in integers_named(section, "types", cell_count) {
     if kind != tetrahedron_type {
       fail BadPiece { reason: "cell {index} isn't a four-cornered solid: its VTK type is {kind}" }
     }
   }
 
-  for index, end in integers(array_named(section, "offsets"), cell_count) {
+  for index, end in integers_named(section, "offsets", cell_count) {
     if end != 4 * (index + 1) {
       fail BadPiece { reason: "the offsets don't give cell {index} four corners" }
     }
   }
 
-  corners = integers(array_named(section, "connectivity"), 4 * cell_count)
+  corners = integers_named(section, "connectivity", 4 * cell_count)
   for at, corner in corners {
     if not (0 <= corner < point_count) {
       fail BadPiece { reason: "cell {at / 4} uses point {corner}, which doesn't exist" }
@@ -86,20 +122,28 @@ fn decode_cells(section: [RawArray], cell_count: Int, point_count: Int) -> List<
 
 fn decode_points(section: [RawArray], count: Int) -> List<Point> {
   [array] = section else fail BadPiece { reason: "Points has to hold one array" }
-  xyz = numbers(array, 3 * count, word => word.to_float())
+  check_width(array, 3)
+  number_type = layout_type(array)
+  xyz = if number_type.is_integer {
+    exact_integers(array, 3 * count)
+  } else {
+    numbers(array, 3 * count, word => word.to_float())
+  }
+
   if xyz.find_where(x => x.abs() > max_coordinate) is some(at) {
     fail BadPiece { reason: "point {at / 3} has a coordinate beyond {max_coordinate}" }
   }
 
+  check_range(array, number_type, xyz)
   List.filled_by(count, i => Point { x: xyz[3 * i], y: xyz[3 * i + 1], z: xyz[3 * i + 2] })
 }
 
 fn ghost_marks(section: [RawArray], count: Int) -> List<Bool> {
-  if section.first_where(array => array.name == ghost_type) is some(array) {
+  if section.any(array => array.name == ghost_type) {
     // Only the lowest bit means a duplicate. The others describe cells that the piece does own.
-    integers(array, count).map(bits => (bits & 1) == 1)
-  } else if section.first_where(array => array.name == ghost_levels) is some(array) {
-    integers(array, count).map(level => level != 0)
+    integers_named(section, ghost_type, count).map(bits => (bits & 1) == 1)
+  } else if section.any(array => array.name == ghost_levels) {
+    integers_named(section, ghost_levels, count).map(level => level != 0)
   } else {
     List.filled(count, false)
   }
@@ -126,31 +170,37 @@ fn decode_fields(section: [RawArray], count: Int, options: ReadOptions) -> List<
 }
 
 fn decode_field(array: RawArray, count: Int) -> Field {
-  number_type = NumberType.all.first_where(known => known.vtk_name == array.number_type)
+  number_type = declared_type(array)
     else fail problem(array, "isn't numeric, so leave it out by naming the others with --field")
-  width = if array.components.is_empty() {
-    1
-  } else {
-    count_in("NumberOfComponents", array.components)
-  }
-
+  width = declared_width(array) else 1
   if width == 0 { fail problem(array, "has no components") }
   size = count.checked_mul(width) else fail problem(array, "has too many components")
 
   values = if number_type.is_integer {
-    whole = integers(array, size)
-    if whole.first_where(n => not (-max_exact_integer <= n <= max_exact_integer)) is some(n) {
-      fail problem(array, "holds {n}, which is too large to keep exactly")
-    }
-
-    whole.map(n => F64(n))
+    exact_integers(array, size)
   } else {
     // A run that has diverged writes NaN and infinity, and those are its values.
     numbers(array, size, word => word.to_float() else word.to_inf_or_nan())
   }
 
+  check_range(array, number_type, values)
   components = List.filled_by(width, k => List.filled_by(count, row => values[row * width + k]))
   Field { name: array.name, number_type, components }
+}
+
+fn check_range(array: RawArray, number_type: NumberType, values: [F64]) {
+  if values.first_where(value => not number_type.has_room_for(value)) is some(value) {
+    fail misfit(array, "{value}")
+  }
+}
+
+fn exact_integers(array: RawArray, count: Int) -> List<F64> {
+  whole = integers(array, count)
+  if whole.first_where(n => not (-max_exact_integer <= n <= max_exact_integer)) is some(n) {
+    fail problem(array, "holds {n}, which is too large to keep exactly")
+  }
+
+  whole.map(n => F64(n))
 }
 
 fn integers(array: RawArray, count: Int) -> List<Int> {
@@ -172,6 +222,10 @@ fn numbers<T>(array: RawArray, count: Int, parse: fn([u8]) -> T?) -> List<T> {
   }
 
   values
+}
+
+fn misfit(array: RawArray, number: Str) -> BadPiece {
+  problem(array, "holds {number}, which doesn't fit its type, {array.number_type}")
 }
 
 fn problem(array: RawArray, what: Str) -> BadPiece {

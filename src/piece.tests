@@ -85,6 +85,63 @@ test "a piece that doesn't add up is refused" {
   expect refusal("vtkGhostType", "U") == "it has two arrays named U"
 }
 
+// Whether the field U is accepted with this type and this last value.
+fn is_accepted(type_name: Str, value: Str) -> Bool {
+  _ = read(two_cells.replace("Int32", type_name).replace("7 0<", "7 {value}<")) catch _ {
+    return false
+  }
+
+  true
+}
+
+test "an integer has to fit the type that its array declares" {
+  bits = each(8, 16, 32)
+  (name, low, high) = each(
+    ("UInt{bits}", 0, (1 << bits) - 1),
+    ("Int{bits}", -(1 << (bits - 1)), (1 << (bits - 1)) - 1),
+  )
+  expect is_accepted(name, "{low}") and not is_accepted(name, "{low - 1}")
+  expect is_accepted(name, "{high}") and not is_accepted(name, "{high + 1}")
+}
+
+test "and so does a long integer or a float" {
+  expect is_accepted("Int64", "-9007199254740992") and is_accepted("UInt64", "9007199254740992")
+  expect not is_accepted("UInt64", "-1")
+  for sign in ["", "-"] {
+    expect is_accepted("Float32", "{sign}3.4028235e38") and is_accepted("Float32", "{sign}inf")
+    expect not is_accepted("Float32", "{sign}3.4028236e38")
+    expect is_accepted("Float64", "{sign}1.7976931348623157e308")
+    expect not is_accepted("Float64", "{sign}1.8e308")
+  }
+}
+
+test "the points, the cells and the ghost marks have to be what they declare too" {
+  expect refusal(`Components="3"`, `Components="2"`)
+    == "an unnamed array should have 3 components, but declares 2"
+  expect refusal("1.5", "1e39")
+    == "an unnamed array holds 1e+39, which doesn't fit its type, Float32"
+  expect refusal("Float32", "Int8") == "an unnamed array can't hold 1.5"
+  expect refusal("Float32", "String") == "an unnamed array isn't numeric"
+  expect refusal("16 17", "16 300")
+    == "the array vtkGhostType holds 300, which doesn't fit its type, UInt8"
+  for name in ["connectivity", "offsets", "types", "vtkGhostType"] {
+    expect refusal("{name}\"", "{name}\" NumberOfComponents=\"2\"")
+      == "the array {name} should have 1 component, but declares 2"
+  }
+}
+
+test "they may leave their type and their width unsaid" {
+  for attribute in [`type="Float32"`, `NumberOfComponents="3"`, `type="Int64"`, `type="UInt8"`] {
+    expect refusal(attribute, "") == "accepted"
+  }
+}
+
+test "a second list of corners or of ghost marks isn't passed over" {
+  expect refusal("</Cells>", `<DataArray Name="connectivity"/></Cells>`)
+    == "it has two arrays named connectivity"
+  expect refusal(`"U"`, `"vtkGhostType"`) == "it has two arrays named vtkGhostType"
+}
+
 test "a damaged piece is read or refused, and never panics" (position: u16, new_byte: u8?) {
   var document = copy two_cells.bytes
   index = Int(position) % document.size
