@@ -48,7 +48,25 @@ pub table NumberType | vtk_name: Str | is_integer: Bool | lowest: F64          |
   uint64             | "UInt64"      | true             | 0.0                  | F64(u64.max_value())
 }
 
+// The ranges again, as VTK defines them. A 64-bit integer's upper limit is beyond what's read.
+pub spec fn fits(value: F64, number_type: NumberType) -> Bool {
+  match number_type {
+    :float32 => not value.is_finite() or -3.4028235677973366e38 < value < 3.4028235677973366e38
+    :float64 => true
+    :int8 => -128.0 <= value <= 127.0
+    :int16 => -32_768.0 <= value <= 32_767.0
+    :int32 => -2_147_483_648.0 <= value <= 2_147_483_647.0
+    :int64 => value.is_finite()
+    :uint8 => 0.0 <= value <= 255.0
+    :uint16 => 0.0 <= value <= 65_535.0
+    :uint32 => 0.0 <= value <= 4_294_967_295.0
+    :uint64 => value.is_finite() and value >= 0.0
+  }
+}
+
 pub fn NumberType.has_room_for(self, value: F64) -> Bool {
+  claim if result { fits(value, self) }
+
   if value.is_finite() { @lowest <= value <= @highest } else { not @is_integer }
 }
 
@@ -61,6 +79,27 @@ pub data Mesh {
   cells: List<Cell> = [],
   point_fields: List<Field> = [],
   cell_fields: List<Field> = [],
+}
+
+// Whether each corner is a point, and each field has a value for every point or cell.
+pub spec fn Mesh.adds_up(self) -> Bool {
+  (every cell in @cells {
+    every k in 0..4 { cell[k] < @points.size }
+  })
+    and have_rows(@point_fields, @points.size)
+    and have_rows(@cell_fields, @cells.size)
+}
+
+pub spec fn have_rows(fields: [Field], rows: Int) -> Bool {
+  every field in fields {
+    every values in field.components { values.size == rows }
+  }
+}
+
+pub spec fn have_different_names(fields: [Field]) -> Bool {
+  every i in 0..fields.size {
+    every j in 0..i { fields[i].name != fields[j].name }
+  }
 }
 
 // Whether each value in `part` is, bit for bit, the one that `whole` has at its row.

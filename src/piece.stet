@@ -1,12 +1,20 @@
 // Turns the text of a Piece element into a mesh, and refuses one that doesn't add up.
 import ./grid_xml { RawArray, RawPiece }
 import ./mesh {
-  Cell, Field, Mesh, NumberType, Point, cell_of, index_mark, piece_mark, problems_mark,
-  tetrahedron_type,
+  Cell, Field, Mesh, NumberType, Point, cell_of, fits, have_different_names, have_rows, index_mark,
+  piece_mark, problems_mark, tetrahedron_type,
 }
 
 // What one processor wrote. A borrowed cell or point is a copy of one that a neighbor owns.
 pub data Piece { mesh: Mesh, is_borrowed_cell: List<Bool>, is_borrowed_point: List<Bool> }
+
+pub spec fn Piece.adds_up(self) -> Bool {
+  @mesh.adds_up()
+    and have_different_names(@mesh.point_fields)
+    and have_different_names(@mesh.cell_fields)
+    and @is_borrowed_cell.size == @mesh.cells.size
+    and @is_borrowed_point.size == @mesh.points.size
+}
 
 pub data ReadOptions {
   fields: List<Text> = [],    // The fields to keep, or empty for all of them.
@@ -25,6 +33,29 @@ const ghost_type = "vtkGhostType"
 const ghost_levels = "vtkGhostLevels"  // VTK wrote this before version 6.3.
 
 pub fn decode(raw: RawPiece, options: ReadOptions) -> Piece {
+  claim if succeeds { result.adds_up() }
+
+  claim if succeeds {
+    raw.cell_count.trim().parse_digits(10) == result.mesh.cells.size
+  }
+
+  claim if succeeds and not result.mesh.cells.is_empty() {
+    raw.points.size == 1 and are_points_in(result.mesh.points, raw.points[0])
+  }
+
+  claim if succeeds {
+    every i, cell in result.mesh.cells {
+      (every k in 0..4 { integer_at(raw.cells, "connectivity", 4 * i + k) == cell[k] })
+        and result.is_borrowed_cell[i] == is_marked_as_borrowed(raw.cell_data, options, i)
+    }
+  }
+
+  // No field that's wanted is left out, and each has the numbers that its array spells.
+  claim if succeeds and not result.mesh.cells.is_empty() {
+    are_read_from(result.mesh.point_fields, raw.point_data, options)
+      and are_read_from(result.mesh.cell_fields, raw.cell_data, options)
+  }
+
   point_count = count_in("NumberOfPoints", raw.point_count)
   cell_count = count_in("NumberOfCells", raw.cell_count)
 
@@ -66,6 +97,11 @@ fn array_named(section: [RawArray], name: Str) -> read RawArray {
 }
 
 fn integers_named(section: [RawArray], name: Str, count: Int) -> List<Int> {
+  claim if succeeds { result.size == count }
+  claim if succeeds {
+    every i, n in result { integer_at(section, name, i) == n }
+  }
+
   array = array_named(section, name)
   check_width(array, 1)
   number_type = layout_type(array)
@@ -98,6 +134,18 @@ fn check_width(array: RawArray, width: Int) {
 }
 
 fn decode_cells(section: [RawArray], cell_count: Int, point_count: Int) -> List<Cell> {
+  claim if succeeds {
+    every i, cell in result {
+      every k in 0..4 { integer_at(section, "connectivity", 4 * i + k) == cell[k] }
+    }
+  }
+
+  claim if succeeds {
+    result.size == cell_count and every cell in result {
+      every k in 0..4 { cell[k] < point_count }
+    }
+  }
+
   for index, kind in integers_named(section, "types", cell_count) {
     if kind != tetrahedron_type {
       fail BadPiece { reason: "cell {index} isn't a four-cornered solid: its VTK type is {kind}" }
@@ -121,6 +169,9 @@ fn decode_cells(section: [RawArray], cell_count: Int, point_count: Int) -> List<
 }
 
 fn decode_points(section: [RawArray], count: Int) -> List<Point> {
+  claim if succeeds { result.size == count }
+  claim if succeeds { section.size == 1 and are_points_in(result, section[0]) }
+
   [array] = section else fail BadPiece { reason: "Points has to hold one array" }
   check_width(array, 3)
   number_type = layout_type(array)
@@ -156,6 +207,9 @@ fn ReadOptions.keeps(self, name: Str) -> Bool {
 }
 
 fn decode_fields(section: [RawArray], count: Int, options: ReadOptions) -> List<Field> {
+  claim if succeeds { have_rows(result, count) and have_different_names(result) }
+  claim if succeeds { are_read_from(result, section, options) }
+
   var fields = List<Field>()
   for array in section {
     if not options.keeps(array.name) { continue }
@@ -170,6 +224,12 @@ fn decode_fields(section: [RawArray], count: Int, options: ReadOptions) -> List<
 }
 
 fn decode_field(array: RawArray, count: Int) -> Field {
+  claim if succeeds {
+    every values in result.components { values.size == count }
+  }
+
+  claim if succeeds { is_read_from(result, array) }
+
   number_type = declared_type(array)
     else fail problem(array, "isn't numeric, so leave it out by naming the others with --field")
   width = declared_width(array) else 1
@@ -209,6 +269,12 @@ fn integers(array: RawArray, count: Int) -> List<Int> {
 
 // The list grows with the text, so a false count can't make it large.
 fn numbers<T>(array: RawArray, count: Int, parse: fn([u8]) -> T?) -> List<T> {
+  spec words = array.text.bytes.word_list()
+  claim if succeeds { result.size == count and words.size == count }
+  claim if succeeds {
+    every i, value in result { parse(words[i]) is some(x) and identical(value, x) }
+  }
+
   if array.format != "ascii" { fail problem(array, "isn't plain text, so save it as ASCII") }
 
   var values = List<T>()
@@ -235,5 +301,64 @@ fn problem(array: RawArray, what: Str) -> BadPiece {
     } else {
       "the array {array.name} {what}"
     },
+  }
+}
+
+// The rest says what the text means, for the claims above.
+
+spec fn integer_at(section: [RawArray], name: Str, position: Int) -> Int? {
+  array = try section.first_where(each => each.name == name)
+  (try array.text.bytes.word_list().get(position)).to_int()
+}
+
+spec fn is_marked_as_borrowed(section: [RawArray], options: ReadOptions, cell: Int) -> Bool {
+  if options.ghost_field is some(name) { return integer_at(section, name, cell) != 0 }
+  if integer_at(section, "vtkGhostType", cell) is some(bits) { return bits % 2 != 0 }
+  integer_at(section, "vtkGhostLevels", cell) is some(level) and level != 0
+}
+
+spec fn are_points_in(points: [Point], array: RawArray) -> Bool {
+  words = array.text.bytes.word_list()
+  (array.components.is_empty() or array.components.trim().parse_digits(10) == 3)
+    and words.size == 3 * points.size
+    and every i, point in points {
+      is_coordinate(words[3 * i], point.x)
+        and is_coordinate(words[3 * i + 1], point.y)
+        and is_coordinate(words[3 * i + 2], point.z)
+    }
+}
+
+spec fn is_coordinate(word: [u8], value: F64) -> Bool {
+  spells(word, value, :float64) or spells(word, value, :int64)
+}
+
+spec fn are_read_from(fields: [Field], section: [RawArray], options: ReadOptions) -> Bool {
+  every array in section {
+    if options.keeps(array.name) {
+      any field in fields { is_read_from(field, array) }
+    }
+  }
+}
+
+// An array lists each row's components together.
+spec fn is_read_from(field: Field, array: RawArray) -> Bool {
+  words = array.text.bytes.word_list()
+  width = field.components.size
+  field.name == array.name
+    and field.number_type.vtk_name == array.number_type
+    and every k, values in field.components {
+      values.size * width == words.size and every row, value in values {
+        words.get(row * width + k) is some(word)
+          and spells(word, value, field.number_type)
+          and fits(value, field.number_type)
+      }
+    }
+}
+
+spec fn spells(word: [u8], value: F64, number_type: NumberType) -> Bool {
+  if number_type.is_integer {
+    word.to_int() is some(n) and n.abs() <= 1 << 53 and identical(value, F64(n))
+  } else {
+    (word.to_float() else word.to_inf_or_nan()) is some(x) and identical(value, x)
   }
 }
