@@ -35,6 +35,7 @@ const ghost_levels = "vtkGhostLevels"  // VTK wrote this before version 6.3.
 pub fn decode(raw: RawPiece, options: ReadOptions) -> Piece {
   claim if succeeds { result.adds_up() }
 
+  // The points, the corners and the ghost marks are the ones that the text spells.
   claim if succeeds {
     raw.cell_count.trim().parse_digits(10) == result.mesh.cells.size
   }

@@ -1,6 +1,6 @@
 // All the pieces laid end to end, before anything is unified or dropped. The rest of the program
 // names a piece's point or cell by its position here.
-import ./mesh { Field, Mesh, cell_of }
+import ./mesh { Field, Mesh, cell_of, have_different_names, have_rows }
 import ./piece { BadPiece, Piece }
 
 pub type Pile {
@@ -10,6 +10,19 @@ pub type Pile {
   pub readonly is_borrowed_point: List<Bool> = [],
   first_cells: List<Size> = [],
   first_points: List<Size> = [],
+}
+  claim @mesh.adds_up()
+  claim have_different_names(@mesh.point_fields) and have_different_names(@mesh.cell_fields)
+  claim @is_borrowed_cell.size == @mesh.cells.size and @is_borrowed_point.size == @mesh.points.size
+  claim if @mesh.cells.is_empty() { @mesh.points.is_empty() }
+  claim @first_cells.size == @names.size and are_starts(@first_cells, @mesh.cells.size)
+  claim @first_points.size == @names.size and are_starts(@first_points, @mesh.points.size)
+
+// Whether these cut that many items into runs, one after the other.
+spec fn are_starts(firsts: [Size], count: Int) -> Bool {
+  (if firsts.is_empty() { count == 0 } else { firsts[0] == 0 }) and every i, first in firsts {
+    first <= count and every j in 0..i { firsts[j] <= first }
+  }
 }
 
 // Where a point or a cell came from: a piece, and its position in that piece.
@@ -36,32 +49,145 @@ pub fn PiecePair.among(pieces: [Int]) -> List<PiecePair> {
 pub fn Pile.new() -> Pile { Pile {} }
 
 pub fn Pile.add(edit self, name: Str, take piece: Piece) {
+  proved require piece.adds_up()
+  spec before = old @mesh
+  spec added = (old piece).mesh
+  spec is_added = succeeds and not added.cells.is_empty()
+
+  claim if succeeds { @names == old @names + [name] } else { identical(self, old self) }
+  claim if not is_added {
+    identical(@mesh, before)
+      and @is_borrowed_cell == old @is_borrowed_cell
+      and @is_borrowed_point == old @is_borrowed_point
+  }
+
+  // The piece goes after what's there, with each corner still at its own point.
+  claim if is_added { identical(@mesh.points, before.points + added.points) }
+  claim if is_added {
+    @mesh.cells.size == before.cells.size + added.cells.size
+      and before.cells.is_prefix_of(@mesh.cells)
+      and every i, cell in added.cells {
+        every k in 0..4 {
+          @mesh.cells[before.cells.size + i][k] == before.points.size + cell[k]
+        }
+      }
+  }
+
+  claim if is_added {
+    @is_borrowed_cell == old @is_borrowed_cell + (old piece).is_borrowed_cell
+      and @is_borrowed_point == old @is_borrowed_point + (old piece).is_borrowed_point
+  }
+
+  claim if is_added and before.cells.is_empty() { identical(@mesh, added) }
+  claim if is_added and not before.cells.is_empty() {
+    are_joined(@mesh.point_fields, before.point_fields, added.point_fields)
+      and are_joined(@mesh.cell_fields, before.cell_fields, added.cell_fields)
+  }
+
+  // Every cell and point can be traced to its piece, and its position there.
+  claim every cell in 0..@mesh.cells.size {
+    @cell_origin(cell)
+      == if cell < before.cells.size {
+        (old self).cell_origin(cell)
+      } else {
+        Origin { piece: (old @names).size, index: cell - before.cells.size }
+      }
+  }
+
+  claim every point in 0..@mesh.points.size {
+    @point_origin(point)
+      == if point < before.points.size {
+        (old self).point_origin(point)
+      } else {
+        Origin { piece: (old @names).size, index: point - before.points.size }
+      }
+  }
+
   first_point = @mesh.points.size
   first_cell = @mesh.cells.size
   if first_point + piece.mesh.points.size > u32.max_value() {
     fail BadPiece { reason: "the pieces have over {u32.max_value()} points in all" }
   }
 
-  if first_cell == 0 {
-    @mesh = take piece.mesh
-  } else if not piece.mesh.cells.is_empty() {
-    check_same_fields("point", @mesh.point_fields, piece.mesh.point_fields)
-    check_same_fields("cell", @mesh.cell_fields, piece.mesh.cell_fields)
-    append_values(edit @mesh.point_fields, piece.mesh.point_fields)
-    append_values(edit @mesh.cell_fields, piece.mesh.cell_fields)
-    @mesh.points.extend(piece.mesh.points)
-    for cell in piece.mesh.cells { @mesh.cells.push(cell_of(k => first_point + cell[k])) }
+  // A piece with no cells adds only its name, even if it has points.
+  if not piece.mesh.cells.is_empty() {
+    if first_cell == 0 { @mesh = take piece.mesh } else { append_mesh(edit @mesh, piece.mesh) }
+    @is_borrowed_cell.extend(piece.is_borrowed_cell)
+    @is_borrowed_point.extend(piece.is_borrowed_point)
   }
 
   @names.push(name)
   @first_points.push(first_point)
   @first_cells.push(first_cell)
-  @is_borrowed_cell.extend(piece.is_borrowed_cell)
-  @is_borrowed_point.extend(piece.is_borrowed_point)
+}
+
+// Whether each field has its earlier values and then the added ones of the same name, bit for bit,
+// and no added field is left out. A field keeps its type only if both have it.
+spec fn are_joined(fields: [Field], earlier: [Field], added: [Field]) -> Bool {
+  fields.size == earlier.size
+    and (every i, field in fields {
+      any other in added { is_joined(field, earlier[i], other) }
+    })
+    and every other in added {
+      any field in earlier { field.name == other.name }
+    }
+}
+
+spec fn is_joined(field: Field, first: Field, second: Field) -> Bool {
+  field.name == first.name == second.name
+    and field.number_type
+      == (if first.number_type == second.number_type { first.number_type } else { :float64 })
+    and field.components.size == first.components.size == second.components.size
+    and every k, values in field.components {
+      identical(values, first.components[k] + second.components[k])
+    }
+}
+
+fn append_mesh(edit mesh: Mesh, added: Mesh) {
+  proved require mesh.adds_up(), added.adds_up()
+  spec before = old mesh
+  claim if fails { identical(mesh, before) }
+  claim mesh.adds_up()
+  claim if succeeds { identical(mesh.points, before.points + added.points) }
+  claim if succeeds {
+    mesh.cells.size == before.cells.size + added.cells.size
+      and before.cells.is_prefix_of(mesh.cells)
+      and every i, cell in added.cells {
+        every k in 0..4 {
+          mesh.cells[before.cells.size + i][k] == before.points.size + cell[k]
+        }
+      }
+  }
+
+  claim if succeeds {
+    are_joined(mesh.point_fields, before.point_fields, added.point_fields)
+      and are_joined(mesh.cell_fields, before.cell_fields, added.cell_fields)
+  }
+
+  check_same_fields("point", mesh.point_fields, added.point_fields)
+  check_same_fields("cell", mesh.cell_fields, added.cell_fields)
+  append_values(edit mesh.point_fields, added.point_fields)
+  append_values(edit mesh.cell_fields, added.cell_fields)
+
+  first_point = mesh.points.size
+  mesh.points.extend(added.points)
+  for cell in added.cells { mesh.cells.push(cell_of(k => first_point + cell[k])) }
+}
+
+spec fn have_counterparts(earlier: [Field], added: [Field]) -> Bool {
+  every field in earlier {
+    added.first_where(each => each.name == field.name) is some(other)
+      and other.components.size == field.components.size
+  }
 }
 
 // A field can't be written for only part of a mesh without making values up.
 fn check_same_fields(kind: Str, earlier: [Field], added: [Field]) {
+  claim succeeds
+    == (have_counterparts(earlier, added) and every other in added {
+      any field in earlier { field.name == other.name }
+    })
+
   advice = "so name the fields to keep with --field"
   for field in earlier {
     other = added.first_where(each => each.name == field.name)
@@ -79,12 +205,31 @@ fn check_same_fields(kind: Str, earlier: [Field], added: [Field]) {
 }
 
 fn append_values(edit fields: [Field], added: [Field]) {
-  for edit field in fields {
+  proved require have_counterparts(fields, added)
+  claim fields.size == (old fields).size
+  claim every i, field in fields {
+    any other in added { is_joined(field, (old fields)[i], other) }
+  }
+
+  for at, edit field in fields {
+    invariant every i in 0..at {
+      any other in added { is_joined(fields[i], (old fields)[i], other) }
+    }
+
+    invariant every i in at..fields.size { identical(fields[i], (old fields)[i]) }
+
     other =
       added.first_where(each => each.name == field.name) else panic("the fields were compared")
-    if other.number_type != field.number_type { field.number_type = :float64 }
-    for k, values in other.components { field.components[k].extend(values) }
+    append_field(edit field, other)
   }
+}
+
+fn append_field(edit field: Field, other: Field) {
+  proved require field.name == other.name and field.components.size == other.components.size
+  claim is_joined(field, old field, other)
+
+  if other.number_type != field.number_type { field.number_type = :float64 }
+  for k, values in other.components { field.components[k].extend(values) }
 }
 
 pub fn Pile.cell_origin(self, cell: Int) -> Origin { origin(@first_cells, cell) }
@@ -112,6 +257,9 @@ pub fn Pile.points_in_owned_cells(self) -> List<Bool> {
 }
 
 fn origin(firsts: [Size], position: Int) -> Origin {
+  claim result.index >= 0 and firsts[result.piece] + result.index == position
+  claim result.piece + 1 == firsts.size or position < firsts[result.piece + 1]
+
   // An empty piece starts where the next one does, so it's the last match that counts.
   piece = firsts.partition_point(first => first <= position) - 1
   Origin { piece, index: position - firsts[piece] }

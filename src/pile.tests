@@ -34,3 +34,15 @@ test "pieces with different fields are refused" {
   expect refusal([bare, upper()]).starts_with("earlier pieces lack its cell field pressure")
   expect refusal([upper(), flat]) == "its point field velocity has 2 components, and not 3"
 }
+
+test "a piece with points but no cells doesn't shift the others" {
+  var stray = upper(), marked = lower()
+  stray.mesh.cells.clear()
+  stray.mesh.cell_fields.clear()
+  stray.is_borrowed_cell.clear()
+  marked.is_borrowed_point[1] = true
+  pile = pile_of(each([stray, upper(), marked], [upper(), stray, marked]))
+  expect pile.mesh == pile_of([upper(), marked]).mesh
+  expect pile.is_borrowed_point == [false, false, false, false, false, true, false, false]
+  expect pile.point_origin(5) == Origin { piece: 2, index: 1 }
+}
