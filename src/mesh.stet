@@ -81,11 +81,17 @@ pub data Mesh {
   cell_fields: List<Field> = [],
 }
 
-// Whether each corner is a point, and each field has a value for every point or cell.
+pub spec fn is_in_range(point: Point) -> Bool {
+  point.x.abs() <= 1e50 and point.y.abs() <= 1e50 and point.z.abs() <= 1e50
+}
+
+// Whether each point can be measured, each corner is a point, and each field has a value for every
+// point or cell.
 pub spec fn Mesh.adds_up(self) -> Bool {
-  (every cell in @cells {
-    every k in 0..4 { cell[k] < @points.size }
-  })
+  (every point in @points { is_in_range(point) })
+    and (every cell in @cells {
+      every k in 0..4 { cell[k] < @points.size }
+    })
     and have_rows(@point_fields, @points.size)
     and have_rows(@cell_fields, @cells.size)
 }

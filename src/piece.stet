@@ -2,7 +2,7 @@
 import ./grid_xml { RawArray, RawPiece }
 import ./mesh {
   Cell, Field, Mesh, NumberType, Point, cell_of, fits, have_different_names, have_rows, index_mark,
-  piece_mark, problems_mark, tetrahedron_type,
+  is_in_range, piece_mark, problems_mark, tetrahedron_type,
 }
 
 // What one processor wrote. A borrowed cell or point is a copy of one that a neighbor owns.
@@ -170,6 +170,10 @@ fn decode_cells(section: [RawArray], cell_count: Int, point_count: Int) -> List<
 }
 
 fn decode_points(section: [RawArray], count: Int) -> List<Point> {
+  claim if succeeds {
+    every point in result { is_in_range(point) }
+  }
+
   claim if succeeds { result.size == count }
   claim if succeeds { section.size == 1 and are_points_in(result, section[0]) }
 
@@ -182,7 +186,7 @@ fn decode_points(section: [RawArray], count: Int) -> List<Point> {
     numbers(array, 3 * count, word => word.to_float())
   }
 
-  if xyz.find_where(x => x.abs() > max_coordinate) is some(at) {
+  if xyz.find_where(x => not (x.abs() <= max_coordinate)) is some(at) {
     fail BadPiece { reason: "point {at / 3} has a coordinate beyond {max_coordinate}" }
   }
 

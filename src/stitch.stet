@@ -18,6 +18,11 @@ pub fn stitch(pile: Pile, distance: F64?) -> Stitched {
   spec cells_in = pile.mesh.cells
   spec kept = result.cell_sources
 
+  // The claims after these go by which points are unified, so these say which may be.
+  claim unify.are_originals(result.point_originals, pile.mesh.points.size)
+  claim unify.joins_exact_copies(result.point_originals, pile)
+  claim unify.moves_no_point_far(result.point_originals, pile, distance)
+
   // No borrowed cell appears, and every owned one appears exactly once: as itself, or as another
   // piece's copy of it.
   claim result.mesh.cells.size == kept.size

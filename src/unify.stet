@@ -1,8 +1,10 @@
 // Decides which of the pieces' points are the same point.
 import ./bounds { Bounds, BoundsTree }
 import ./copies
-import ./mesh { Point }
+import ./mesh { Cell, Point, is_in_range }
 import ./pile { Pile }
+
+part proofs/unify
 
 // How good a point's coordinates and values are, best first.
 table Standing           | rank: u8 {
@@ -20,14 +22,16 @@ const max_reach = 0.25
 // Returns each point's original. Two points are unified only if each is within the other's reach,
 // which is `distance` if that's given. A point that no cell uses is left by itself.
 pub fn unify_points(pile: Pile, distance: F64?) -> List<Size> {
+  claim are_originals(result, pile.mesh.points.size)
+  claim joins_exact_copies(result, pile)
+  claim moves_no_point_far(result, pile, distance)
+
   points = pile.mesh.points
   ranks = ranks_of(pile)
 
   // Exact copies go first, so that any number of them costs the search only one site.
-  site_of = copies.choose_originals(points.map(point => exact_key(point)), ranks)
-  reaches = shortest_edges(pile, site_of).map(edge => {
-    if distance is some(limit) { min(limit, max_reach * edge) } else { usual_reach * edge }
-  })
+  site_of = sites_of(points, ranks)
+  reaches = reaches_of(pile, site_of, distance)
 
   var sites = List<Size>()
   for point, site in site_of {
@@ -35,15 +39,96 @@ pub fn unify_points(pile: Pile, distance: F64?) -> List<Size> {
   }
 
   sites.sort_by_int(site => ranks[site])
+  prove every site in sites {
+    site < points.size and site_of[site] == site and ranks[site] != Standing.unused.rank
+  }
+
   leaders = gather(points, sites, reaches)
-  List.filled_by(points.size, point => {
+  originals = List<Size>.filled_by(points.size, point => {
     if ranks[point] == Standing.unused.rank { point } else { leaders[site_of[point]] }
   })
+
+  prove every original in originals { original < points.size and originals[original] == original }
+  prove every point, original in originals {
+    is_within(points[point], points[original], reaches[site_of[point]])
+  } by {
+    same_length(points[point], points[site_of[point]], points[original], points[original])
+  }
+
+  proof reaches_are_short(originals, pile, distance, site_of, reaches)
+  originals
+}
+
+pub spec fn are_originals(originals: [Size], count: Int) -> Bool {
+  originals.size == count
+    and every original in originals { original < count and originals[original] == original }
+}
+
+// Whether corners that are at the same place always have the same original.
+pub spec fn joins_exact_copies(originals: [Size], pile: Pile) -> Bool {
+  points = pile.mesh.points
+  every a in 0..points.size {
+    every b in 0..points.size {
+      if is_corner(pile, a) and is_corner(pile, b) and points[a] == points[b] {
+        originals[a] == originals[b]
+      }
+    }
+  }
+}
+
+pub spec fn is_corner(pile: Pile, point: Int) -> Bool {
+  any cell in pile.mesh.cells {
+    any k in 0..4 { cell[k] == point }
+  }
+}
+
+pub spec fn moves_no_point_far(originals: [Size], pile: Pile, distance: F64?) -> Bool {
+  points = pile.mesh.points
+  (every cell in pile.mesh.cells {
+    keeps_shape(cell, points, originals, allowed_share(distance))
+  })
+    and every point, original in originals {
+      if distance is some(limit) and limit >= 0.0 {
+        is_within(points[point], points[original], limit)
+      }
+    }
+}
+
+// These are README.md's limits, and not the constants above.
+spec fn allowed_share(distance: F64?) -> F64 {
+  if distance is none { 0.001 } else { 0.25 }
+}
+
+// Whether neither end of any edge moves by more than this share of it.
+spec fn keeps_shape(cell: Cell, points: [Point], originals: [Size], share: F64) -> Bool {
+  every j in 0..4 {
+    every i in 0..j { keeps_edge(cell[i], cell[j], points, originals, share) }
+  }
+}
+
+spec fn keeps_edge(a: u32, b: u32, points: [Point], originals: [Size], share: F64) -> Bool {
+  limit = share * (points[a] - points[b]).length()
+  points[a] == points[b]
+    or (is_within(points[a], points[originals[a]], limit)
+      and is_within(points[b], points[originals[b]], limit))
+}
+
+spec fn is_within(from: Point, to: Point, limit: F64) -> Bool {
+  from == to or (from - to).length() <= limit
 }
 
 fn ranks_of(pile: Pile) -> List<u8> {
+  claim result.size == pile.mesh.points.size
+  claim every cell in pile.mesh.cells {
+    every k in 0..4 { result[cell[k]] < Standing.unused.rank }
+  }
+
   var ranks = List.filled(pile.mesh.points.size, Standing.unused.rank)
   for position, cell in pile.mesh.cells {
+    invariant every i in 0..position {
+      every k in 0..4 { ranks[pile.mesh.cells[i][k]] < Standing.unused.rank }
+    }
+
     for corner in cell {
       standing: Standing = if pile.is_borrowed_cell[position] {
         :only_in_borrowed_cells
@@ -60,39 +145,103 @@ fn ranks_of(pile: Pile) -> List<u8> {
   ranks
 }
 
-// Adding zero turns -0 into 0.
-fn exact_key(point: Point) -> [u64; 3] {
-  [(point.x + 0.0).bits(), (point.y + 0.0).bits(), (point.z + 0.0).bits()]
-}
-
-// The length of the shortest edge at each site, in any piece.
-fn shortest_edges(pile: Pile, site_of: [Size]) -> List<F64> {
-  points = pile.mesh.points
-  var shortest = List.filled(points.size, F64.infinity())
-  for cell in pile.mesh.cells {
-    for (from, to) in [(0, 1), (0, 2), (0, 3), (1, 2), (1, 3), (2, 3)] {
-      (a, b) = (site_of[cell[from]], site_of[cell[to]])
-      if a == b { continue }
-      length = (points[a] - points[b]).length()
-      shortest[a] = min(shortest[a], length)
-      shortest[b] = min(shortest[b], length)
+// A point's site is the best of the points that are at exactly its place.
+fn sites_of(points: [Point], ranks: [u8]) -> List<Size> {
+  proved require every point in points { is_in_range(point) }
+  claim are_originals(result, points.size)
+  claim every i, site in result { points[site] == points[i] and ranks[site] <= ranks[i] }
+  claim every i in 0..points.size {
+    every j in 0..points.size {
+      if points[i] == points[j] { result[i] == result[j] }
     }
   }
 
-  // A site with no edge belongs to a cell that's just a dot, and gives no scale to go by.
-  shortest.map(length => if length.is_finite() { length } else { 0.0 })
+  keys = points.map(point => [bits_of(point.x), bits_of(point.y), bits_of(point.z)])
+  copies.choose_originals(keys, ranks)
+}
+
+// -0 is the same place as 0.
+fn bits_of(coordinate: F64) -> u64 {
+  if coordinate == 0.0 { 0 } else { coordinate.bits() }
+}
+
+// How far each site may move, going by its shortest edge in any piece.
+fn reaches_of(pile: Pile, site_of: [Size], distance: F64?) -> List<F64> {
+  proved require are_originals(site_of, pile.mesh.points.size)
+  claim result.size == site_of.size
+  claim every reach in result {
+    if distance is some(limit) and limit >= 0.0 { reach <= limit }
+  }
+
+  claim every cell in pile.mesh.cells {
+    suit_edges(result, cell, pile.mesh.points, site_of, allowed_share(distance))
+  }
+
+  points = pile.mesh.points
+  share = if distance is none { usual_reach } else { max_reach }
+  var reaches = List.filled(points.size, F64.infinity())
+  for done, cell in pile.mesh.cells {
+    invariant every reach in reaches { reach >= 0.0 }
+    invariant every i in 0..done {
+      suit_edges(reaches, pile.mesh.cells[i], points, site_of, share)
+    }
+
+    shorten(edit reaches, cell, points, site_of, share)
+  }
+
+  reaches.map(reach => {
+    // A site with no edge belongs to a cell that's just a dot, and gives no scale to go by.
+    if not reach.is_finite() { return 0.0 }
+    if distance is some(limit) and limit < reach { limit } else { reach }
+  })
+}
+
+fn shorten(edit reaches: [F64], cell: Cell, points: [Point], site_of: [Size], share: F64) {
+  proved require reaches.size == points.size, are_originals(site_of, points.size)
+  proved require every k in 0..4 { cell[k] < points.size }
+  proved require every point in points { is_in_range(point) }
+  proved require 0.0 < share < 1.0, every reach in reaches { reach >= 0.0 }
+  claim is_nowhere_longer(reaches, old reaches)
+  claim suit_edges(reaches, cell, points, site_of, share)
+
+  for to in 1..4 {
+    invariant is_nowhere_longer(reaches, old reaches)
+    invariant suit_edges(reaches, cell[..to], points, site_of, share)
+
+    for from in 0..to {
+      invariant is_nowhere_longer(reaches, old reaches)
+      invariant suit_edges(reaches, cell[..to], points, site_of, share)
+      invariant every i in 0..from {
+        suit_edge(reaches, points, site_of[cell[i]], site_of[cell[to]], share)
+      }
+
+      (a, b) = (site_of[cell[from]], site_of[cell[to]])
+      if a == b { continue }
+      reach = share * (points[a] - points[b]).length()
+      proof has_length(points[a], points[b], share)
+      reaches[a] = min(reaches[a], reach)
+      reaches[b] = min(reaches[b], reach)
+    }
+  }
 }
 
 // Each site in turn, if it's still free, becomes the leader of the free sites in its reach. Only
 // leaders gather others, so a chain of near points can't drag one a long way.
 fn gather(points: [Point], sites: [Size], reaches: [F64]) -> List<Size> {
+  claim are_led(result, points, sites, reaches)
+
   tree = BoundsTree.new(sites.size, i => Bounds.around(points[sites[i]], 0.0))
   var leaders = List<Size>.filled_by(points.size, point => point)
   var is_settled = List.filled(points.size, false)
   for leader in sites {
+    invariant are_led(leaders, points, sites, reaches) and are_settled(leaders, is_settled)
+
     if is_settled[leader] { continue }
     is_settled[leader] = true
     tree.each_touching(Bounds.around(points[leader], reaches[leader]), i => {
+      invariant are_led(leaders, points, sites, reaches) and are_settled(leaders, is_settled)
+      invariant is_settled[leader] and leaders[leader] == leader
+
       site = sites[i]
       reach = min(reaches[leader], reaches[site])
       if not is_settled[site]
