@@ -17,6 +17,7 @@
 
 ## Other rules
 - Of a point's copies, the one that's kept is the first that's a corner of an owned cell and isn't marked as a duplicate. Failing that, it's the first that's a corner of an owned cell.
+- A point that may move less than 1e-150 is unified only with its exact copies, since such a distance can't be measured.
 - Points that no kept cell uses are dropped. Those that no cell at all uses aren't compared either.
 - Cells are written in the order that their pieces were named. Coordinates are written as Float64, and so is a field whose type differs between pieces.
 - Only the lowest bit of `vtkGhostType` means borrowed. A piece with no ghost field owns all its cells. Ghost fields, `FieldData` and an earlier run's `stitch_` marks aren't copied.

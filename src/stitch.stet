@@ -22,6 +22,7 @@ pub fn stitch(pile: Pile, distance: F64?) -> Stitched {
   claim unify.are_originals(result.point_originals, pile.mesh.points.size)
   claim unify.joins_exact_copies(result.point_originals, pile)
   claim unify.moves_no_point_far(result.point_originals, pile, distance)
+  claim unify.collapses_no_edge(result.point_originals, pile)
 
   // No borrowed cell appears, and every owned one appears exactly once: as itself, or as another
   // piece's copy of it.

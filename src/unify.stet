@@ -19,12 +19,16 @@ table Standing           | rank: u8 {
 const usual_reach = 0.001
 const max_reach = 0.25
 
+// The square of a length that's much under this is lost to rounding.
+const min_reach = 1e-150
+
 // Returns each point's original. Two points are unified only if each is within the other's reach,
 // which is `distance` if that's given. A point that no cell uses is left by itself.
 pub fn unify_points(pile: Pile, distance: F64?) -> List<Size> {
   claim are_originals(result, pile.mesh.points.size)
   claim joins_exact_copies(result, pile)
   claim moves_no_point_far(result, pile, distance)
+  claim collapses_no_edge(result, pile)
 
   points = pile.mesh.points
   ranks = ranks_of(pile)
@@ -56,6 +60,7 @@ pub fn unify_points(pile: Pile, distance: F64?) -> List<Size> {
   }
 
   proof reaches_are_short(originals, pile, distance, site_of, reaches)
+  proof short_moves_collapse_nothing(originals, pile, distance)
   originals
 }
 
@@ -115,6 +120,26 @@ spec fn keeps_edge(a: u32, b: u32, points: [Point], originals: [Size], share: F6
 
 spec fn is_within(from: Point, to: Point, limit: F64) -> Bool {
   from == to or (from - to).length() <= limit
+}
+
+// The sizes are those for which the prover can follow rounding. Others are only tested.
+pub spec fn collapses_no_edge(originals: [Size], pile: Pile) -> Bool {
+  points = pile.mesh.points
+  if every point in points { is_under(point, 1e25) } {
+    every cell in pile.mesh.cells {
+      every j in 0..4 {
+        every i in 0..j {
+          if (points[cell[i]] - points[cell[j]]).length() >= 1e-25 {
+            originals[cell[i]] != originals[cell[j]]
+          }
+        }
+      }
+    }
+  }
+}
+
+spec fn is_under(point: Point, limit: F64) -> Bool {
+  point.x.abs() <= limit and point.y.abs() <= limit and point.z.abs() <= limit
 }
 
 fn ranks_of(pile: Pile) -> List<u8> {
@@ -191,7 +216,7 @@ fn reaches_of(pile: Pile, site_of: [Size], distance: F64?) -> List<F64> {
 
   reaches.map(reach => {
     // A site with no edge belongs to a cell that's just a dot, and gives no scale to go by.
-    if not reach.is_finite() { return 0.0 }
+    if not reach.is_finite() or reach < min_reach { return 0.0 }
     if distance is some(limit) and limit < reach { limit } else { reach }
   })
 }

@@ -67,3 +67,10 @@ test "no point moves too far, and no cell collapses" (seed: u16, count: u8, sixt
     }
   }
 }
+
+test "an edge that's too short to measure isn't collapsed" {
+  (left, right) = (at(-1e-162, 0.0, 0.0), at(1e-162, 0.0, 0.0))
+  sliver = piece_of([left, right, at(0.0, 1.0, 0.0), at(0.0, 0.0, -1.0)], [[0, 1, 2, 3]])
+  originals = unify_points(pile_of([upper(), sliver]), each(none, 1.0))
+  expect originals[4] != originals[5]
+}

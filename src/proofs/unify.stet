@@ -91,3 +91,112 @@ proof fn reaches_are_short(
     }
   }
 }
+
+proof fn short_moves_collapse_nothing(originals: [Size], pile: Pile, distance: F64?) {
+  spec points = pile.mesh.points
+
+  require are_originals(originals, points.size), moves_no_point_far(originals, pile, distance)
+
+  claim collapses_no_edge(originals, pile)
+
+  if every point in points { is_under(point, 1e25) } {
+    prove every cell in pile.mesh.cells {
+      every j in 0..4 {
+        every i in 0..j {
+          if (points[cell[i]] - points[cell[j]]).length() >= 1e-25 {
+            originals[cell[i]] != originals[cell[j]]
+          }
+        }
+      }
+    } by {
+      prove keeps_edge(cell[i], cell[j], points, originals, allowed_share(distance))
+      ends_stay_apart(points[cell[i]], points[cell[j]], points[originals[cell[i]]], distance)
+    }
+  }
+}
+
+// If both ends of an edge were within a quarter of it from c, they'd differ by about half of it at
+// most along each axis. The edge would then be under 0.93 of its own length.
+proof fn ends_stay_apart(a: Point, b: Point, c: Point, distance: F64?) {
+  spec edge = (a - b).length()
+  spec limit = allowed_share(distance) * edge
+
+  require is_under(a, 1e25), is_under(b, 1e25), is_under(c, 1e25), edge >= 1e-25
+
+  claim a != b and not (is_within(a, c, limit) and is_within(b, c, limit))
+
+  prove is_under(a - b, 2e25)
+  shorter_than_box(a - b, 2e25)
+  prove edge <= 1e26
+  prove limit <= 0.25 * edge
+  prove a != b by {
+    if a == b { shorter_than_box(a - b, 1e-28) }
+  }
+
+  if is_within(a, c, limit) and is_within(b, c, limit) {
+    near_on_each_axis(a, c, edge)
+    near_on_each_axis(b, c, edge)
+    near_each_other(a.x, b.x, c.x, edge)
+    near_each_other(a.y, b.y, c.y, edge)
+    near_each_other(a.z, b.z, c.z, edge)
+    shorter_than_box(a - b, 0.53 * edge)
+    shrinks(edge)
+  }
+}
+
+proof fn near_each_other(a: F64, b: F64, c: F64, edge: F64) {
+  require a.abs() <= 1e25, b.abs() <= 1e25, c.abs() <= 1e25, 1e-25 <= edge <= 1e26
+  require (a - c).abs() <= 0.26 * edge, (b - c).abs() <= 0.26 * edge
+  claim (a - b).abs() <= 0.53 * edge
+}
+
+proof fn near_on_each_axis(a: Point, c: Point, edge: F64) {
+  require is_under(a, 1e25), is_under(c, 1e25), 1e-25 <= edge <= 1e26
+  require is_within(a, c, 0.25 * edge)
+  claim is_under(a - c, 0.26 * edge)
+
+  step = a - c
+  prove is_under(step, 2e25)
+  if a != c {
+    squares = step.dot(step)
+    prove squares <= 1e59
+    under_root(step.x, squares, edge)
+    under_root(step.y, squares, edge)
+    under_root(step.z, squares, edge)
+  }
+}
+
+proof fn under_root(part: F64, squares: F64, edge: F64) {
+  require part.abs() <= 1e29, part * part <= squares, squares <= 1e59
+  require 1e-25 <= edge <= 1e26, squares.sqrt() <= 0.25 * edge
+  claim part.abs() <= 0.26 * edge
+
+  x = part.abs()
+  if x >= 1e-30 {
+    root = squares.sqrt()
+    prove x * x <= 1.0001 * (part * part) by { cases part >= 0.0 }
+    prove 1e-31 <= root <= 1e30
+    prove x * x <= 1.001 * (root * root)
+    prove if x > 1.01 * root { x * x >= (1.01 * root) * (1.01 * root) }
+    prove (1.01 * root) * (1.01 * root) >= 1.02 * (root * root)
+    prove x <= 1.01 * root
+  }
+}
+
+// 1.74 is just over the square root of 3.
+proof fn shorter_than_box(step: Point, side: F64) {
+  require is_under(step, side), 1e-28 <= side <= 1e29
+  claim step.length() <= 1.74 * side
+
+  prove step.x * step.x <= side * side
+  prove step.y * step.y <= side * side
+  prove step.z * step.z <= side * side
+  prove step.dot(step) <= 3.001 * (side * side)
+  prove step.length() <= (3.001 * (side * side)).sqrt()
+  prove (3.001 * (side * side)).sqrt() <= 1.74 * side
+}
+
+proof fn shrinks(edge: F64) {
+  require 1e-25 <= edge <= 1e26
+  claim 1.74 * (0.53 * edge) < edge
+}
