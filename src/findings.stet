@@ -1,6 +1,7 @@
 // Looks for all that's wrong with a stitched mesh, and puts each thing into words.
 import printf
 import ./bounds { Bounds }
+import ./copies { are_originals }
 import ./cracks { Crack }
 import ./faces { Face, Faces, MatchedFace, OpenFace }
 import ./geometry { center_of, corners_of }
@@ -8,7 +9,7 @@ import ./holes { Shell }
 import ./mesh { Field, Mesh, Point }
 import ./pile { PiecePair, Pile }
 import ./stitch { Stitched }
-import ./values { Tolerances }
+import ./values { Tolerances, rows_disagree }
 import ./vtu
 
 // A kind's position here is also its bit in the saved mesh's marks, so add new ones at the end.
@@ -45,7 +46,12 @@ pub data Finding {
 pub data Checks { tolerances: Tolerances, crack_width: F64? = none, obstacles: Size = 0 }
 
 pub fn inspect(pile: Pile, stitched: Stitched, matching: Faces, checks: Checks) -> List<Finding> {
+  proved require are_originals(stitched.point_originals, pile.mesh.points.size)
+  proved require are_originals(stitched.cell_originals, pile.mesh.cells.size)
   claim every face, _ in matching.overshared { reports_overshared(result, stitched.mesh, face) }
+  claim reports_point_values(result, pile, stitched.point_originals, checks.tolerances)
+  claim reports_cell_values(result, pile, stitched.cell_originals, checks.tolerances)
+  claim reports_repeats(result, pile, stitched.cell_originals)
 
   open_pieces = matching.open.map(open => pile.cell_origin(stitched.cell_sources[open.cell]).piece)
   all_cracks = cracks.find(stitched.mesh, matching.open, open_pieces, checks.crack_width)
@@ -69,6 +75,60 @@ pub fn inspect(pile: Pile, stitched: Stitched, matching: Faces, checks: Checks) 
 spec fn reports_overshared(found: [Finding], mesh: Mesh, face: Face) -> Bool {
   any finding in found {
     finding.kind == :overshared_face and identical(finding.at, face_center(mesh, face))
+  }
+}
+
+// Whether any two copies of a point that disagree are in a finding, at the place of their original.
+pub spec fn reports_point_values(
+  found: [Finding],
+  pile: Pile,
+  originals: [Size],
+  tolerances: Tolerances,
+) -> Bool {
+  every a in 0..originals.size {
+    every b in 0..originals.size {
+      if a != b
+          and originals[a] == originals[b]
+          and rows_disagree(pile.mesh.point_fields, a, b, tolerances) {
+        any finding in found {
+          finding.kind == :disagreeing_point
+            and identical(finding.at, pile.mesh.points[originals[a]])
+            and finding.points.has(a)
+            and finding.points.has(b)
+            and finding.points.has(originals[a])
+        }
+      }
+    }
+  }
+}
+
+pub spec fn reports_cell_values(
+  found: [Finding],
+  pile: Pile,
+  originals: [Size],
+  tolerances: Tolerances,
+) -> Bool {
+  every a in 0..originals.size {
+    every b in 0..originals.size {
+      if a != b
+          and originals[a] == originals[b]
+          and rows_disagree(pile.mesh.cell_fields, a, b, tolerances) {
+        any finding in found {
+          finding.kind == :disagreeing_cell and finding.cells.has(a) and finding.cells.has(b)
+        }
+      }
+    }
+  }
+}
+
+// Whether each owned cell that another stands for has a finding, which marks that other.
+pub spec fn reports_repeats(found: [Finding], pile: Pile, originals: [Size]) -> Bool {
+  every cell, original in originals {
+    if not pile.is_borrowed_cell[cell] and original != cell {
+      any finding in found {
+        finding.kind == :repeated_cell and finding.cells.has(original)
+      }
+    }
   }
 }
 
@@ -160,6 +220,8 @@ fn extent(mesh: Mesh, open: [OpenFace]) -> Text {
 }
 
 fn ownership_findings(pile: Pile, stitched: Stitched) -> List<Finding> {
+  claim reports_repeats(result, pile, stitched.cell_originals)
+
   var found = List<Finding>()
   for cell, original in stitched.cell_originals {
     // An original is only borrowed if every copy is.
@@ -240,6 +302,9 @@ fn folded_findings(pile: Pile, stitched: Stitched, matching: Faces) -> List<Find
 }
 
 fn point_value_findings(pile: Pile, stitched: Stitched, tolerances: Tolerances) -> List<Finding> {
+  proved require are_originals(stitched.point_originals, pile.mesh.points.size)
+  claim reports_point_values(result, pile, stitched.point_originals, tolerances)
+
   fields = pile.mesh.point_fields
   is_owned = pile.points_in_owned_cells()
   values.disagreements(fields, stitched.point_originals, tolerances).map(points => {
@@ -253,6 +318,9 @@ fn point_value_findings(pile: Pile, stitched: Stitched, tolerances: Tolerances) 
 }
 
 fn cell_value_findings(pile: Pile, stitched: Stitched, tolerances: Tolerances) -> List<Finding> {
+  proved require are_originals(stitched.cell_originals, pile.mesh.cells.size)
+  claim reports_cell_values(result, pile, stitched.cell_originals, tolerances)
+
   fields = pile.mesh.cell_fields
   values.disagreements(fields, stitched.cell_originals, tolerances).map(cells => {
     detail = describe_values(fields, cells, tolerances, cell => {
@@ -274,7 +342,7 @@ fn seams_in_dispute(
   held_by = rows.group_by(piece_of)
   PiecePair.among(held_by.keys()).filter(pair => {
     held = held_by[pair.first] + held_by[pair.second]
-    fields.any(field => values.field_disagrees(field, held, tolerances))
+    values.any_field_disagrees(fields, held, tolerances)
   })
 }
 

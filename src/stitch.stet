@@ -1,5 +1,5 @@
 // Makes one mesh from the pile.
-import ./copies
+import ./copies { are_originals }
 import ./mesh { Cell, Field, Mesh, cell_of, is_selection, sorted_corners }
 import ./pile { Pile }
 import ./unify
@@ -19,7 +19,7 @@ pub fn stitch(pile: Pile, distance: F64?) -> Stitched {
   spec kept = result.cell_sources
 
   // The claims after these go by which points are unified, so these say which may be.
-  claim unify.are_originals(result.point_originals, pile.mesh.points.size)
+  claim are_originals(result.point_originals, pile.mesh.points.size)
   claim unify.joins_exact_copies(result.point_originals, pile)
   claim unify.moves_no_point_far(result.point_originals, pile, distance)
   claim unify.collapses_no_edge(result.point_originals, pile)
@@ -40,6 +40,12 @@ pub fn stitch(pile: Pile, distance: F64?) -> Stitched {
     every j in 0..i {
       kept[j] < kept[i] and not are_one_cell(pile, result.point_originals, kept[i], kept[j])
     }
+  }
+
+  // A cell is only dropped in favor of its original, which is how the report learns of it.
+  claim are_originals(result.cell_originals, cells_in.size)
+  claim every cell, original in result.cell_originals {
+    if not pile.is_borrowed_cell[cell] and original == cell { kept.has(cell) }
   }
 
   // A cell keeps its corners in their order, each at its original.

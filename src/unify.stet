@@ -1,6 +1,6 @@
 // Decides which of the pieces' points are the same point.
 import ./bounds { Bounds, BoundsTree }
-import ./copies
+import ./copies { are_originals }
 import ./mesh { Cell, Point, is_in_range }
 import ./pile { Pile }
 
@@ -62,11 +62,6 @@ pub fn unify_points(pile: Pile, distance: F64?) -> List<Size> {
   proof reaches_are_short(originals, pile, distance, site_of, reaches)
   proof short_moves_collapse_nothing(originals, pile, distance)
   originals
-}
-
-pub spec fn are_originals(originals: [Size], count: Int) -> Bool {
-  originals.size == count
-    and every original in originals { original < count and originals[original] == original }
 }
 
 // Whether corners that are at the same place always have the same original.
