@@ -31,6 +31,8 @@ pub table Kind      | label: Str {
 
 // An obstacle is listed only so that the user can see that it's the one they meant.
 pub fn problems(found: [Finding]) -> List<Kind> {
+  claim result.is_empty() == every finding in found { finding.kind == :obstacle }
+
   found.map(finding => finding.kind).filter(kind => kind != :obstacle)
 }
 
@@ -369,7 +371,7 @@ fn describe_values(
   parts.join("; ")
 }
 
-fn face_center(mesh: Mesh, face: Face) -> Point { center_of(corners_of(mesh, face)) }
+pub fn face_center(mesh: Mesh, face: Face) -> Point { center_of(corners_of(mesh, face)) }
 
 fn cell_center(pile: Pile, cell: Int) -> Point {
   center_of(corners_of(pile.mesh, pile.mesh.cells[cell]))

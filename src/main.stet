@@ -4,15 +4,11 @@
 import cli
 import io
 import system
-import ./faces
 import ./findings { Checks }
 import ./grid_xml { GridXml, NotAGrid }
-import ./marks
+import ./outcome { Outcome }
 import ./piece { BadPiece, ReadOptions }
 import ./pile { Pile }
-import ./report
-import ./seams
-import ./stitch
 import ./values { Tolerances }
 import ./vtu
 
@@ -105,21 +101,17 @@ fn check_field_names(pile: Pile, names: [Text]) {
 
 // Returns the exit code.
 fn run(options: Options) -> u8 {
-  pile = read_pile(options)
-  stitched = stitch.stitch(pile, options.distance)
-  matching = faces.match_faces(stitched.mesh.cells)
-  found = findings.inspect(pile, stitched, matching, options.checks())
-  all_seams = seams.survey(pile, stitched, matching, found)
-  mesh = marks.marked_mesh(pile, stitched, found)
+  Outcome { mesh, report, exit_code } =
+    outcome.of(read_pile(options), options.distance, options.checks())
   io.save_with(options.out.path(), add => vtu.write(mesh, add)) catch e {
     fail Failure.write_failed("{e.unquoted()}")
   }
 
-  io.write_stdout(report.text(pile, stitched, all_seams, found)) catch e {
+  io.write_stdout(report) catch e {
     fail Failure.write_failed("the mesh is saved, but the report is incomplete: {e.unquoted()}")
   }
 
-  if findings.problems(found).is_empty() { 0 } else { 1 }
+  exit_code
 }
 
 fn report_error(exit_code: u8, message: Str) -> u8 {

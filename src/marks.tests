@@ -1,18 +1,11 @@
 import ./findings { Checks, Kind }
+import ./outcome
 import ./piece { Piece }
 import ./samples { at, block, cut, lower, pile_of, tent, upper }
 import ./values { Tolerances }
-import ./faces
 
 fn marked(pieces: [Piece]) -> Mesh {
-  pile = pile_of(pieces)
-  stitched = stitch.stitch(pile, none)
-  checks = Checks { tolerances: Tolerances { usual: 1e-6 } }
-  marked_mesh(
-    pile,
-    stitched,
-    findings.inspect(pile, stitched, faces.match_faces(stitched.mesh.cells), checks),
-  )
+  outcome.of(pile_of(pieces), none, Checks { tolerances: Tolerances { usual: 1e-6 } }).mesh
 }
 
 // The pieces, the indexes and the problems.

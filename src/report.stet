@@ -2,11 +2,14 @@
 import printf
 import unicode
 import ./findings { Finding, Kind, measure, place }
+import ./mesh { Point }
 import ./pile { Pile }
 import ./seams { Seam }
 import ./stitch { Stitched }
 
 pub fn text(pile: Pile, stitched: Stitched, all_seams: [Seam], found: [Finding]) -> Text {
+  claim every finding in found { has_line(result, finding.kind.label, finding.at) }
+
   cells = stitched.mesh.cells.size.with_noun("cell")
   points = stitched.mesh.points.size.with_noun("point")
   var report = "Stitched {pile.names.size.with_noun("piece")} into {cells} and {points}.\n"
@@ -16,13 +19,32 @@ pub fn text(pile: Pile, stitched: Stitched, all_seams: [Seam], found: [Finding])
   if not all_seams.is_empty() { report.add("\n{seam_table(pile, all_seams)}") }
 
   if not found.is_empty() { report.add("\n") }
-  for finding in found {
-    // Names come from the input, and mustn't be able to forge or hide a line.
-    detail = printf.replace_control_chars(finding.detail)
-    report.add("{finding.kind.label} at {place(finding.at)}: {detail}\n")
+  for done, finding in found {
+    invariant found.is_empty() or report.ends_with("\n")
+    invariant every i in 0..done { has_line(report, found[i].kind.label, found[i].at) }
+
+    spec earlier = report
+    line = line_of(finding)
+    report.add(line)
+    prove every i in 0..done { has_line(report, found[i].kind.label, found[i].at) }
+    prove appears_at(report, "\n{finding.kind.label} at {place(finding.at)}: ", earlier.size - 1)
   }
 
   report
+}
+
+// Whether some line begins with this problem and its place.
+pub spec fn has_line(report: Str, label: Str, at: Point) -> Bool {
+  report.contains("\n{label} at {place(at)}: ")
+}
+
+fn line_of(finding: Finding) -> Text {
+  claim result.starts_with("{finding.kind.label} at {place(finding.at)}: ")
+    and result.ends_with("\n")
+
+  // Names come from the input, and mustn't be able to forge or hide a line.
+  detail = printf.replace_control_chars(finding.detail)
+  "{finding.kind.label} at {place(finding.at)}: {detail}\n"
 }
 
 // Such as "1 crack, 2 holes".

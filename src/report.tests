@@ -1,18 +1,13 @@
 // These run everything between reading the pieces and printing the report.
 import random
-import ./faces
 import ./findings { Checks }
+import ./outcome
 import ./piece { Piece }
 import ./samples { at, lower, piece_of, pile_of, upper }
 import ./values { Tolerances }
 
 fn report_on(pieces: [Piece]) -> Text {
-  pile = pile_of(pieces)
-  stitched = stitch.stitch(pile, none)
-  matching = faces.match_faces(stitched.mesh.cells)
-  found =
-    findings.inspect(pile, stitched, matching, Checks { tolerances: Tolerances { usual: 0.5 } })
-  text(pile, stitched, seams.survey(pile, stitched, matching, found), found)
+  outcome.of(pile_of(pieces), none, Checks { tolerances: Tolerances { usual: 0.5 } }).report
 }
 
 fn count_lines(report: Str, start: Str) -> Int {

@@ -1,0 +1,81 @@
+// Works out all that a run gives back, from the pile. The spec's rules are claimed here, of the
+// mesh that's saved, the report that's printed and the exit code.
+import ./faces { Face, cells_with }
+import ./findings { Checks, face_center }
+import ./marks
+import ./mesh { Mesh }
+import ./pile { Pile }
+import ./report { has_line }
+import ./seams
+import ./stitch
+import ./unify { is_corner }
+import ./values { rows_disagree }
+
+pub data Outcome { mesh: Mesh, report: Text, exit_code: u8 }
+
+pub fn of(pile: Pile, distance: F64?, checks: Checks) -> Outcome {
+  spec plain = stitch.stitch(pile, distance)
+  spec originals = plain.point_originals
+  spec points = pile.mesh.points
+
+  // So all that `stitch` claims of its mesh is true of the one that's saved.
+  claim marks.only_adds_marks(result.mesh, plain.mesh)
+  claim result.exit_code <= 1
+
+  // In a run that exits with 0, no owned cell has another standing for it.
+  claim every cell, is_borrowed in pile.is_borrowed_cell {
+    is_borrowed or plain.cell_sources.has(cell) or result.exit_code == 1
+  }
+
+  claim every face: Face {
+    if cells_with(result.mesh.cells, face) > 2 {
+      result.exit_code == 1
+        and has_line(result.report, "overshared face", face_center(plain.mesh, face))
+    }
+  }
+
+  claim every a in 0..points.size {
+    every b in 0..points.size {
+      if a != b
+          and originals[a] == originals[b]
+          and rows_disagree(pile.mesh.point_fields, a, b, checks.tolerances) {
+        result.exit_code == 1
+          and has_line(result.report, "disagreeing point", points[originals[a]])
+          and every i, source in plain.point_sources {
+            if source == originals[a] {
+              marks.shows(result.mesh.point_fields, i, :disagreeing_point)
+            }
+          }
+      }
+    }
+  }
+
+  claim every a, original in plain.cell_originals {
+    every b, other in plain.cell_originals {
+      if a != b
+          and original == other
+          and rows_disagree(pile.mesh.cell_fields, a, b, checks.tolerances) {
+        result.exit_code == 1
+      }
+    }
+  }
+
+  // However points are unified, two values at one place can't disagree in a run that exits with 0.
+  claim every a in 0..points.size {
+    every b in 0..points.size {
+      if a != b and is_corner(pile, a) and is_corner(pile, b) and points[a] == points[b] {
+        result.exit_code == 1 or not rows_disagree(pile.mesh.point_fields, a, b, checks.tolerances)
+      }
+    }
+  }
+
+  stitched = stitch.stitch(pile, distance)
+  matching = faces.match_faces(stitched.mesh.cells)
+  found = findings.inspect(pile, stitched, matching, checks)
+  all_seams = seams.survey(pile, stitched, matching, found)
+  Outcome {
+    mesh: marks.marked_mesh(pile, stitched, found),
+    report: report.text(pile, stitched, all_seams, found),
+    exit_code: if findings.problems(found).is_empty() { 0 } else { 1 },
+  }
+}
