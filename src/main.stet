@@ -12,6 +12,9 @@ import ./pile { Pile }
 import ./values { Tolerances }
 import ./vtu
 
+// The only file that's ever changed is the one that `run` saves.
+claim never uses files except [files.read, run]
+
 // Joins the pieces of a tetrahedral mesh, which are ASCII .vtu files, into one.
 data Options {
   pieces: Pieces,
@@ -42,6 +45,13 @@ type Pieces = List<cli.File> where it.size > 0
 type Amount = F64 where it >= 0.0, "can't be negative"
 
 fn Options.checks(self) -> Checks {
+  claim identical(result.tolerances.usual, F64(@tolerance))
+  claim every name, amount in result.tolerances.by_field {
+    any given in @field_tolerances { given.0 == name and identical(F64(given.1), amount) }
+  }
+
+  claim every given in @field_tolerances { result.tolerances.by_field.has(given.0) }
+
   by_field = Map.of(@field_tolerances, ((name, amount)) => (name, F64(amount)))
   Checks {
     tolerances: Tolerances { usual: @tolerance, by_field },
@@ -54,6 +64,28 @@ fn Options.checks(self) -> Checks {
 type Failure = bad_input(Text) | write_failed(Text)
 
 fn add_file(edit pile: Pile, file: cli.File, options: ReadOptions) {
+  // Each of the file's pieces is decoded and added, and a refusal is never passed over.
+  claim before GridXml.parse(document) {
+    any io.read(path, _) returned bytes { path == file.path() and bytes == document }
+  }
+
+  claim before piece.decode(raw, how) {
+    how == options
+      and last GridXml.parse returned raw_pieces
+      and raw_pieces.get(piece.decode.calls.size) == raw
+  }
+
+  claim before Pile.add(_, _, added) {
+    last piece.decode returned decoded and identical(added, decoded)
+  }
+
+  claim if succeeds { piece.decode never failed and Pile.add never failed }
+  claim if succeeds {
+    last GridXml.parse returned raw_pieces
+      and piece.decode.calls.size == raw_pieces.size
+      and Pile.add.calls.size == raw_pieces.size
+  }
+
   document = io.read(file.path()) catch e { fail Failure.bad_input("{e.unquoted()}") }
   raw_pieces = GridXml.parse(document) catch NotAGrid(e) {
     fail Failure.bad_input("{file.text()}: {e.reason}")
@@ -68,6 +100,17 @@ fn add_file(edit pile: Pile, file: cli.File, options: ReadOptions) {
 }
 
 fn read_pile(options: Options) -> Pile {
+  claim if succeeds {
+    add_file.calls.size == options.pieces.size and add_file never failed
+  }
+
+  claim if succeeds {
+    every file in options.pieces {
+      add_file(file: file) returned _
+        and io.is_same_file(file.path(), options.out.path()) returned false
+    }
+  }
+
   read_options = ReadOptions { fields: options.fields, ghost_field: options.ghost_field }
   var pile = Pile.new()
   for file in options.pieces {
@@ -101,6 +144,25 @@ fn check_field_names(pile: Pile, names: [Text]) {
 
 // Returns the exit code.
 fn run(options: Options) -> u8 {
+  // Nothing is written until every piece has been read, and found not to be the output.
+  claim never uses files except [files.read, io.save_with]
+  claim before io.save_with(path, _, _) { path == options.out.path() and read_pile returned _ }
+  claim before read_pile(given) { identical(given, options) }
+
+  // What's saved, printed and returned is the outcome for those pieces and options.
+  claim before outcome.of(pile, distance, checks) {
+    last read_pile returned all
+      and identical(pile, all)
+      and identical(distance, options.distance)
+      and identical(checks, options.checks())
+  }
+
+  claim before vtu.write(mesh, _) { last outcome.of returned done and identical(mesh, done.mesh) }
+  claim if succeeds { io.save_with returned _ and vtu.write returned _ }
+  claim if succeeds {
+    last outcome.of returned done and io.printed() == done.report.bytes and result == done.exit_code
+  }
+
   Outcome { mesh, report, exit_code } =
     outcome.of(read_pile(options), options.distance, options.checks())
   io.save_with(options.out.path(), add => vtu.write(mesh, add)) catch e {
@@ -119,6 +181,9 @@ fn report_error(exit_code: u8, message: Str) -> u8 {
 }
 
 fn main() -> u8 {
+  claim every run returned exit_code { result == exit_code }
+  claim if run failed _ { result >= 2 }
+
   options = cli.read<Options>("stitch") catch e { return cli.report(e) }
   run(options) catch failure {
     match failure {
