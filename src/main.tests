@@ -88,6 +88,39 @@ test "the tolerance can be set for all fields, or for one" with scenarios {
   })
 }
 
+test "the usual tolerance is a millionth" with scenarios {
+  with_tool(() => {
+    write_file("c.vtu", document(upper()))
+    for (drift, exit_code) in [(1e-6, 0), (1.01e-6, 1)] {
+      var drifted = lower()
+      drifted.mesh.point_fields[0].components[2][0] = drift
+      write_file("d.vtu", document(drifted))
+      expect run_command("c.vtu d.vtu -o all.vtu").exit_code == exit_code
+    }
+  })
+}
+
+test "the distance, the crack width and the ghost field can be set" with scenarios {
+  with_tool(() => {
+    var sunk = lower()
+    for edit point in sunk.mesh.points { point.z -= 0.01 }
+    write_file("c.vtu", document(upper()))
+    write_file("d.vtu", document(sunk))
+    command = "c.vtu d.vtu -o all.vtu --tolerance 1"
+    expect run_command(command).stdout.contains("Problems: 1 crack, 1 detached part.")
+    expect run_command("{command} --crack-width 0.009").stdout
+      .contains("Problems: 1 detached part.")
+    expect run_command("{command} --distance 0.011").exit_code == 0
+
+    for name in ["a.vtu", "b.vtu"] {
+      write_file(name, text_of(name).replace("vtkGhostType", "halo"))
+    }
+
+    expect run_command("a.vtu b.vtu -o all.vtu --ghost-field halo").exit_code == 0
+    expect mesh_in("all.vtu").cell_fields == block(2, 1, 1).mesh.cell_fields
+  })
+}
+
 test "a stitched mesh can be a piece, and gets new marks" with scenarios {
   with_tool(() => {
     expect run_command("a.vtu -o half.vtu").stdout.contains("Problems: 6 missing cells.")
@@ -133,6 +166,12 @@ test "bad input is refused by name, and nothing is written" with scenarios {
     expect run_command("a.vtu x -o out") == refused("x: no such file or folder")
     expect run_command("a.vtu cut.vtu -o out")
       == refused("cut.vtu: it isn't well-formed XML: no element found: line 1, column 9")
+    write_file(
+      "flat.vtu",
+      before.replace(`"Points" NumberOfComponents="3"`, `"Points" NumberOfComponents="2"`),
+    )
+    expect run_command("a.vtu flat.vtu -o out")
+      == refused("flat.vtu: the array Points should have 3 components, but declares 2")
     expect run_command("halo.vtu -o out") == refused("no piece owns any cells")
     expect run_command("a.vtu -o out --field p") == refused("there's no field named p")
     expect run_command("a.vtu -o out --ghost-field g") == refused("a.vtu: it has no array named g")

@@ -56,6 +56,19 @@ test "a field that's left out isn't read" {
   expect mesh.point_fields.size == 1 and mesh.cell_fields.is_empty()
 }
 
+test "every field that's named is kept, and no ghost field is" {
+  mesh = read(two_cells, ReadOptions { fields: ["p", "U", "vtkGhostType"] }).mesh
+  expect (mesh.point_fields + mesh.cell_fields).map(field => field.name) == ["p", "U"]
+  expect read(two_cells.replace("GhostType", "GhostLevels")).mesh.cell_fields.size == 1
+}
+
+test "points can be marked as borrowed too" {
+  marks = `<DataArray type="UInt8" Name="vtkGhostType" format="ascii">0 1 2 3 0</DataArray>`
+  marked = read(two_cells.replace("</PointData>", "{marks}</PointData>"))
+  expect marked.is_borrowed_point == [false, true, false, true, false]
+  expect marked.mesh.point_fields.size == 1
+}
+
 test "an empty piece needs no arrays" {
   document = `<VTKFile type="UnstructuredGrid"><UnstructuredGrid>`
     + `<Piece NumberOfPoints="0" NumberOfCells="0"/></UnstructuredGrid></VTKFile>`
@@ -81,6 +94,7 @@ test "a piece that doesn't add up is refused" {
   expect refusal(`Components="2"`, `Components="0"`) == "the array U has no components"
   expect refusal("Int32", "String").starts_with("the array U isn't numeric")
   expect refusal("ascii", "binary") == "the array types isn't plain text, so save it as ASCII"
+  expect refusal("</Points>", "<DataArray/></Points>") == "Points has to hold one array"
   expect refusal("offsets", "ends") == "it has no array named offsets"
   expect refusal("vtkGhostType", "U") == "it has two arrays named U"
 }

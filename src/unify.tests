@@ -74,3 +74,60 @@ test "an edge that's too short to measure isn't collapsed" {
   originals = unify_points(pile_of([upper(), sliver]), each(none, 1.0))
   expect originals[4] != originals[5]
 }
+
+// README.md's rule, worked out by trying every pair. Each point in turn, best first, joins the
+// first original that's at its place or that it and the original can both reach.
+fn plain_originals(pile: Pile, distance: F64?) -> List<Size> {
+  points = pile.mesh.points
+  reaches = points.map(point => {
+    var shortest = F64.infinity()
+    for cell in pile.mesh.cells {
+      corners = cell.map(corner => points[corner])
+      for other in corners {
+        if corners.has(point) and other != point {
+          shortest = min(shortest, (other - point).length())
+        }
+      }
+    }
+
+    if distance is some(limit) { min(limit, shortest / 4.0) } else { shortest / 1000.0 }
+  })
+
+  // Each piece has one cell, and so four points.
+  in_turn = List<Size>.filled_by(points.size, point => point).sorted_by(point => {
+    if pile.is_borrowed_cell[point / 4] { 2 } else { Int(pile.is_borrowed_point[point]) }
+  })
+
+  var originals = List<Size>.filled(points.size, 0), chosen = List<Size>()
+  for point in in_turn {
+    originals[point] = chosen.first_where(other => {
+      (points[point] - points[other]).length() <= min(reaches[point], reaches[other])
+    }) else point
+
+    if originals[point] == point { chosen.push(point) }
+  }
+
+  originals
+}
+
+// The corners cluster around a few places, whose edges differ in length.
+test "the points that are unified are those that trying every pair gives" (seed: u32) {
+  var rng = random.new(seed)
+  scale = [1e-100, 1e-9, 1.0, 1e40][rng.below(4)]
+  (share, blur) = [(none, 0.0007), (some(0.11), 0.07), (some(99.0), 0.17)][rng.below(3)]
+  var places = List.filled_by(6, i => at(F64(i * i), F64(i % 2), 0.0))
+  pile = pile_of(List.filled_by(rng.below(14), _ => {
+    rng.shuffle(edit places)
+    corners = places[..4].map(place => {
+      (place + at(F64(rng.below(5)), F64(rng.below(3)), F64(rng.below(2))) * blur) * scale
+    })
+
+    var piece = piece_of(corners, [[0, 1, 2, 3]])
+    piece.is_borrowed_cell[0] = rng.below(3) == 0
+    for edit is_borrowed in piece.is_borrowed_point { is_borrowed = rng.below(3) == 0 }
+    piece
+  }))
+
+  distance = share.map(length => length * scale)
+  expect unify_points(pile, distance) == plain_originals(pile, distance)
+}

@@ -38,6 +38,16 @@ piece -1 '0 2 1 3' > lower.vtu
 expect_exit 0 "$PROGRAM" upper.vtu lower.vtu -o all.vtu
 expect_text all.vtu 'NumberOfPoints="5" NumberOfCells="2"'
 
+# The report is lost, so the exit code mustn't say that all is well.
+if [ -w /dev/full ]; then
+  expect_exit 3 sh -c '"$0" upper.vtu lower.vtu -o all.vtu > /dev/full' "$PROGRAM"
+  expect_text err 'the mesh is saved, but the report is incomplete'
+fi
+
+ln lower.vtu same.vtu
+expect_exit 2 "$PROGRAM" upper.vtu lower.vtu -o same.vtu
+expect_text err 'both a piece and the output'
+
 ln -s lower.vtu link.vtu
 expect_exit 2 "$PROGRAM" upper.vtu lower.vtu -o link.vtu
 expect_text err 'both a piece and the output'
