@@ -2,11 +2,12 @@ import random
 import ./piece { Piece }
 import ./samples { at, block, cut, lower, pile_of, scalar, tent, upper }
 
-fn inspected(pieces: [Piece]) -> List<Finding> {
+fn inspected(pieces: [Piece], obstacles: Size = 0) -> List<Finding> {
   pile = pile_of(pieces)
   stitched = stitch.stitch(pile, none)
   inspect(pile, stitched, faces.match_faces(stitched.mesh.cells), Checks {
     tolerances: Tolerances { usual: 1e-6 },
+    obstacles,
   })
 }
 
@@ -128,4 +129,42 @@ test "a cell that one piece lists twice is kept twice, and overshares its neighb
   twice = samples.piece_of(upper().mesh.points, [[0, 1, 2, 3], [0, 1, 2, 3]])
   expect inspected([twice, lower()]).map(found => found.kind)
     == [:overshared_face, :folded_face, :folded_face, :folded_face]
+}
+
+test "each field that disagrees is given, and no other" {
+  var pieces = [upper(), lower()]
+  for number, edit piece in pieces {
+    drift = F64(number)
+    piece.mesh.point_fields = [
+      scalar("p", [drift, 0.0, 0.0, 0.0]),
+      scalar("k", [0.0; 4]),
+      scalar("T", [2.0 * drift, 0.0, 0.0, 0.0]),
+    ]
+  }
+
+  expect lines(pieces) == [
+    "disagreeing point at (0, 0, 0): p is 0 in a point 0 (kept), 1 in b point 0; "
+      + "T is 0 in a point 0 (kept), 2 in b point 0",
+  ]
+}
+
+test "an overlap is never taken for an obstacle" {
+  expect inspected(halves_with_stray_point(-1.2), obstacles: 9).map(found => found.kind)
+    == [:overlap]
+}
+
+test "two flat cells don't fold the face between them" {
+  points = tent(at(1.0, 1.0, 0.0)).mesh.points + [at(2.0, 3.0, 0.0)]
+  expect inspected([samples.piece_of(points, [[0, 1, 2, 3], [0, 1, 2, 4]])])
+      .map(found => found.kind)
+    == [:flat_cell, :flat_cell]
+}
+
+test "a piece may borrow a cell from itself, or one that has collapsed" {
+  own = samples.piece_of(upper().mesh.points, [[0, 1, 2, 3], [0, 1, 2, 3]])
+  expect lines([Piece { ..own, is_borrowed_cell: [true, false] }]).is_empty()
+
+  flat = tent(at(1.0, 0.0, 0.0))
+  expect inspected([flat, Piece { ..flat, is_borrowed_cell: [true] }]).map(found => found.kind)
+    == [:flat_cell]
 }

@@ -26,6 +26,12 @@ test "a hollow is a hole, but a dent or a tunnel isn't" {
   expect hole_sizes(without(whole, cell => 12 <= cell / 6 <= 14)).is_empty()
 }
 
+test "a hole is found even if its wall comes before the outside" {
+  var mesh = without(block(3, 3, 3).mesh, cell => cell == 80)
+  mesh.cells.rotate_left(78)
+  expect hole_sizes(mesh) == [1.0]
+}
+
 test "a hole is found far from the origin, and among cells that are numbered backward" {
   var mesh = without(block(3, 3, 3).mesh, cell => cell == 80)
   for edit point in mesh.points { point += at(1e9, -1e9, 1e9) }

@@ -1,7 +1,8 @@
 import ./findings { Checks, Kind }
+import ./mesh { NumberType }
 import ./outcome
 import ./piece { Piece }
-import ./samples { at, block, cut, lower, pile_of, tent, upper }
+import ./samples { at, block, cut, lower, piece_of, pile_of, tent, upper }
 import ./values { Tolerances }
 
 fn marked(pieces: [Piece]) -> Mesh {
@@ -29,6 +30,26 @@ test "a lost cell marks its neighbors and its corners" {
   mesh = marked(cut(block(3, 3, 3), 1, true, cell => Int(cell == 80)))
   expect mesh.cell_fields[3].components[0].filter(bits => bits != 0.0) == [2.0; 4]
   expect mesh.point_fields[3].components[0].filter(bits => bits != 0.0) == [64.0; 4]
+}
+
+test "a crack marks both its sides, a fold both its cells, and only the smaller part is detached" {
+  var sunk = lower()
+  for edit point in sunk.mesh.points { point.z -= 0.01 }
+  mesh =
+    marked([sunk, upper(), piece_of(upper().mesh.points + [at(1.0, 1.0, 1.0)], [[1, 2, 3, 4]])])
+  expect mesh.cell_fields[3].components[0] == [9.0, 1.0, 0.0]
+  expect marked([upper(), tent(at(0.0, 0.0, 2.0))]).cell_fields[3].components[0] == [32.0, 32.0]
+}
+
+test "a missing cell marks its corners, though another piece's copies of them are kept" {
+  mesh = marked([Piece { ..lower(), is_borrowed_cell: [true] }, upper()])
+  expect mesh.point_fields[3].components[0] == [64.0, 64.0, 64.0, 0.0]
+}
+
+test "the marks' type has room for any position in a piece" {
+  mesh = marked([upper()])
+  expect (mesh.point_fields[1..] + mesh.cell_fields[1..]).map(field => field.number_type)
+    == [NumberType.uint32; 6]
 }
 
 test "the bits are the ones in README.md" {

@@ -52,3 +52,8 @@ test "holes and bad faces count against their seams" {
   expect problems([upper(), lower(), tent(at(0.0, 0.0, 2.0))])
     == [[:overshared_face], [:overshared_face], [:overshared_face]]
 }
+
+test "two pieces that borrow the same missing cell didn't borrow it from each other" {
+  pieces = cut(block(3, 1, 1), 2, true, cell => [0, 2, 1][cell / 6])
+  expect seams_of(pieces).is_empty()
+}
