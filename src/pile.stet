@@ -211,13 +211,7 @@ fn append_values(edit fields: [Field], added: [Field]) {
     any other in added { is_joined(field, (old fields)[i], other) }
   }
 
-  for at, edit field in fields {
-    invariant every i in 0..at {
-      any other in added { is_joined(fields[i], (old fields)[i], other) }
-    }
-
-    invariant every i in at..fields.size { identical(fields[i], (old fields)[i]) }
-
+  for edit field in fields {
     other =
       added.first_where(each => each.name == field.name) else panic("the fields were compared")
     append_field(edit field, other)

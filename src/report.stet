@@ -26,7 +26,6 @@ pub fn text(pile: Pile, stitched: Stitched, all_seams: [Seam], found: [Finding])
     spec earlier = report
     line = line_of(finding)
     report.add(line)
-    prove every i in 0..done { has_line(report, found[i].kind.label, found[i].at) }
     prove appears_at(report, "\n{finding.kind.label} at {place(finding.at)}: ", earlier.size - 1)
   }
 

@@ -52,7 +52,6 @@ pub fn unify_points(pile: Pile, distance: F64?) -> List<Size> {
     if ranks[point] == Standing.unused.rank { point } else { leaders[site_of[point]] }
   })
 
-  prove every original in originals { original < points.size and originals[original] == original }
   prove every point, original in originals {
     is_within(points[point], points[original], reaches[site_of[point]])
   } by {
@@ -145,10 +144,6 @@ fn ranks_of(pile: Pile) -> List<u8> {
 
   var ranks = List.filled(pile.mesh.points.size, Standing.unused.rank)
   for position, cell in pile.mesh.cells {
-    invariant every i in 0..position {
-      every k in 0..4 { ranks[pile.mesh.cells[i][k]] < Standing.unused.rank }
-    }
-
     for corner in cell {
       standing: Standing = if pile.is_borrowed_cell[position] {
         :only_in_borrowed_cells
@@ -225,12 +220,8 @@ fn shorten(edit reaches: [F64], cell: Cell, points: [Point], site_of: [Size], sh
   claim suit_edges(reaches, cell, points, site_of, share)
 
   for to in 1..4 {
-    invariant is_nowhere_longer(reaches, old reaches)
-    invariant suit_edges(reaches, cell[..to], points, site_of, share)
-
     for from in 0..to {
       invariant is_nowhere_longer(reaches, old reaches)
-      invariant suit_edges(reaches, cell[..to], points, site_of, share)
       invariant every i in 0..from {
         suit_edge(reaches, points, site_of[cell[i]], site_of[cell[to]], share)
       }
@@ -259,7 +250,6 @@ fn gather(points: [Point], sites: [Size], reaches: [F64]) -> List<Size> {
     if is_settled[leader] { continue }
     is_settled[leader] = true
     tree.each_touching(Bounds.around(points[leader], reaches[leader]), i => {
-      invariant are_led(leaders, points, sites, reaches) and are_settled(leaders, is_settled)
       invariant is_settled[leader] and leaders[leader] == leader
 
       site = sites[i]

@@ -81,7 +81,6 @@ proof fn reaches_are_short(
     prove every j in 0..4 {
       every i in 0..j { keeps_edge(cell[i], cell[j], points, originals, share) }
     } by {
-      prove suit_edge(reaches, points, site_of[cell[i]], site_of[cell[j]], share)
       same_length(
         points[cell[i]],
         points[site_of[cell[i]]],
@@ -109,7 +108,6 @@ proof fn short_moves_collapse_nothing(originals: [Size], pile: Pile, distance: F
         }
       }
     } by {
-      prove keeps_edge(cell[i], cell[j], points, originals, allowed_share(distance))
       ends_stay_apart(points[cell[i]], points[cell[j]], points[originals[cell[i]]], distance)
     }
   }
@@ -125,13 +123,7 @@ proof fn ends_stay_apart(a: Point, b: Point, c: Point, distance: F64?) {
 
   claim a != b and not (is_within(a, c, limit) and is_within(b, c, limit))
 
-  prove is_under(a - b, 2e25)
-  shorter_than_box(a - b, 2e25)
-  prove edge <= 1e26
   prove limit <= 0.25 * edge
-  prove a != b by {
-    if a == b { shorter_than_box(a - b, 1e-28) }
-  }
 
   if is_within(a, c, limit) and is_within(b, c, limit) {
     near_on_each_axis(a, c, edge)
@@ -160,6 +152,8 @@ proof fn near_on_each_axis(a: Point, c: Point, edge: F64) {
   if a != c {
     squares = step.dot(step)
     prove squares <= 1e59
+
+    // No axis is special, though the prover can do the last by itself.
     under_root(step.x, squares, edge)
     under_root(step.y, squares, edge)
     under_root(step.z, squares, edge)
@@ -174,11 +168,6 @@ proof fn under_root(part: F64, squares: F64, edge: F64) {
   x = part.abs()
   if x >= 1e-30 {
     root = squares.sqrt()
-    prove x * x <= 1.0001 * (part * part) by { cases part >= 0.0 }
-    prove 1e-31 <= root <= 1e30
-    prove x * x <= 1.001 * (root * root)
-    prove if x > 1.01 * root { x * x >= (1.01 * root) * (1.01 * root) }
-    prove (1.01 * root) * (1.01 * root) >= 1.02 * (root * root)
     prove x <= 1.01 * root
   }
 }
@@ -187,13 +176,6 @@ proof fn under_root(part: F64, squares: F64, edge: F64) {
 proof fn shorter_than_box(step: Point, side: F64) {
   require is_under(step, side), 1e-28 <= side <= 1e29
   claim step.length() <= 1.74 * side
-
-  prove step.x * step.x <= side * side
-  prove step.y * step.y <= side * side
-  prove step.z * step.z <= side * side
-  prove step.dot(step) <= 3.001 * (side * side)
-  prove step.length() <= (3.001 * (side * side)).sqrt()
-  prove (3.001 * (side * side)).sqrt() <= 1.74 * side
 }
 
 proof fn shrinks(edge: F64) {
