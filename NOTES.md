@@ -2,7 +2,7 @@
 
 ## Open questions about the spec
 - **Which XML?** The spec names no format. We read VTK's XML unstructured grids (.vtu) with ASCII arrays and linear tetrahedra, and write the same.
-- **What if two pieces both own a cell?** "Exactly once" and "its original values" can't both hold if their values differ. The copy from the piece that's named first is written, and the report gives the cell, and both values if they disagree. Cells with the same corners in one piece are different cells, and so are cells that have a repeated corner, so those are all written, and reported as bad faces or flat cells.
+- **What if two pieces both own a cell?** "Exactly once" and "its original values" can't both hold if their values differ. The copy from the piece that's named first is written, and the report gives the cell, and both values if they disagree. Cells with the same corners in one piece are different cells, and so are cells that have a repeated corner, so those are all written, and reported as bad faces or flat cells. But if an earlier piece owns a cell that a later one lists twice, both of the later ones are dropped, and reported as repeats.
 - **Is an enclosed space a hole or an obstacle?** A sphere in the flow and a lost block of cells look the same. Each is reported as a hole, unless the user says how many obstacles there are.
 - **Are a piece's own coincident points one point?** We unify them like any others, which closes a wall of no thickness. If the values on its two sides differ, they're flagged.
 - **Do borrowed copies have to agree too?** We compare them, so a solver that doesn't refresh its border before it saves gets flagged. Their values are never written.
@@ -21,7 +21,7 @@
 - Points that no kept cell uses are dropped. Those that no cell at all uses aren't compared either.
 - Cells are written in the order that their pieces were named. Coordinates are written as Float64, and so is a field whose type differs between pieces.
 - Only the lowest bit of `vtkGhostType` means borrowed. A piece with no ghost field owns all its cells. Ghost fields, `FieldData` and an earlier run's `stitch_` marks aren't copied.
-- Every piece that has cells must have the same fields, among those that are kept. At least one piece must own a cell.
+- A piece with no cells adds nothing but its name. Every piece that has cells must have the same fields, among those that are kept. At least one piece must own a cell.
 - A file may hold several pieces, which are named FILE#0, FILE#1 and so on. A .pvtu index, binary data and any other shape of cell are refused.
 - An array has to be what it declares: each number fits its type, points have three components, and the cells' arrays and ghost marks have one. Those arrays may leave their type or their number of components unsaid, but can't be there twice.
 - A field may hold NaN and infinity, which agree only with themselves.
