@@ -181,6 +181,11 @@ fn report_error(exit_code: u8, message: Str) -> u8 {
 }
 
 fn main() -> u8 {
+  claim after cli.read<Options> returned _ { run called }
+  claim before run(given) {
+    last cli.read<Options> returned options and identical(given, options)
+  }
+
   claim every run returned exit_code { result == exit_code }
   claim if run failed _ { result >= 2 }
 

@@ -66,6 +66,7 @@ pub spec fn fits(value: F64, number_type: NumberType) -> Bool {
 
 pub fn NumberType.has_room_for(self, value: F64) -> Bool {
   claim if result { fits(value, self) }
+  claim if fits(value, self) and value.abs() <= 9e18 { result }
 
   if value.is_finite() { @lowest <= value <= @highest } else { not @is_integer }
 }

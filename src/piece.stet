@@ -206,6 +206,13 @@ fn ghost_marks(section: [RawArray], count: Int) -> List<Bool> {
 }
 
 fn ReadOptions.keeps(self, name: Str) -> Bool {
+  // A field that's asked for is only left out if it's a ghost mark, or one of this program's marks.
+  claim result
+    or (not @fields.is_empty() and not @fields.has(name))
+    or @ghost_field == name
+    or name is "vtkGhostType" | "vtkGhostLevels" | "stitch_piece" | "stitch_index"
+      | "stitch_problems"
+
   is_ghost_mark = name == ghost_type or name == ghost_levels or @ghost_field == name
   is_earlier_mark = name == piece_mark or name == index_mark or name == problems_mark
   not is_ghost_mark and not is_earlier_mark and (@fields.is_empty() or @fields.has(name))
