@@ -181,6 +181,7 @@ fn report_error(exit_code: u8, message: Str) -> u8 {
 }
 
 fn main() -> u8 {
+  claim cli.read<Options> called
   claim after cli.read<Options> returned _ { run called }
   claim before run(given) {
     last cli.read<Options> returned options and identical(given, options)

@@ -206,12 +206,11 @@ fn ghost_marks(section: [RawArray], count: Int) -> List<Bool> {
 }
 
 fn ReadOptions.keeps(self, name: Str) -> Bool {
-  // A field that's asked for is only left out if it's a ghost mark, or one of this program's marks.
-  claim result
-    or (not @fields.is_empty() and not @fields.has(name))
-    or @ghost_field == name
+  // The fields that are kept are those asked for, but for ghost marks and this program's own.
+  spec is_mark = @ghost_field == name
     or name is "vtkGhostType" | "vtkGhostLevels" | "stitch_piece" | "stitch_index"
       | "stitch_problems"
+  claim result == ((@fields.is_empty() or @fields.has(name)) and not is_mark)
 
   is_ghost_mark = name == ghost_type or name == ghost_levels or @ghost_field == name
   is_earlier_mark = name == piece_mark or name == index_mark or name == problems_mark
