@@ -1,6 +1,7 @@
 // Boxes, and a tree that finds those in a region. A flow mesh's cells can differ in size by a
 // million times, which suits a tree and not a uniform grid.
 import sorted
+import vectors { Axis }
 import ./mesh { Point }
 
 pub data Bounds { low: Point, high: Point }
@@ -21,6 +22,8 @@ pub fn Bounds.of(points: [Point]) -> Bounds {
 pub fn Bounds.joined(self, other: Bounds) -> Bounds {
   Bounds { low: @low.min(other.low), high: @high.max(other.high) }
 }
+
+fn Bounds.center(self) -> Point { (@low + @high) / 2.0 }
 
 fn Bounds.touches(self, other: Bounds) -> Bool {
   @low.x <= other.high.x
@@ -55,10 +58,10 @@ fn BoundsTree.add_node(edit self, start: Size, end: Size) {
   @nodes.push(Node { bounds, start, end, next: 0 })
 
   if end - start > leaf_size {
-    axis = (bounds.high - bounds.low).dominant_axis()
+    axis = best_axis(@items[start..end])
     half = (end - start) / 2
     sorted.select_nth(edit @items[start..end], half, (a, b) => {
-      a.bounds.low.component(axis) < b.bounds.low.component(axis)
+      a.bounds.center().component(axis) < b.bounds.center().component(axis)
     })
 
     @add_node(start, start + half)
@@ -66,6 +69,19 @@ fn BoundsTree.add_node(edit self, start: Size, end: Size) {
   }
 
   @nodes[node].next = @nodes.size
+}
+
+// The axis along which the boxes are furthest spread out, beyond their own length. Their longest
+// axis won't do, since a cut across long boxes that stand side by side doesn't part them.
+fn best_axis(items: [Item]) -> Axis {
+  var centers = Bounds.around(items[0].bounds.center(), 0.0), lengths = Point.zero()
+  for item in items {
+    centers = centers.joined(Bounds.around(item.bounds.center(), 0.0))
+    lengths += item.bounds.high - item.bounds.low
+  }
+
+  room = centers.high - centers.low - lengths / F64(items.size)
+  if room.x >= max(room.y, room.z) { 0 } else if room.y >= room.z { 1 } else { 2 }
 }
 
 // Visits the position of each box that touches the region, in no particular order.
