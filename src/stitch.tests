@@ -1,6 +1,6 @@
 import random
 import ./mesh { Point }
-import ./samples { block, cut, lower, pile_of, scalar, upper }
+import ./samples { at, block, cut, lower, pile_of, scalar, tent, upper }
 
 // Each cell's corners in order, with their values and its own, in a form that has no numbering.
 fn contents(mesh: Mesh) -> List<Text> {
@@ -53,4 +53,10 @@ test "cells that rounding has squashed together all keep their values" {
   }
 
   expect stitch(pile_of(pieces), none).mesh.cell_fields == block(2, 1, 2).mesh.cell_fields
+}
+
+test "two thin cells on either side of a face are both kept" {
+  pile = pile_of([tent(at(0.3, 0.3, 1e-4)), tent(at(0.3, 0.3, -1e-4))])
+  mesh = stitch(pile, each(none, 1.0)).mesh
+  expect mesh.points.size == 5 and mesh.cell_fields == pile.mesh.cell_fields
 }
