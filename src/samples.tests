@@ -1,5 +1,5 @@
 // Small meshes for the tests.
-import ./mesh { Cell, Field, Mesh, Point }
+import ./mesh { Cell, Field, Mesh, Point, cell_of }
 import ./piece { Piece }
 import ./pile { Pile }
 import ./vtu
@@ -70,6 +70,27 @@ pub fn block(width: Size, depth: Size, height: Size) -> Piece {
   }
 
   piece_of(points, cells)
+}
+
+// Adds a point inside an edge, a face or a cell, as a weighted mean of its corners. Each cell that
+// has those corners is split around it.
+pub fn split(whole: Piece, corners: [u32], weights: [F64]) -> Piece {
+  var point = Point.zero()
+  for k, corner in corners { point += whole.mesh.points[corner] * weights[k] }
+  added = u32(whole.mesh.points.size)
+  var cells = List<Cell>()
+  for cell in whole.mesh.cells {
+    if not corners.all(corner => cell.has(corner)) {
+      cells.push(cell)
+      continue
+    }
+
+    for corner in corners {
+      cells.push(cell_of(k => if cell[k] == corner { added } else { cell[k] }))
+    }
+  }
+
+  piece_of(whole.mesh.points + [point / weights.sum()], cells)
 }
 
 // Cuts a piece up as a solver would. A cell's owner is a number below `count`, or else the cell is
