@@ -17,6 +17,7 @@
 
 ## Other rules
 - Of a point's copies, the one that's kept is the first that's a corner of an owned cell and isn't marked as a duplicate. Failing that, it's the first that's a corner of an owned cell.
+- A corner is never moved more than 0.45 of its distance from the opposite face of any cell, unless that cell is flat. Copies that are unified are all held to the least limit among them. A move can still turn a sliver flat or inside out, which is then reported.
 - A point that may move less than 1e-150 is unified only with its exact copies, since such a distance can't be measured.
 - Points that no kept cell uses are dropped. Those that no cell at all uses aren't compared either.
 - Cells are written in the order that their pieces were named. Coordinates are written as Float64, and so is a field whose type differs between pieces.

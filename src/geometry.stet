@@ -25,6 +25,24 @@ pub fn volume(a: Point, b: Point, c: Point, d: Point) -> F64 {
   (b - a).cross(c - a).dot(d - a) / 6.0
 }
 
+// How far a point is from the nearest part of a triangle.
+pub fn distance_to_triangle(point: Point, a: Point, b: Point, c: Point) -> F64 {
+  normal = (b - a).cross(c - a).normalize_or_zero()
+  var to_rim = F64.infinity()
+  for (from, to) in [(a, b), (b, c), (c, a)] {
+    is_inside = (to - from).cross(point - from).dot(normal) > 0.0
+    if not is_inside { to_rim = min(to_rim, distance_to_edge(point, from, to)) }
+  }
+
+  if to_rim.is_finite() { to_rim } else { (point - a).dot(normal).abs() }
+}
+
+fn distance_to_edge(point: Point, from: Point, to: Point) -> F64 {
+  direction = (to - from).normalize_or_zero()
+  along = (point - from).dot(direction).clamp(0.0, (to - from).length())
+  (point - from - direction * along).length()
+}
+
 // Where the corners of a cell or a face are.
 pub fn corners_of<n>(mesh: Mesh, corners: [u32; n]) -> [Point; n] {
   var points = [Point.zero(); n]

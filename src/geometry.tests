@@ -22,3 +22,22 @@ test "rounding doesn't give a repeated corner a side" {
   (a, b, c) = (at(0.1, 0.2, 0.3), at(0.7, 1.1, 0.9), at(1.3, 0.6, 1.7))
   expect side_of(a, b, c, each(a, b, c)) == :level
 }
+
+test "the distance to a triangle is that to the nearest of many points on it" (xyz: [i8; 12]) {
+  n = xyz.map(value => F64(Int(value) % 5))
+  [point, a, b, c] =
+    List.filled_by(4, i => at(n[3 * i], n[3 * i + 1], n[3 * i + 2])) else panic("four")
+  var nearest = F64.infinity()
+  for i in 0..=100 {
+    for j in 0..=100 - i {
+      sample = a + (b - a) * (F64(i) / 100.0) + (c - a) * (F64(j) / 100.0)
+      nearest = min(nearest, (point - sample).length())
+    }
+  }
+
+  // No edge is over 14 long, so every part of the triangle is within 0.14 of a sample.
+  for scale in [1e-60, 1.0, 1e49] {
+    distance = distance_to_triangle(point * scale, a * scale, b * scale, c * scale) / scale
+    expect nearest - 0.14 <= distance <= nearest + 1e-9
+  }
+}

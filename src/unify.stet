@@ -1,7 +1,8 @@
 // Decides which of the pieces' points are the same point.
 import ./bounds { Bounds, BoundsTree }
 import ./copies { are_originals }
-import ./mesh { Cell, Point, is_in_range }
+import ./geometry { corners_of, distance_to_triangle }
+import ./mesh { Cell, Mesh, Point, is_in_range }
 import ./pile { Pile }
 
 part proofs/unify
@@ -18,6 +19,10 @@ table Standing           | rank: u8 {
 // of an edge can't both reach a third point, and no cell can collapse.
 const usual_reach = 0.001
 const max_reach = 0.25
+
+// A low, wide cell has only long edges, so a corner is also held to this share of its distance from
+// the face opposite. No other point of a sound mesh is that near, unless it's across a wall.
+const max_reach_to_face = 0.45
 
 // The square of a length that's much under this is lost to rounding.
 const min_reach = 1e-150
@@ -180,7 +185,7 @@ fn bits_of(coordinate: F64) -> u64 {
   if coordinate == 0.0 { 0 } else { coordinate.bits() }
 }
 
-// How far each site may move, going by its shortest edge in any piece.
+// How far each site may move, going by its shortest edge and its nearest face in any piece.
 fn reaches_of(pile: Pile, site_of: [Size], distance: F64?) -> List<F64> {
   proved require are_originals(site_of, pile.mesh.points.size)
   claim result.size == site_of.size
@@ -202,6 +207,7 @@ fn reaches_of(pile: Pile, site_of: [Size], distance: F64?) -> List<F64> {
     }
 
     shorten(edit reaches, cell, points, site_of, share)
+    keep_off_faces(edit reaches, cell, pile.mesh, site_of)
   }
 
   reaches.map(reach => {
@@ -236,6 +242,28 @@ fn shorten(edit reaches: [F64], cell: Cell, points: [Point], site_of: [Size], sh
   }
 }
 
+fn keep_off_faces(edit reaches: [F64], cell: Cell, mesh: Mesh, site_of: [Size]) {
+  proved require every reach in reaches { reach >= 0.0 }
+  claim is_nowhere_longer(reaches, old reaches)
+
+  // A flat cell gives no scale to go by, and shouldn't keep a seam open.
+  [a, b, c, d] = corners_of(mesh, cell)
+  if geometry.side_of(a, b, c, d) == :level { return }
+
+  distances = [
+    distance_to_triangle(a, b, c, d),
+    distance_to_triangle(b, c, d, a),
+    distance_to_triangle(c, d, a, b),
+    distance_to_triangle(d, a, b, c),
+  ]
+  for k, corner in cell {
+    invariant is_nowhere_longer(reaches, old reaches)
+
+    reach = max_reach_to_face * distances[k]
+    if 0.0 <= reach < reaches[site_of[corner]] { reaches[site_of[corner]] = reach }
+  }
+}
+
 // Each site in turn, if it's still free, becomes the leader of the free sites in its reach. Only
 // leaders gather others, so a chain of near points can't drag one a long way.
 fn gather(points: [Point], sites: [Size], reaches: [F64]) -> List<Size> {
@@ -243,24 +271,40 @@ fn gather(points: [Point], sites: [Size], reaches: [F64]) -> List<Size> {
 
   tree = BoundsTree.new(sites.size, i => Bounds.around(points[sites[i]], 0.0))
   var leaders = List<Size>.filled_by(points.size, point => point)
-  var is_settled = List.filled(points.size, false)
+  var is_settled = List.filled(points.size, false), near = List<Size>()
   for leader in sites {
     invariant are_led(leaders, points, sites, reaches) and are_settled(leaders, is_settled)
 
     if is_settled[leader] { continue }
     is_settled[leader] = true
+
+    // A copy's own piece may lack the cell that limits it, so the least reach holds for them all.
+    var reach = reaches[leader]
+    near.clear()
     tree.each_touching(Bounds.around(points[leader], reaches[leader]), i => {
-      invariant is_settled[leader] and leaders[leader] == leader
+      invariant near.is_empty() or not reach.is_nan()
+      invariant identical(reach, reaches[leader]) or not reach.is_nan()
+      invariant every site in near { site < reaches.size and reach <= reaches[site] }
 
       site = sites[i]
-      reach = min(reaches[leader], reaches[site])
+      limit = min(reaches[leader], reaches[site])
       if not is_settled[site]
-          and reach > 0.0
-          and (points[site] - points[leader]).length() <= reach {
+          and limit > 0.0
+          and (points[site] - points[leader]).length() <= limit {
+        near.push(site)
+        if limit < reach { reach = limit }
+      }
+    })
+
+    for site in near {
+      invariant is_settled[leader] and leaders[leader] == leader
+      invariant are_led(leaders, points, sites, reaches) and are_settled(leaders, is_settled)
+
+      if not is_settled[site] and (points[site] - points[leader]).length() <= reach {
         is_settled[site] = true
         leaders[site] = leader
       }
-    })
+    }
   }
 
   leaders

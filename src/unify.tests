@@ -1,6 +1,6 @@
 import random
 import ./piece { Piece }
-import ./samples { at, lower, piece_of, pile_of, upper }
+import ./samples { at, lower, piece_of, pile_of, tent, upper }
 
 fn lower_with_corner(corner: Point) -> Piece {
   var piece = lower()
@@ -29,6 +29,11 @@ test "a given distance holds up to a quarter of the shortest edge" {
   expect not is_corner_unified(at(-0.26, 0.0, 0.0), 99.0)
   expect is_corner_unified(at(-0.0, 0.0, 0.0), 0.0)
   expect not is_corner_unified(at(1e-300, 0.0, 0.0), 0.0)
+}
+
+test "a flat cell's corners are unified like any others" {
+  flat = tent(at(0.3, 0.3, 0.0))
+  expect unify_points(pile_of([flat, lower_with_corner(at(1e-6, 0.0, 0.0))]), none)[4] == 0
 }
 
 test "the original is the owner's copy, wherever that comes" (is_exact: Bool) {
@@ -75,12 +80,12 @@ test "an edge that's too short to measure isn't collapsed" {
   expect originals[4] != originals[5]
 }
 
-// README.md's rule, worked out by trying every pair. Each point in turn, best first, joins the
-// first original that's at its place or that it and the original can both reach.
+// README.md's rule, worked out by trying every pair. Each free point in turn, best first, finds the
+// free ones that it and they can both reach, and takes those within the least reach among them.
 fn plain_originals(pile: Pile, distance: F64?) -> List<Size> {
   points = pile.mesh.points
   reaches = points.map(point => {
-    var shortest = F64.infinity()
+    var shortest = F64.infinity(), to_face = F64.infinity()
     for cell in pile.mesh.cells {
       corners = cell.map(corner => points[corner])
       for other in corners {
@@ -88,9 +93,15 @@ fn plain_originals(pile: Pile, distance: F64?) -> List<Size> {
           shortest = min(shortest, (other - point).length())
         }
       }
+
+      if corners.filter(corner => corner != point) is [a, b, c]
+          and geometry.side_of(a, b, c, point) != :level {
+        to_face = min(to_face, distance_to_triangle(point, a, b, c))
+      }
     }
 
-    if distance is some(limit) { min(limit, shortest / 4.0) } else { shortest / 1000.0 }
+    by_edge = if distance is some(limit) { min(limit, shortest / 4.0) } else { shortest / 1000.0 }
+    min(by_edge, 0.45 * to_face)
   })
 
   // Each piece has one cell, and so four points.
@@ -98,13 +109,14 @@ fn plain_originals(pile: Pile, distance: F64?) -> List<Size> {
     if pile.is_borrowed_cell[point / 4] { 2 } else { Int(pile.is_borrowed_point[point]) }
   })
 
-  var originals = List<Size>.filled(points.size, 0), chosen = List<Size>()
-  for point in in_turn {
-    originals[point] = chosen.first_where(other => {
-      (points[point] - points[other]).length() <= min(reaches[point], reaches[other])
-    }) else point
-
-    if originals[point] == point { chosen.push(point) }
+  var originals = List<Size>.filled(points.size, 0), free = in_turn
+  while free.first() is some(leader) {
+    apart = points.map(point => (point - points[leader]).length())
+    near = free.filter(point => apart[point] <= min(reaches[point], reaches[leader]))
+    least = near.map(point => reaches[point]).min() else panic("the leader is among them")
+    taken = near.filter(point => apart[point] <= least)
+    for point in taken { originals[point] = leader }
+    free.retain(point => not taken.has(point))
   }
 
   originals
@@ -115,7 +127,8 @@ test "the points that are unified are those that trying every pair gives" (seed:
   var rng = random.new(seed)
   scale = [1e-100, 1e-9, 1.0, 1e40][rng.below(4)]
   (share, blur) = [(none, 0.0007), (some(0.11), 0.07), (some(99.0), 0.17)][rng.below(3)]
-  var places = List.filled_by(6, i => at(F64(i * i), F64(i % 2), 0.0))
+  lift = F64(rng.below(2))  // Without this, every cell is thin.
+  var places = List.filled_by(6, i => at(F64(i * i), F64(i % 2), lift * F64(i * i % 5)))
   pile = pile_of(List.filled_by(rng.below(14), _ => {
     rng.shuffle(edit places)
     corners = places[..4].map(place => {
