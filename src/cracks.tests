@@ -1,5 +1,5 @@
 import ./piece { Piece }
-import ./samples { at, block, cut, pile_of }
+import ./samples { at, block, cut, piece_of, pile_of }
 import ./stitch
 
 // Each crack's number of faces, and its widest gap in thousandths.
@@ -63,4 +63,14 @@ test "nor is an inside corner, or a thin wall within one piece" {
     point => at(if point.x >= 2.0 { point.x - 0.99 } else { point.x }, point.y, point.z),
   )
   expect cracks_in(cut(slit, 1, false, cell => cell / 6 % 2)).is_empty()
+}
+
+test "nor is a sharp edge of the mesh, with a piece on each side" {
+  edge = [at(0.0, -1.0, 0.0), at(0.0, 1.0, 0.0)]
+  wedge = piece_of(edge + [at(4.0, 0.0, 0.0), at(1.0, 0.0, 0.1), at(1.0, 0.0, -0.1)], [
+    [0, 2, 1, 3],
+    [0, 1, 2, 4],
+  ])
+
+  expect cracks_in(cut(wedge, 2, each(false, true), cell => cell)).is_empty()
 }
