@@ -1,5 +1,6 @@
+import random
 import ./piece { Piece }
-import ./samples { at, block, cut, piece_of, pile_of }
+import ./samples { at, block, cut, piece_of, pile_of, split, upper }
 import ./stitch
 
 // Each crack's number of faces, and its widest gap in thousandths.
@@ -73,4 +74,21 @@ test "nor is a sharp edge of the mesh, with a piece on each side" {
   ])
 
   expect cracks_in(cut(wedge, 2, each(false, true), cell => cell)).is_empty()
+}
+
+// A solid that's convex has no wall that could be taken for a crack, so any is a false alarm.
+test "a convex solid has no cracks, however it's squashed, meshed and cut" (seed: u16) {
+  var rng = random.new(seed)
+  var whole = if rng.below(2) == 0 { upper() } else { block(1, 1, 1) }
+  for _ in 0..rng.below(20) {
+    var corners = copy whole.mesh.cells[rng.below(whole.mesh.cells.size)]
+    rng.shuffle(edit corners)
+    size = 2 + rng.below(3)
+    whole = split(whole, corners[..size], List.filled_by(size, _ => 0.1 + rng.float()))
+  }
+
+  axis = at(rng.float() - 0.5, rng.float() - 0.5, rng.float() - 0.5).normalize_or_zero()
+  squash = [0.0, 0.9, 0.999][rng.below(3)]
+  squashed = moved(whole, point => point - axis * (squash * point.dot(axis)))
+  expect cracks_in(cut(squashed, 3, false, _ => rng.below(3)), each(none, 5.0)).is_empty()
 }
