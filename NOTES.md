@@ -28,5 +28,5 @@
 - A field may hold NaN and infinity, which agree only with themselves.
 - What can't be held or measured exactly is refused: an integer beyond 2^53, a coordinate that's beyond 1e50 or isn't a number, and more than 2^32 - 1 points in all.
 - Two pieces have a seam if they share a point, a borrowed cell or a problem, even with no face in common.
-- A crack's faces have to be within about 45 degrees of facing each other. Its width is measured from the middle of a face. Pieces that run into each other are a crack too, down to a quarter of the cells beside them, whatever `--crack-width` is.
+- A crack's faces have to be within about 45 degrees of facing each other. Its width is measured from the middle of a face. Pieces that run into each other are a crack too, where the middle of a face is inside another cell, down to a quarter of the cells beside them, whatever `--crack-width` is.
 - A hole that's walled entirely by cracks is reported only as those cracks.

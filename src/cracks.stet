@@ -7,19 +7,20 @@ import ./geometry { center_of, corners_of }
 import ./mesh { Mesh, Point }
 import ./pile { PiecePair }
 
-// The middle of the near face is this far from the far one. Faces are positions in the open ones.
-pub data Facing { near: Size, far: Size, gap: F64 }
+// The middle of the near face is this far from the far one, and is behind it if the two are back to
+// back. Faces are positions in the open ones.
+pub data Facing { near: Size, far: Size, gap: F64, is_behind: Bool }
 
 pub data Crack { pieces: PiecePair, faces: List<Size>, widest: Facing }
 
 // By default a gap is a crack up to this share of the cells beside it. An overlap always has that
-// limit, since a deeper one can't be told from the two sides of a mesh that's one cell thick.
+// limit.
 const usual_width = 0.25
 
 // Two faces look at each other if their normals are within about 45 degrees of opposite.
 const max_normal_product = -0.7
 
-// A face's middle is often exactly on an edge of the other, so allow for rounding.
+// A face's middle is often exactly on the other, or on its edge, so allow for rounding.
 const edge_slack = 1e-6
 
 // A face with its outward normal, which is zero if it has no area. The scale is its shortest edge,
@@ -32,20 +33,44 @@ pub fn find(mesh: Mesh, open: [OpenFace], pieces: [Int], width: F64?) -> List<Cr
   tree = BoundsTree.new(plates.size, i => Bounds.of(plates[i].corners))
   var facings = List<Facing>()
   for near, plate in plates {
-    var nearest: Facing? = none
     radius = max(usual_width * plate.scale, width else 0.0)
     tree.each_touching(Bounds.around(center_of(plate.corners), radius), far => {
-      if pieces[far] != pieces[near]
-          and plate.gap_to(plates[far], width) is some(gap)
-          and gap < (nearest?.gap else F64.infinity()) {
-        nearest = Facing { near, far, gap }
+      if pieces[far] != pieces[near] and plate.height_over(plates[far], width) is some(height) {
+        is_behind = height < -edge_slack * plate.scale
+        facings.push(Facing { near, far, gap: height.abs(), is_behind })
       }
     })
-
-    if nearest is some(facing) { facings.push(facing) }
   }
 
-  join_up(facings, open, pieces)
+  // Faces that are back to back are either an overlap, or just the two sides of a thin part.
+  behind = Set.of(facings.filter(facing => facing.is_behind).map(facing => facing.near))
+  buried = buried_faces(mesh, open, behind.keys())
+  facings.retain(facing => not facing.is_behind or buried.has(facing.near))
+
+  nearest = facings.chunks_by(facing => facing.near).map(of_face => {
+    of_face.min_by(facing => facing.gap) else panic("no chunk is empty")
+  })
+
+  join_up(nearest, open, pieces)
+}
+
+// Those of the suspects whose middle is in a cell other than their own.
+fn buried_faces(mesh: Mesh, open: [OpenFace], suspects: [Size]) -> Set<Size> {
+  var buried = Set<Size>()
+  if suspects.is_empty() { return buried }
+
+  middles = suspects.map(face => center_of(corners_of(mesh, open[face].face)))
+  tree = BoundsTree.new(middles.size, i => Bounds.around(middles[i], 0.0))
+  for position, cell in mesh.cells {
+    corners = corners_of(mesh, cell)
+    tree.each_touching(Bounds.of(corners), i => {
+      if open[suspects[i]].cell != position and geometry.is_in_cell(middles[i], corners) {
+        _ = buried.add(suspects[i])
+      }
+    })
+  }
+
+  buried
 }
 
 fn plate_of(mesh: Mesh, open: OpenFace) -> Plate {
@@ -58,14 +83,14 @@ fn plate_of(mesh: Mesh, open: OpenFace) -> Plate {
 }
 
 // Returns none unless this face's middle is over the other, and near enough to be on a crack.
-fn Plate.gap_to(self, other: Plate, width: F64?) -> F64? {
+fn Plate.height_over(self, other: Plate, width: F64?) -> F64? {
   if @normal.dot(other.normal) > max_normal_product { return none }
 
   middle = center_of(@corners)
   height = (middle - other.corners[0]).dot(other.normal)
   usual = usual_width * min(@scale, other.scale)
   if height < -usual or height > (width else usual) or not other.is_under(middle) { return none }
-  height.abs()
+  height
 }
 
 fn Plate.is_under(self, point: Point) -> Bool {

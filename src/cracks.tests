@@ -92,3 +92,14 @@ test "a convex solid has no cracks, however it's squashed, meshed and cut" (seed
   squashed = moved(whole, point => point - axis * (squash * point.dot(axis)))
   expect cracks_in(cut(squashed, 3, false, _ => rng.below(3)), each(none, 5.0)).is_empty()
 }
+
+test "a seam's point that's a little astray is a crack, among cells that lean" (seed: u16) {
+  var rng = random.new(seed)
+  var whole = block(2, 2, 2)
+  for edit point in whole.mesh.points { point += at(rng.float(), rng.float(), rng.float()) * 0.3 }
+  var halves = cut(whole, 2, false, cell => cell / 6 % 2)
+  stray = halves[1].mesh.points.find(whole.mesh.points[1 + 3 * rng.below(9)])
+    else panic("it's on the seam")
+  halves[1].mesh.points[stray] += at(0.05 * F64(2 * rng.below(2) - 1), 0.0, 0.0)
+  expect cracks_in(halves).size == 1
+}

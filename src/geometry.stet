@@ -18,6 +18,17 @@ pub fn side_of(a: Point, b: Point, c: Point, point: Point) -> Side {
   if determinant > error { :in_front } else if determinant < -error { :behind } else { :level }
 }
 
+// A point on the surface of a cell is in it. The cell may be inverted, but a flat one holds
+// nothing.
+pub fn is_in_cell(point: Point, corners: [Point; 4]) -> Bool {
+  [a, b, c, d] = corners
+  inside = side_of(a, b, c, d)
+  inside != :level and [(a, b, c), (a, d, b), (a, c, d), (b, d, c)].all(((p, q, r)) => {
+    side = side_of(p, q, r, point)
+    side == inside or side == :level
+  })
+}
+
 pub fn area(a: Point, b: Point, c: Point) -> F64 { (b - a).cross(c - a).length() / 2.0 }
 
 // This is negative if d is behind the other three.

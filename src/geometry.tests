@@ -41,3 +41,12 @@ test "the distance to a triangle is that to the nearest of many points on it" (x
     expect nearest - 0.14 <= distance <= nearest + 1e-9
   }
 }
+
+test "a cell holds the points on and within its surface, even if it's inverted" {
+  (x, y, z) = (each(-1..=4), each(-1..=4), each(-1..=4))
+  point = at(F64(x), F64(y), F64(z))
+  (a, b, c, d) = (at(0.0, 0.0, 0.0), at(4.0, 0.0, 0.0), at(0.0, 4.0, 0.0), at(0.0, 0.0, 4.0))
+  is_in = x >= 0 and y >= 0 and z >= 0 and x + y + z <= 4
+  expect is_in_cell(point, [a, b, c, d]) == is_in and is_in_cell(point, [b, a, c, d]) == is_in
+  expect not is_in_cell(point, [a, b, c, c])
+}
