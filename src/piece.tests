@@ -75,6 +75,18 @@ test "an empty piece needs no arrays" {
   expect read(document).mesh == Mesh {}
 }
 
+test "an empty piece's fields take no room, however wide they say they are" {
+  cells = ["types", "offsets", "connectivity"]
+    .map(name => "<DataArray Name=\"{name}\" format=\"ascii\"/>")
+    .join("")
+  document = `<VTKFile type="UnstructuredGrid"><UnstructuredGrid>`
+    + `<Piece NumberOfPoints="0" NumberOfCells="0"><Points><DataArray format="ascii"/></Points>`
+    + "<Cells>{cells}<DataArray>0</DataArray></Cells><CellData>"
+    + `<DataArray Name="U" type="Float32" NumberOfComponents="1000000" format="ascii"/>`
+    + "</CellData></Piece></UnstructuredGrid></VTKFile>"
+  expect read(document).mesh.cell_fields.sum(field => field.components.size) == 0
+}
+
 test "a piece that doesn't add up is refused" {
   expect refusal(`Cells="2"`, `Cells="-2"`) == "NumberOfCells isn't a count"
   expect refusal(`Cells="2"`, `Cells="0"`) == "the array types should have 0 numbers, but has 2"
