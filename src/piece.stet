@@ -241,6 +241,9 @@ fn decode_field(array: RawArray, count: Int) -> Field {
 
   claim if succeeds { is_read_from(result, array) }
 
+  // The text has to back up the width, or a small file could fill the memory.
+  claim if succeeds { result.components.size <= array.text.bytes.word_list().size }
+
   number_type = declared_type(array)
     else fail problem(array, "isn't numeric, so leave it out by naming the others with --field")
   width = declared_width(array) else 1
