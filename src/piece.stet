@@ -61,11 +61,12 @@ pub fn decode(raw: RawPiece, options: ReadOptions) -> Piece {
   cell_count = count_in("NumberOfCells", raw.cell_count)
 
   // A processor that was given no cells often leaves its arrays out.
-  if cell_count == 0 and raw.cells.all(array => array.text.is_blank()) {
+  is_left_out = cell_count == 0 and raw.cells.all(array => array.text.is_blank())
+  cells = if is_left_out { List<Cell>() } else { decode_cells(raw.cells, cell_count, point_count) }
+  if cells.is_empty() {
     return Piece { mesh: Mesh {}, is_borrowed_cell: [], is_borrowed_point: [] }
   }
 
-  cells = decode_cells(raw.cells, cell_count, point_count)
   points = decode_points(raw.points, point_count)
   point_fields = decode_fields(raw.point_data, point_count, options)
   cell_fields = decode_fields(raw.cell_data, cell_count, options)
@@ -218,6 +219,7 @@ fn ReadOptions.keeps(self, name: Str) -> Bool {
 }
 
 fn decode_fields(section: [RawArray], count: Int, options: ReadOptions) -> List<Field> {
+  proved require count > 0
   claim if succeeds { have_rows(result, count) and have_different_names(result) }
   claim if succeeds { are_read_from(result, section, options) }
 
@@ -235,6 +237,7 @@ fn decode_fields(section: [RawArray], count: Int, options: ReadOptions) -> List<
 }
 
 fn decode_field(array: RawArray, count: Int) -> Field {
+  proved require count > 0
   claim if succeeds {
     every values in result.components { values.size == count }
   }
