@@ -52,6 +52,9 @@ ln -s lower.vtu link.vtu
 expect_exit 2 "$PROGRAM" upper.vtu lower.vtu -o link.vtu
 expect_text err 'both a piece and the output'
 
+ln -s loop loop
+expect_exit 3 "$PROGRAM" upper.vtu lower.vtu -o loop
+
 expect_exit 2 "$PROGRAM" missing -o all.vtu
 expect_text err 'no such file or folder'
 
