@@ -1,5 +1,7 @@
 // These tests run the real main, and the real Python, on a simulated machine.
-import server/scenarios { CommandResult, check_all_or_nothing, read_file, run_command, write_file }
+import server/scenarios {
+  CommandResult, check_all_or_nothing, main_host, read_file, run_command, write_file,
+}
 import ./mesh { Mesh }
 import ./samples { block, cut, document, lower, upper }
 
@@ -186,6 +188,15 @@ test "a mesh that can't be saved exits with 3" with scenarios {
   with_tool(() => {
     expect run_command("a.vtu b.vtu -o nowhere/all.vtu")
       == CommandResult { exit_code: 3, stderr: "stitch: nowhere/all.vtu: no such file or folder\n" }
+  })
+}
+
+test "a bad path exits with 2 as a piece, and with 3 as the output" with scenarios {
+  with_tool(() => {
+    main_host().edit_disk(disk => { disk.denied = ["private"] })
+    path = each("nowhere/all.vtu", "b.vtu/all.vtu", ".", "private", "x".repeat(300))
+    expect run_command("a.vtu {path} -o all.vtu").exit_code == 2
+    expect run_command("a.vtu -o {path}").exit_code == 3
   })
 }
 
