@@ -111,6 +111,9 @@ fn read_pile(options: Options) -> Pile {
     }
   }
 
+  // This comes first, so that a piece isn't blamed when it's compared with the output.
+  _ = io.stat(options.out.path()) catch e { fail Failure.write_failed("{e.unquoted()}") }
+
   read_options = ReadOptions { fields: options.fields, ghost_field: options.ghost_field }
   var pile = Pile.new()
   for file in options.pieces {
