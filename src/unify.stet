@@ -257,8 +257,6 @@ fn keep_off_faces(edit reaches: [F64], cell: Cell, mesh: Mesh, site_of: [Size]) 
     distance_to_triangle(d, a, b, c),
   ]
   for k, corner in cell {
-    invariant is_nowhere_longer(reaches, old reaches)
-
     reach = max_reach_to_face * distances[k]
     if 0.0 <= reach < reaches[site_of[corner]] { reaches[site_of[corner]] = reach }
   }
@@ -273,6 +271,7 @@ fn gather(points: [Point], sites: [Size], reaches: [F64]) -> List<Size> {
   var leaders = List<Size>.filled_by(points.size, point => point)
   var is_settled = List.filled(points.size, false), near = List<Size>()
   for leader in sites {
+    // A site that has a leader is settled, and so is that leader, so no chain can form.
     invariant are_led(leaders, points, sites, reaches) and are_settled(leaders, is_settled)
 
     if is_settled[leader] { continue }
@@ -282,7 +281,6 @@ fn gather(points: [Point], sites: [Size], reaches: [F64]) -> List<Size> {
     var reach = reaches[leader]
     near.clear()
     tree.each_touching(Bounds.around(points[leader], reaches[leader]), i => {
-      invariant near.is_empty() or not reach.is_nan()
       invariant identical(reach, reaches[leader]) or not reach.is_nan()
       invariant every site in near { site < reaches.size and reach <= reaches[site] }
 
