@@ -4,15 +4,18 @@
 - **Which XML?** The spec names no format. We read VTK's XML unstructured grids (.vtu) with ASCII arrays and linear tetrahedra, and write the same.
 - **What if two pieces both own a cell?** "Exactly once" and "its original values" can't both hold if their values differ. The copy from the piece that's named first is written, and the report gives the cell, and both values if they disagree. Cells with the same corners in one piece are different cells, and so are cells that have a repeated corner, so those are all written, and reported as bad faces or flat cells. But if an earlier piece owns a cell that a later one lists twice, both of the later ones are dropped, and reported as repeats.
 - **Is an enclosed space a hole or an obstacle?** A sphere in the flow and a lost block of cells look the same. Each is reported as a hole, unless the user says how many obstacles there are.
-- **Are a piece's own coincident points one point?** We unify them like any others, which closes a wall of no thickness. If the values on its two sides differ, they're flagged.
+- **Are a piece's own coincident points one point?** We unify them like any others, which closes a wall of no thickness. If the values on its two sides differ, they're flagged. If they agree, the wall is gone and nothing is reported. The alternative is to leave a piece's own points apart, which would break up a piece whose cells each have their own.
 - **Do borrowed copies have to agree too?** We compare them, so a solver that doesn't refresh its border before it saves gets flagged. Their values are never written.
+- **Is a sharp wall a crack?** An airfoil's trailing edge of under 45 degrees, with a different piece on each side, has the shape of a crack. We report it as one, so such a mesh exits with 1 though it was cut cleanly. A small `--crack-width` quiets it, and hides real gaps that are wider. The alternative is to pass over a gap that closes at an edge, as most real cracks do.
+- **How wide can a fault be, and still be found, if it's open to the outside?** Up to a quarter of the smallest measure of the cells beside it. In a boundary layer of 1 by 1 by 0.001, a wall point that's 0.01 astray is missed, and so is one that's pushed 0.8 of a cell into its neighbor. Borrowed cells show both, as missing cells, but pieces that have none exit with 0. The alternatives are a wider limit, which takes more walls for cracks, and a search of every cell for overlaps.
+- **Should a Float32 be rounded before it's compared?** We keep and compare the digits that were written. So 101325.1 and 101325.102 disagree, though they're one Float32. Rounding would change the values that are written, or hide a difference in them.
 
 ## Rules that must always hold
 1. Every owned cell appears exactly once, with its original values. No borrowed cell appears.
 2. A face that's shared by more than two cells is always reported.
 3. Points whose values disagree beyond the tolerance are flagged. Every value that's written is one that a piece held, and never an average.
 4. Unifying points never moves one further than allowed, and never collapses a cell.
-5. A mesh that was cut cleanly comes back whole, with nothing reported.
+5. A mesh that was cut cleanly comes back whole, with nothing reported, but for the walls in the questions above.
 6. A damaged piece is refused by name, with nothing written, and no input is ever overwritten.
 
 ## Other rules
@@ -23,10 +26,11 @@
 - Cells are written in the order that their pieces were named. Coordinates are written as Float64, and so is a field whose type differs between pieces.
 - Only the lowest bit of `vtkGhostType` means borrowed. A piece with no ghost field owns all its cells. Ghost fields, `FieldData` and an earlier run's `stitch_` marks aren't copied.
 - A piece with no cells adds nothing but its name. Every piece that has cells must have the same fields, among those that are kept. At least one piece must own a cell.
-- A file may hold several pieces, which are named FILE#0, FILE#1 and so on. A .pvtu index, binary data and any other shape of cell are refused.
+- A file may hold several pieces, which are named FILE#0, FILE#1 and so on. A .pvtu index, binary data, an array that doesn't say `format="ascii"` and any other shape of cell are refused.
 - An array has to be what it declares: each number fits its type, points have three components, and the cells' arrays and ghost marks have one. Those arrays may leave their type or their number of components unsaid, but can't be there twice.
 - A field may hold NaN and infinity, which agree only with themselves.
 - What can't be held or measured exactly is refused: an integer beyond 2^53, a coordinate that's beyond 1e50 or isn't a number, and more than 2^32 - 1 points in all.
 - Two pieces have a seam if they share a point, a borrowed cell or a problem, even with no face in common.
+- The size of the cells beside a crack is the shortest edge of its two faces, or the height of their cells if that's less.
 - A crack's faces have to be within about 45 degrees of facing each other. Its width is measured from the middle of a face. Pieces that run into each other are a crack too, where the middle of a face is inside another cell, down to a quarter of the cells beside them, whatever `--crack-width` is.
 - A hole that's walled entirely by cracks is reported only as those cracks.
