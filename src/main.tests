@@ -3,7 +3,8 @@ import server/scenarios {
   CommandResult, check_all_or_nothing, main_host, read_file, run_command, write_file,
 }
 import ./mesh { Mesh }
-import ./samples { block, cut, document, lower, upper }
+import ./piece { Piece }
+import ./samples { at, block, cut, document, lower, trailing_edge, upper }
 
 // The machine starts with a.vtu and b.vtu, which are the halves of a block of two cubes.
 fn with_tool(scene: fn()) {
@@ -147,6 +148,31 @@ test "an obstacle is listed, but isn't a problem, and doesn't hide a smaller hol
   })
 }
 
+fn run_on_halves(halves: [Piece]) -> CommandResult {
+  write_file("upper.vtu", document(halves[0]))
+  write_file("lower.vtu", document(halves[1]))
+  run_command("upper.vtu lower.vtu -o whole.vtu")
+}
+
+test "a trailing edge between bordered pieces isn't a crack" with scenarios {
+  with_tool(() => {
+    stdout = """
+      Stitched 2 pieces into 4 cells and 7 points.
+      No problems.
+
+      piece      cells kept  borrowed  repeated
+      upper.vtu           2         2         0
+      lower.vtu           2         2         0
+
+      seam                  faces  area  points  gap closed  borrowed  problems
+      upper.vtu  lower.vtu      1   0.5       3           0         4  none
+
+      """
+    expect run_on_halves(trailing_edge(at(-1.0, 0.05, 0.5), at(-1.0, -0.05, 0.5), true))
+      == CommandResult { stdout }
+  })
+}
+
 test "one file can hold several pieces" with scenarios {
   with_tool(() => {
     first = text_of("a.vtu").cut_text("</UnstructuredGrid>").0
@@ -164,7 +190,7 @@ test "bad input is refused by name, and nothing is written" with scenarios {
   with_tool(() => {
     before = text_of("b.vtu")
     write_file("cut.vtu", "<VTKFile>")
-    write_file("halo.vtu", document(piece.Piece { ..upper(), is_borrowed_cell: [true] }))
+    write_file("halo.vtu", document(Piece { ..upper(), is_borrowed_cell: [true] }))
     expect run_command("a.vtu x -o out") == refused("x: no such file or folder")
     expect run_command("a.vtu cut.vtu -o out")
       == refused("cut.vtu: it isn't well-formed XML: no element found: line 1, column 9")

@@ -44,6 +44,19 @@ pub fn tent(apex: Point) -> Piece {
 pub fn upper() -> Piece { tent(at(0.0, 0.0, 1.0)) }
 pub fn lower() -> Piece { tent(at(0.0, 0.0, -1.0)) }
 
+// Four cells around a trailing edge, which is on the z axis. The first piece owns the two above the
+// wall, and the second the two below. Each side of the wall runs from the edge to its own tip.
+pub fn trailing_edge(upper_tip: Point, lower_tip: Point, borrows: Bool) -> List<Piece> {
+  rim = [upper_tip, at(0.0, 1.0, 0.5), at(1.0, 0.0, 0.5), at(0.0, -1.0, 0.5), lower_tip]
+  points = [at(0.0, 0.0, 0.0), at(0.0, 0.0, 1.0)] + rim[..]
+  above: List<Cell> = [[1, 0, 2, 3], [1, 0, 3, 4]]
+  below: List<Cell> = [[1, 0, 4, 5], [1, 0, 5, 6]]
+  [(above, below), (below, above)].map(((own, other)) => {
+    if not borrows { return piece_of(points, own) }
+    Piece { ..piece_of(points, own + other), is_borrowed_cell: [false, false, true, true] }
+  })
+}
+
 // The pieces are named a, b, c and so on.
 pub fn pile_of(pieces: [Piece]) -> Pile {
   var pile = Pile.new()
