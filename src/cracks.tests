@@ -1,6 +1,6 @@
 import random
 import ./piece { Piece }
-import ./samples { at, block, cut, piece_of, pile_of, split, upper }
+import ./samples { at, block, cut, piece_of, pile_of, slit, split, upper }
 import ./stitch
 
 // Each crack's number of faces, and its widest gap in thousandths.
@@ -91,6 +91,31 @@ test "a convex solid has no cracks, however it's squashed, meshed and cut" (seed
   squash = [0.0, 0.9, 0.999][rng.below(3)]
   squashed = moved(whole, point => point - axis * (squash * point.dot(axis)))
   expect cracks_in(cut(squashed, 3, false, _ => rng.below(3)), each(none, 5.0)).is_empty()
+}
+
+// The wall is a wedge that comes in from one side, a fin that stands on the floor, or a plate
+// that's inside the flow. Its two sides needn't line up, and its cells may be a thin boundary
+// layer.
+test "a sound mesh in bordered pieces has no cracks, however sharp its walls" (seed: u16) {
+  var rng = random.new(seed)
+  plain = block(3, 2, 2)
+  shape = rng.below(3)
+  var whole = slit(
+    plain,
+    p => p.y == 1.0 and [p.x < 2.0, p.x < 2.0 and p.z < 2.0, 0.0 < p.x < 3.0 and p.z == 1.0][shape],
+    cell => cell / 18 % 2 == 1,
+  )
+
+  opening = [0.004, 0.02, 0.1, 0.5][rng.below(4)]
+  for edit point in whole.mesh.points[plain.mesh.points.size..] {
+    point += at(0.3 * rng.float(), opening * (1.0 + rng.float() / 2.0), 0.0)
+  }
+
+  (thickness, scale) = ([1.0, 0.001][rng.below(2)], [1e-6, 1.0, 1e6][rng.below(3)])
+  sized = moved(whole, point => at(point.x, point.y * thickness, point.z) * scale)
+  count = 2 + rng.below(4)
+  expect cracks_in(cut(sized, count, true, _ => rng.below(count)), each(none, 5.0 * scale))
+    .is_empty()
 }
 
 test "a seam's point that's a little astray is a crack, among cells that lean" (seed: u16) {

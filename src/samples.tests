@@ -106,6 +106,25 @@ pub fn split(whole: Piece, corners: [u32], weights: [F64]) -> Piece {
   piece_of(whole.mesh.points + [point / weights.sum()], cells)
 }
 
+// Makes a wall of no thickness, by giving the cells beyond it their own copies of its points. The
+// copies go last.
+pub fn slit(whole: Piece, is_on_wall: fn(Point) -> Bool, is_beyond: fn(Size) -> Bool) -> Piece {
+  var points = copy whole.mesh.points, cells = copy whole.mesh.cells, copy_of = Map<u32, u32>()
+  for position, edit cell in cells {
+    for edit corner in cell {
+      if not is_beyond(position) or not is_on_wall(points[corner]) { continue }
+      if not copy_of.has(corner) {
+        copy_of[corner] = u32(points.size)
+        points.push(points[corner])
+      }
+
+      corner = copy_of[corner]
+    }
+  }
+
+  piece_of(points, cells)
+}
+
 // Cuts a piece up as a solver would. A cell's owner is a number below `count`, or else the cell is
 // lost. With `borrows`, each piece also gets the cells that touch its own.
 pub fn cut(whole: Piece, count: Size, borrows: Bool, owner_of: fn(Size) -> Int) -> List<Piece> {
@@ -116,21 +135,17 @@ pub fn cut(whole: Piece, count: Size, borrows: Bool, owner_of: fn(Size) -> Int) 
       if owners[position] == number { own_points.extend(cell) }
     }
 
-    var points = List<Point>(), cells = List<Cell>(), is_borrowed = List<Bool>()
+    var numbers = Map<u32, u32>(), cells = List<Cell>(), is_borrowed = List<Bool>()
     for position, cell in whole.mesh.cells {
       is_owned = owners[position] == number
       if not is_owned and not (borrows and cell.any(corner => own_points.has(corner))) { continue }
       is_borrowed.push(not is_owned)
       var corners = cell
-      for edit corner in corners {
-        point = whole.mesh.points[corner]
-        points.push_unique(point)
-        corner = u32(points.find(point) else panic("it was just added"))
-      }
-
+      for edit corner in corners { corner = numbers.get_or_insert(corner, u32(numbers.size)) }
       cells.push(corners)
     }
 
+    points = numbers.keys().map(point => whole.mesh.points[point])
     Piece { ..piece_of(points, cells), is_borrowed_cell: is_borrowed }
   })
 }
