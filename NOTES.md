@@ -6,7 +6,6 @@
 - **Is an enclosed space a hole or an obstacle?** A sphere in the flow and a lost block of cells look the same. Each is reported as a hole, unless the user says how many obstacles there are.
 - **Are a piece's own coincident points one point?** We unify them like any others, which closes a wall of no thickness. If the values on its two sides differ, they're flagged. If they agree, the wall is gone and nothing is reported. The alternative is to leave a piece's own points apart, which would break up a piece whose cells each have their own.
 - **Do borrowed copies have to agree too?** We compare them, so a solver that doesn't refresh its border before it saves gets flagged. Their values are never written.
-- **Is a sharp wall a crack?** An airfoil's trailing edge of under 45 degrees, with a different piece on each side, has the shape of a crack. We report it as one, so such a mesh exits with 1 though it was cut cleanly. A small `--crack-width` quiets it, and hides real gaps that are wider. The alternative is to pass over a gap that closes at an edge, as most real cracks do.
 - **How wide can a fault be, and still be found, if it's open to the outside?** Up to a quarter of the smallest measure of the cells beside it. In a boundary layer of 1 by 1 by 0.001, a wall point that's 0.01 astray is missed, and so is one that's pushed 0.8 of a cell into its neighbor. Borrowed cells show both, as missing cells, but pieces that have none exit with 0. The alternatives are a wider limit, which takes more walls for cracks, and a search of every cell for overlaps.
 - **Should a Float32 be rounded before it's compared?** We keep and compare the digits that were written. So 101325.1 and 101325.102 disagree, though they're one Float32. Rounding would change the values that are written, or hide a difference in them.
 
@@ -15,7 +14,7 @@
 2. A face that's shared by more than two cells is always reported.
 3. Points whose values disagree beyond the tolerance are flagged. Every value that's written is one that a piece held, and never an average.
 4. Unifying points never moves one further than allowed, and never collapses a cell.
-5. A mesh that was cut cleanly comes back whole, with nothing reported, but for the walls in the questions above.
+5. A sound mesh that was cut cleanly comes back whole, with nothing reported but its enclosed spaces. In bordered pieces it has no crack, however sharp its walls, unless they come within 1/1000 of their cells' size of touching. Only where a piece isn't bordered may a sharp wall be taken for a crack.
 6. A damaged piece is refused by name, with nothing written, and no input is ever overwritten.
 
 ## Other rules
@@ -33,4 +32,6 @@
 - Two pieces have a seam if they share a point, a borrowed cell or a problem, even with no face in common.
 - The size of the cells beside a crack is the shortest edge of its two faces, or the height of their cells if that's less.
 - A crack's faces have to be within about 45 degrees of facing each other. Its width is measured from the middle of a face. Pieces that run into each other are a crack too, where the middle of a face is inside another cell, down to a quarter of the cells beside them, whatever `--crack-width` is.
+- Two bare faces of bordered pieces are judged as any other pair if either's middle is within that 1/1000 of the other, or has run into it. A face that's one side of a wall doesn't look past the other side for a crack.
+- If two of a cell's corners are unified, two of its faces become one, which is bare only if both were.
 - A hole that's walled entirely by cracks is reported only as those cracks.

@@ -1,21 +1,28 @@
 // Finds where two pieces should have met and didn't. An open face is usually just the outside of
-// the mesh. It's on a crack if an open face of another piece looks back at it from close by.
+// the mesh. It's on a crack if an open face of another piece looks back at it from close by,
+// unless the pieces' borrowed cells show that the two are the sides of a wall.
 import graph { UnionFind }
+import ./borders { CellFace }
 import ./bounds { Bounds, BoundsTree }
 import ./faces { OpenFace }
 import ./geometry { center_of, corners_of }
 import ./mesh { Mesh, Point }
-import ./pile { PiecePair }
+import ./pile { PiecePair, Pile }
+import ./stitch { Stitched }
 
 // The middle of the near face is this far from the far one, and is behind it if the two are back to
-// back. Faces are positions in the open ones.
-pub data Facing { near: Size, far: Size, gap: F64, is_behind: Bool }
+// back. It's clear of it if there's room for a wall between them. Faces are positions in the open
+// ones.
+pub data Facing { near: Size, far: Size, gap: F64, is_behind: Bool, is_clear: Bool }
 
 pub data Crack { pieces: PiecePair, faces: List<Size>, widest: Facing }
 
 // By default a gap is a crack up to this share of the cells beside it. An overlap always has that
 // limit.
 const usual_width = 0.25
+
+// The two sides of a wall are further apart than this share of the cells beside them.
+const min_wall_width = 0.001
 
 // Two faces look at each other if their normals are within about 45 degrees of opposite.
 const max_normal_product = -0.7
@@ -27,8 +34,9 @@ const edge_slack = 1e-6
 // or the height of its cell if that's less.
 type Plate { corners: [Point; 3], normal: Point, scale: F64 }
 
-// `pieces` has the piece that each open face came from.
-pub fn find(mesh: Mesh, open: [OpenFace], pieces: [Int], width: F64?) -> List<Crack> {
+pub fn find(pile: Pile, stitched: Stitched, open: [OpenFace], width: F64?) -> List<Crack> {
+  mesh = stitched.mesh
+  pieces = open.map(face => pile.cell_origin(stitched.cell_sources[face.cell]).piece)
   plates = open.map(face => plate_of(mesh, face))
   tree = BoundsTree.new(plates.size, i => Bounds.of(plates[i].corners))
   var facings = List<Facing>()
@@ -37,7 +45,8 @@ pub fn find(mesh: Mesh, open: [OpenFace], pieces: [Int], width: F64?) -> List<Cr
     tree.each_touching(Bounds.around(center_of(plate.corners), radius), far => {
       if pieces[far] != pieces[near] and plate.height_over(plates[far], width) is some(height) {
         is_behind = height < -edge_slack * plate.scale
-        facings.push(Facing { near, far, gap: height.abs(), is_behind })
+        is_clear = height > min_wall_width * min(plate.scale, plates[far].scale)
+        facings.push(Facing { near, far, gap: height.abs(), is_behind, is_clear })
       }
     })
   }
@@ -51,7 +60,30 @@ pub fn find(mesh: Mesh, open: [OpenFace], pieces: [Int], width: F64?) -> List<Cr
     of_face.min_by(facing => facing.gap) else panic("no chunk is empty")
   })
 
-  join_up(nearest, open, pieces)
+  // Walls are left out last, so that a face can't look through one at a crack beyond it.
+  join_up(without_walls(pile, stitched, open, pieces, nearest), open, pieces)
+}
+
+// Two bare faces of bordered pieces are a wall, unless either's middle isn't clear of the other.
+fn without_walls(
+  pile: Pile,
+  stitched: Stitched,
+  open: [OpenFace],
+  pieces: [Int],
+  facings: [Facing],
+) -> List<Facing> {
+  if facings.is_empty() { return [] }
+
+  sides = open.map(side => CellFace { cell: side.cell, face: side.face })
+  bare = borders.bare_among(pile, stitched, facings.flat_map(f => [sides[f.near], sides[f.far]]))
+  is_bordered = borders.bordered_pieces(pile)
+  close =
+    Set.of(facings.filter(f => not f.is_clear).flat_map(f => [(f.near, f.far), (f.far, f.near)]))
+  facings.filter(facing => {
+    is_wall = not close.has((facing.near, facing.far))
+      and [facing.near, facing.far].all(face => is_bordered[pieces[face]] and bare.has(sides[face]))
+    not is_wall
+  })
 }
 
 // Those of the suspects whose middle is in a cell other than their own.

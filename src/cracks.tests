@@ -1,15 +1,14 @@
 import random
 import ./piece { Piece }
-import ./samples { at, block, cut, piece_of, pile_of, slit, split, upper }
-import ./stitch
+import ./samples {
+  at, block, cut, piece_of, pile_of, slit, split, trailing_edge, upper, with_borrowed,
+}
 
 // Each crack's number of faces, and its widest gap in thousandths.
 fn cracks_in(pieces: [Piece], width: F64? = none) -> List<(Int, F64)> {
   pile = pile_of(pieces)
   stitched = stitch.stitch(pile, none)
-  open = faces.match_faces(stitched.mesh.cells).open
-  owners = open.map(face => pile.cell_origin(stitched.cell_sources[face.cell]).piece)
-  find(stitched.mesh, open, owners, width)
+  find(pile, stitched, faces.match_faces(stitched.mesh.cells).open, width)
     .map(crack => (crack.faces.size, (crack.widest.gap * 1000.0).round()))
 }
 
@@ -116,6 +115,65 @@ test "a sound mesh in bordered pieces has no cracks, however sharp its walls" (s
   count = 2 + rng.below(4)
   expect cracks_in(cut(sized, count, true, _ => rng.below(count)), each(none, 5.0 * scale))
     .is_empty()
+}
+
+// The cells' size is 1. The gap is 1/3 of the opening at one side's middle, and 0.3 at the other's.
+fn edge_open_by(opening: F64) -> List<Piece> {
+  trailing_edge(at(-1.0, opening, 0.5), at(-0.9, 0.0, 0.5), true)
+}
+
+test "a wall's sides are a crack if they're within 1/1000 of their cells, or run into each other" {
+  width = each(none, 5.0)
+  expect cracks_in(edge_open_by(0.0034), width).is_empty()
+  expect cracks_in(edge_open_by(each(0.0026, 0.0033)), width) == [(2, 1.0)]
+  expect cracks_in(edge_open_by(0.0), width) == [(2, 0.0)]
+  expect cracks_in(edge_open_by(-0.1), width) == [(2, 33.0)]
+  expect cracks_in(edge_open_by(0.0026), 0.0005).is_empty()
+}
+
+test "the thinner of the two cells sets that 1/1000" {
+  var halves = edge_open_by(0.0026)
+  for edit half in halves { half.mesh.points[5].y = -0.1 }
+  expect cracks_in(halves).is_empty()
+}
+
+test "two sides that cross are as wide as their widest gap, though one middle is clear" {
+  var halves = trailing_edge(at(-1.0, 0.0, 0.5), at(-1.5, 0.0, 0.5), true)
+  for edit half in halves {
+    // The lower side gets its own edge, which is sunk, and its tip pokes through the upper side.
+    half.mesh.points.extend([at(0.0, -0.1, 0.0), at(0.0, -0.1, 1.0)])
+    half.mesh.points[6].y = 0.23
+    for edit cell in half.mesh.cells {
+      if cell.has(6) { cell = [8, 7, 5, 6] }
+    }
+
+    half = with_borrowed(piece_of(half.mesh.points, half.mesh.cells), 2)
+  }
+
+  expect cracks_in(halves) == [(2, 26.0)]
+}
+
+test "a wall is a crack unless both its pieces are bordered, and both its faces bare" {
+  (upper_tip, lower_tip) = (at(-1.0, 0.05, 0.5), at(-1.0, -0.05, 0.5))
+  var halves = trailing_edge(upper_tip, lower_tip, true)
+  odd = each(0, 1)
+  (points, cells) = (halves[odd].mesh.points, halves[odd].mesh.cells)
+  halves[odd] = match each(0..3) {
+    0 => trailing_edge(upper_tip, lower_tip, false)[odd]
+    1 => with_borrowed(slit(halves[odd], _ => true, cell => cell >= 2), 2)  // They share no point.
+    else => with_borrowed(piece_of(points, cells + [[0, 1, 2, 6]]), 2)      // One fills the wall.
+  }
+
+  expect cracks_in(halves) == [(2, 33.0)]
+}
+
+test "a face doesn't look through a wall at a crack beyond it" {
+  // Cube 0 is under the wall, and cubes 1 and 2 are over it, with a crack between them.
+  var whole = slit(block(1, 1, 3), p => p.z == 1.0 and p.x == 0.0, cell => cell >= 6)
+  for edit point in whole.mesh.points[16..] { point.z += 0.1 }
+  var pieces = cut(whole, 3, true, cell => cell / 6)
+  for edit point in pieces[2].mesh.points { point.z += 0.01 }
+  expect cracks_in(pieces, each(none, 5.0)) == [(4, 10.0)]
 }
 
 test "a seam's point that's a little astray is a crack, among cells that lean" (seed: u16) {

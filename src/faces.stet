@@ -71,7 +71,7 @@ spec fn count_in(sharings: Map<Face, Sharing>, face: Face) -> Int {
 }
 
 // A cell with a repeated corner has one face at most.
-fn faces_of(cell: Cell) -> List<Face> {
+pub fn faces_of(cell: Cell) -> List<Face> {
   claim every face: Face { result.count_of(face) == Int(has_face(cell, face)) }
 
   [a, b, c, d] = sorted_corners(cell)

@@ -55,8 +55,7 @@ pub fn inspect(pile: Pile, stitched: Stitched, matching: Faces, checks: Checks) 
   claim reports_cell_values(result, pile, stitched.cell_originals, checks.tolerances)
   claim reports_repeats(result, pile, stitched.cell_originals)
 
-  open_pieces = matching.open.map(open => pile.cell_origin(stitched.cell_sources[open.cell]).piece)
-  all_cracks = cracks.find(stitched.mesh, matching.open, open_pieces, checks.crack_width)
+  all_cracks = cracks.find(pile, stitched, matching.open, checks.crack_width)
   part_of = holes.parts(stitched.mesh.cells.size, matching)
   shells = holes.inner_shells(stitched.mesh, matching.open, part_of)
 

@@ -173,6 +173,73 @@ test "a trailing edge between bordered pieces isn't a crack" with scenarios {
   })
 }
 
+test "a trailing edge is a crack if the pieces borrow no cells" with scenarios {
+  with_tool(() => {
+    stdout = """
+      Stitched 2 pieces into 4 cells and 7 points.
+      Problems: 1 crack.
+
+      piece      cells kept  borrowed  repeated
+      upper.vtu           2         0         0
+      lower.vtu           2         0         0
+
+      seam                  faces  area  points  gap closed  borrowed  problems
+      upper.vtu  lower.vtu      1   0.5       3           0         0  1 crack
+
+      crack at (-0.333333333, 0.0166666667, 0.5): upper.vtu cell 0 and lower.vtu cell 1 are 0.03329 apart, and it has 2 open faces from (-1, -0.05, 0) to (0, 0.05, 1)
+
+      """
+    expect run_on_halves(trailing_edge(at(-1.0, 0.05, 0.5), at(-1.0, -0.05, 0.5), false))
+      == CommandResult { exit_code: 1, stdout }
+  })
+}
+
+test "a crack next to a trailing edge has only its own faces" with scenarios {
+  with_tool(() => {
+    stdout = """
+      Stitched 2 pieces into 4 cells and 8 points.
+      Problems: 1 crack, 1 detached part, 2 missing cells.
+
+      piece      cells kept  borrowed  repeated
+      upper.vtu           2         2         0
+      lower.vtu           2         2         0
+
+      seam                  faces  area  points  gap closed  borrowed  problems
+      upper.vtu  lower.vtu      0     0       2           0         2  1 crack
+
+      crack at (0.333333333, -0.01, 0.5): lower.vtu cell 0 and upper.vtu cell 1 are 0.01 apart, and it has 2 open faces from (0, -0.03, 0) to (1, 0, 1)
+      detached part at (0.25, -0.2575, 0.5): lower.vtu cell 0 is in a part of 2 cells that shares no face with the rest
+      missing cell at (0.25, -0.25, 0.5): upper.vtu cell 2 is borrowed, but no piece owns it
+      missing cell at (0.25, 0.2425, 0.5): lower.vtu cell 3 is borrowed, but no piece owns it
+
+      """
+    var halves = trailing_edge(at(-1.0, 0.05, 0.5), at(-1.0, -0.05, 0.5), true)
+    halves[1].mesh.points[4].y = -0.03
+    expect run_on_halves(halves) == CommandResult { exit_code: 1, stdout }
+  })
+}
+
+test "a wall whose sides touch, but don't line up, is a crack" with scenarios {
+  with_tool(() => {
+    stdout = """
+      Stitched 2 pieces into 4 cells and 7 points.
+      Problems: 1 crack.
+
+      piece      cells kept  borrowed  repeated
+      upper.vtu           2         2         0
+      lower.vtu           2         2         0
+
+      seam                  faces  area  points  gap closed  borrowed  problems
+      upper.vtu  lower.vtu      1   0.5       3           0         4  1 crack
+
+      crack at (-0.333333333, 0, 0.5): upper.vtu cell 0 and lower.vtu cell 1 are 0 apart, and it has 2 open faces from (-1, 0, 0) to (0, 0, 1)
+
+      """
+    expect run_on_halves(trailing_edge(at(-1.0, 0.0, 0.5), at(-0.9, 0.0, 0.5), true))
+      == CommandResult { exit_code: 1, stdout }
+  })
+}
+
 test "one file can hold several pieces" with scenarios {
   with_tool(() => {
     first = text_of("a.vtu").cut_text("</UnstructuredGrid>").0

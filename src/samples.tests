@@ -35,6 +35,12 @@ pub fn piece_of(points: [Point], cells: [Cell]) -> Piece {
   }
 }
 
+// The same piece, with its cells from this one on marked as borrowed.
+pub fn with_borrowed(take piece: Piece, first: Size) -> Piece {
+  piece.is_borrowed_cell[first..].fill(true)
+  piece
+}
+
 // One cell that stands on the triangle (0 0 0), (1 0 0), (0 1 0), or hangs below it.
 pub fn tent(apex: Point) -> Piece {
   cell: Cell = if apex.z < 0.0 { [0, 2, 1, 3] } else { [0, 1, 2, 3] }
@@ -52,8 +58,7 @@ pub fn trailing_edge(upper_tip: Point, lower_tip: Point, borrows: Bool) -> List<
   above: List<Cell> = [[1, 0, 2, 3], [1, 0, 3, 4]]
   below: List<Cell> = [[1, 0, 4, 5], [1, 0, 5, 6]]
   [(above, below), (below, above)].map(((own, other)) => {
-    if not borrows { return piece_of(points, own) }
-    Piece { ..piece_of(points, own + other), is_borrowed_cell: [false, false, true, true] }
+    if borrows { with_borrowed(piece_of(points, own + other), 2) } else { piece_of(points, own) }
   })
 }
 
