@@ -2,9 +2,9 @@
 import server/scenarios {
   CommandResult, check_all_or_nothing, main_host, read_file, run_command, write_file,
 }
-import ./mesh { Mesh }
+import ./mesh { Mesh, cell_of }
 import ./piece { Piece }
-import ./samples { at, block, cut, document, lower, trailing_edge, upper }
+import ./samples { at, block, cut, document, lower, piece_of, scalar, trailing_edge, upper }
 
 // The machine starts with a.vtu and b.vtu, which are the halves of a block of two cubes.
 fn with_tool(scene: fn()) {
@@ -237,6 +237,52 @@ test "a wall whose sides touch, but don't line up, is a crack" with scenarios {
       """
     expect run_on_halves(trailing_edge(at(-1.0, 0.0, 0.5), at(-0.9, 0.0, 0.5), true))
       == CommandResult { exit_code: 1, stdout }
+  })
+}
+
+fn numbers_in(text: Str) -> List<Int> {
+  text.words().map(word => word.to_int() else panic("it's a number"))
+}
+
+// Two rows of three cubes, with a baffle between them at each end. The last four points are the
+// second row's own copies of the baffles' outer edges.
+fn duct() -> Piece {
+  coordinates = """
+    0 0 0  1 0 0  1 1 0  1 1 1  1 0 1  0 1 0  0 1 1  0 0 1
+    1 2 0  1 2 1  0 2 0  0 2 1  1 3 0  1 3 1  0 3 0  0 3 1
+    2 0 0  2 1 0  2 1 1  2 0 1  2 2 0  2 2 1  2 3 0  2 3 1
+    1 0 0  1 0 1  1 3 0  1 3 1
+    """
+  corners = """
+    0 1 2 3  1 0 4 3  5 0 2 3  0 5 6 3  0 7 4 3  7 0 6 3
+    5 2 8 9  2 5 3 9  10 5 8 9  5 10 11 9  5 6 3 9  6 5 11 9
+    10 8 12 13  8 10 9 13  14 10 12 13  10 14 15 13  10 11 9 13  11 10 15 13
+    24 16 17 18  16 24 19 18  2 24 17 18  24 2 3 18  24 25 19 18  25 24 3 18
+    2 17 20 21  17 2 18 21  8 2 20 21  2 8 9 21  2 3 18 21  3 2 9 21
+    8 20 22 23  20 8 21 23  26 8 22 23  8 26 27 23  8 9 21 23  9 8 27 23
+    """
+  points = numbers_in(coordinates).chunks(3).map(p => at(F64(p[0]), F64(p[1]), F64(p[2])))
+  var piece = piece_of(points, numbers_in(corners).chunks(4).map(cell => cell_of(k => cell[k])))
+  piece.mesh.cell_fields = [scalar("pressure", [100.0; 18][..] + [90.0; 18])]
+  piece.mesh.point_fields = []
+  piece
+}
+
+test "a baffle that gets closed is reported, though its values are on cells" with scenarios {
+  with_tool(() => {
+    stdout = """
+      Stitched 1 piece into 36 cells and 24 points.
+      Problems: 2 closed walls.
+
+      piece     cells kept  borrowed  repeated
+      duct.vtu          36         0         0
+
+      closed wall at (1, 0.666666667, 0.333333333): duct.vtu cell 0 and duct.vtu cell 21 were joined across it, and it has 2 faces from (1, 0, 0) to (1, 1, 1)
+      closed wall at (1, 2.66666667, 0.333333333): duct.vtu cell 12 and duct.vtu cell 33 were joined across it, and it has 2 faces from (1, 2, 0) to (1, 3, 1)
+
+      """
+    write_file("duct.vtu", document(duct()))
+    expect run_command("duct.vtu -o whole.vtu") == CommandResult { exit_code: 1, stdout }
   })
 }
 
