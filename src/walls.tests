@@ -1,0 +1,181 @@
+// These go by the report and the marks, and by README.md's words for what a closed wall is.
+import random
+import ./findings { Checks, place }
+import ./mesh { Point }
+import ./outcome { Outcome }
+import ./piece { Piece }
+import ./samples { at, block, cut, piece_of, pile_of, slit }
+import ./values { Tolerances }
+
+fn outcome_of(pieces: [Piece]) -> Outcome {
+  outcome.of(pile_of(pieces), none, Checks { tolerances: Tolerances { usual: 1e-6 } })
+}
+
+fn wall_lines(done: Outcome) -> List<Text> {
+  done.report.lines().filter(line => line.starts_with("closed wall at ")).map(line => "{line}")
+}
+
+// The model tries every pair. It knows a unified point by its place, and a cell by its piece and
+// its position there.
+data KeptCell { piece: Int, index: Int, places: List<Point> }
+data ClosedFace { cells: [Int; 2], places: List<Point> }
+
+fn kept_cells(pieces: [Piece]) -> List<KeptCell> {
+  var kept = List<KeptCell>()
+  for piece, given in pieces {
+    for index, cell in given.mesh.cells {
+      var places = List<Point>()
+      for corner in cell { places.push_unique(given.mesh.points[corner]) }
+      is_repeat = places.size == 4 and kept.any(other => other.piece != piece and other.has(places))
+      if not given.is_borrowed_cell[index] and not is_repeat {
+        kept.push(KeptCell { piece, index, places })
+      }
+    }
+  }
+
+  kept
+}
+
+fn KeptCell.has(self, places: [Point]) -> Bool { places.all(point => @places.has(point)) }
+
+fn is_bare_in(piece: Piece, index: Int, places: [Point]) -> Bool {
+  cells = piece.mesh.cells
+  holders = cells.count(other => {
+    places.all(point => cells[index].any(n => piece.mesh.points[n] == point and other.has(n)))
+  })
+
+  holders == 1
+}
+
+fn any_two_share_a_point(piece: Piece, are_wanted: fn(Bool, Bool) -> Bool) -> Bool {
+  for i, a in piece.mesh.cells {
+    for j, b in piece.mesh.cells {
+      is_pair = i != j and are_wanted(piece.is_borrowed_cell[i], piece.is_borrowed_cell[j])
+      if is_pair and a.any(n => b.has(n)) { return true }
+    }
+  }
+
+  false
+}
+
+fn model_faces(pieces: [Piece], kept: [KeptCell]) -> List<ClosedFace> {
+  is_bordered = pieces.map(piece => any_two_share_a_point(piece, (a, b) => a and not b))
+  is_knit = pieces.map(piece => any_two_share_a_point(piece, (_, _) => true))
+  var closed = List<ClosedFace>()
+  for i, a in kept {
+    for j in i + 1..kept.size {
+      b = kept[j]
+      places = a.places.filter(point => b.places.has(point))
+      if places.size == 3
+          and kept.count(cell => cell.has(places)) == 2
+          and [a, b].all(
+            cell => is_knit[cell.piece] and is_bare_in(pieces[cell.piece], cell.index, places)
+          )
+          and (a.piece == b.piece or (is_bordered[a.piece] and is_bordered[b.piece])) {
+        closed.push(ClosedFace { cells: [i, j], places })
+      }
+    }
+  }
+
+  closed
+}
+
+fn model_walls(take closed: List<ClosedFace>) -> List<List<ClosedFace>> {
+  var walls = List<List<ClosedFace>>()
+  while not closed.is_empty() {
+    var wall: List<ClosedFace> = [closed.remove(0)]
+    while closed.find_where(face => wall.any(other => face.places.any(p => other.places.has(p))))
+        is some(next) {
+      wall.push(closed.remove(next))
+    }
+
+    walls.push(wall)
+  }
+
+  walls
+}
+
+fn name_of(piece: Int) -> Text { "{Char(u8(97 + piece))}" }
+
+fn model_line(wall: [ClosedFace], kept: [KeptCell]) -> Text {
+  first = wall[0]
+  names = first.cells.map(i => "{name_of(kept[i].piece)} cell {kept[i].index}")
+  var low = first.places[0], high = first.places[0]
+  for point in wall.flat_map(face => face.places) {
+    low = low.min(point)
+    high = high.max(point)
+  }
+
+  "closed wall at {place((first.places[0] + first.places[1] + first.places[2]) / 3.0)}: "
+    + "{names[0]} and {names[1]} were joined across it, "
+    + "and it has {wall.size.with_noun("face")} from {place(low)} to {place(high)}"
+}
+
+// A block with baffles anywhere, and maybe a collapsed cell. Each piece may borrow all the cells
+// that touch it, some or none, may own another's, and may give every cell its own points.
+fn drawn_pieces(edit rng: random.Rng) -> List<Piece> {
+  var whole = block(4, 2, 1)
+  rng.shuffle(edit whole.mesh.cells)
+  for _ in 0..rng.below(5) {
+    points = List.filled_by(1 + rng.below(2), _ => whole.mesh.points[rng.below(30)])
+    is_beyond = List.filled_by(48, _ => rng.below(2) == 0)
+    whole = slit(whole, point => points.has(point), cell => is_beyond[cell])
+  }
+
+  if rng.below(3) == 0 {
+    var points = copy whole.mesh.points, cells = copy whole.mesh.cells
+    from = rng.below(4)
+    points.push(points[cells[0][from]])
+    cells[0][(from + 1 + rng.below(3)) % 4] = u32(points.size - 1)
+    whole = piece_of(points, cells)
+  }
+
+  count = 1 + rng.below(3)
+  cut(whole, count, true, _ => rng.below(count)).map(piece => {
+    (borrowed_share, is_greedy) = ([0.0, 0.9, 1.0, 1.0][rng.below(4)], rng.below(5) == 0)
+    var changed = piece_of(piece.mesh.points, [])
+    for index, cell in piece.mesh.cells {
+      if piece.is_borrowed_cell[index] and rng.float() >= borrowed_share { continue }
+      changed.mesh.cells.push(cell)
+      changed.is_borrowed_cell.push(
+        piece.is_borrowed_cell[index] and not (is_greedy and index % 9 == 0)
+      )
+    }
+
+    var points = copy changed.mesh.points, cells = copy changed.mesh.cells
+    if rng.below(6) == 0 {
+      points = cells.flat_map(cell => cell.map(corner => piece.mesh.points[corner]))
+      cells = List.filled_by(cells.size, i => mesh.cell_of(k => 4 * i + k))
+    }
+
+    Piece { ..piece_of(points, cells), is_borrowed_cell: changed.is_borrowed_cell }
+  })
+}
+
+test "every closed face is reported, marked and counted against its seam, and no other" (
+  seed: u16,
+) {
+  var rng = random.new(seed)
+  pieces = drawn_pieces(edit rng)
+  kept = kept_cells(pieces)
+  closed = model_faces(pieces, kept)
+  walls = model_walls(closed)
+
+  done = outcome_of(pieces)
+  expect wall_lines(done) == walls.map(wall => model_line(wall, kept))
+  expect walls.is_empty() or done.exit_code == 1
+  expect done.mesh.cell_fields[3].components[0].map(bits => bits >= 4096.0)
+    == List.filled_by(kept.size, cell => closed.any(face => face.cells.has(cell)))
+
+  for (a, b) in [(0, 1), (0, 2), (1, 2)] {
+    count = walls.count(wall => wall.any(face => face.cells.map(i => kept[i].piece) == [a, b]))
+    row = done.report.lines().first_where(
+      line => line.words().list().first_items(2).join(" ") == "{name_of(a)} {name_of(b)}"
+    ) else ""
+    expect if count == 0 {
+      not row.contains("closed wall")
+    } else {
+      row.ends_with(" {count.with_noun("closed wall")}")
+    }
+  }
+}
