@@ -4,7 +4,6 @@
 - **Which XML?** The spec names no format. We read VTK's XML unstructured grids (.vtu) with ASCII arrays and linear tetrahedra, and write the same.
 - **What if two pieces both own a cell?** "Exactly once" and "its original values" can't both hold if their values differ. The copy from the piece that's named first is written, and the report gives the cell, and both values if they disagree. Cells with the same corners in one piece are different cells, and so are cells that have a repeated corner, so those are all written, and reported as bad faces or flat cells. But if an earlier piece owns a cell that a later one lists twice, both of the later ones are dropped, and reported as repeats.
 - **Is an enclosed space a hole or an obstacle?** A sphere in the flow and a lost block of cells look the same. Each is reported as a hole, unless the user says how many obstacles there are.
-- **Are a piece's own coincident points one point?** We unify them like any others, which closes a wall of no thickness. If the values on its two sides differ, they're flagged. If they agree, the wall is gone and nothing is reported. The alternative is to leave a piece's own points apart, which would break up a piece whose cells each have their own.
 - **Do borrowed copies have to agree too?** We compare them, so a solver that doesn't refresh its border before it saves gets flagged. Their values are never written.
 - **How wide can a fault be, and still be found, if it's open to the outside?** Up to a quarter of the smallest measure of the cells beside it. In a boundary layer of 1 by 1 by 0.001, a wall point that's 0.01 astray is missed, and so is one that's pushed 0.8 of a cell into its neighbor. Borrowed cells show both, as missing cells, but pieces that have none exit with 0. The alternatives are a wider limit, which takes more walls for cracks, and a search of every cell for overlaps.
 - **Should a Float32 be rounded before it's compared?** We keep and compare the digits that were written. So 101325.1 and 101325.102 disagree, though they're one Float32. Rounding would change the values that are written, or hide a difference in them.
@@ -14,8 +13,9 @@
 2. A face that's shared by more than two cells is always reported.
 3. Points whose values disagree beyond the tolerance are flagged. Every value that's written is one that a piece held, and never an average.
 4. Unifying points never moves one further than allowed, and never collapses a cell.
-5. A sound mesh that was cut cleanly comes back whole, with nothing reported but its enclosed spaces. In bordered pieces it has no crack, however sharp its walls, unless they come within 1/1000 of their cells' size of touching. Only where a piece isn't bordered may a sharp wall be taken for a crack.
+5. A sound mesh that was cut cleanly comes back whole, with nothing reported but its enclosed spaces and the walls that unifying closed. In bordered pieces it has no crack, however sharp its walls, unless they come within 1/1000 of their cells' size of touching. Only where a piece isn't bordered may a sharp wall be taken for a crack.
 6. A damaged piece is refused by name, with nothing written, and no input is ever overwritten.
+7. Every closed face is reported in a closed wall, and both its cells are marked. Walls change nothing in the saved mesh but its marks.
 
 ## Other rules
 - Of a point's copies, the one that's kept is the first that's a corner of an owned cell and isn't marked as a duplicate. Failing that, it's the first that's a corner of an owned cell.

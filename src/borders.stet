@@ -21,6 +21,19 @@ pub fn bordered_pieces(pile: Pile) -> List<Bool> {
   is_bordered
 }
 
+// For each piece, whether any two of its cells share a point. If none do, its numbers don't tell a
+// wall from any other face.
+pub fn knit_pieces(pile: Pile) -> List<Bool> {
+  var is_used = List.filled(pile.mesh.points.size, false)
+  var is_knit = List.filled(pile.names.size, false)
+  for position, cell in pile.mesh.cells {
+    if cell.any(corner => is_used[corner]) { is_knit[pile.cell_origin(position).piece] = true }
+    for corner in cell { is_used[corner] = true }
+  }
+
+  is_knit
+}
+
 // Those of these faces that no other cell of their piece has, whether owned or borrowed.
 pub fn bare_among(pile: Pile, stitched: Stitched, sides: [CellFace]) -> Set<CellFace> {
   var is_near = List.filled(pile.mesh.points.size, false)

@@ -11,8 +11,10 @@ import ./pile { PiecePair, Pile }
 import ./stitch { Stitched }
 import ./values { Tolerances, rows_disagree }
 import ./vtu
+import ./walls
 
-// A kind's position here is also its bit in the saved mesh's marks, so add new ones at the end.
+// A kind's position here is also its bit in the saved mesh's marks, so add new ones after the last
+// problem. An obstacle marks nothing.
 pub table Kind      | label: Str {
   crack             | "crack"
   hole              | "hole"
@@ -26,6 +28,7 @@ pub table Kind      | label: Str {
   flat_cell         | "flat cell"
   disagreeing_point | "disagreeing point"
   disagreeing_cell  | "disagreeing cell"
+  closed_wall       | "closed wall"
   obstacle          | "obstacle"
 }
 
@@ -69,6 +72,7 @@ pub fn inspect(pile: Pile, stitched: Stitched, matching: Faces, checks: Checks) 
   found.append(folded_findings(pile, stitched, matching))
   found.append(point_value_findings(pile, stitched, checks.tolerances))
   found.append(cell_value_findings(pile, stitched, checks.tolerances))
+  found.append(wall_findings(pile, stitched, matching))
   found.sort_by_int(finding => Int(finding.kind))
   found
 }
@@ -141,7 +145,7 @@ fn crack_finding(pile: Pile, stitched: Stitched, open: [OpenFace], crack: Crack)
     kind: :crack,
     at: face_center(stitched.mesh, near.face),
     detail: "{names.join(" and ")} are {measure(crack.widest.gap)} apart, and it has "
-      + extent(stitched.mesh, wall),
+      + extent(stitched.mesh, wall.map(side => side.face), "open face"),
     seams: [crack.pieces],
     cells: wall.map(side => stitched.cell_sources[side.cell]),
   }
@@ -164,7 +168,7 @@ fn hole_findings(
       kind: if shell.volume > 0.0 { :overlap } else { :hole },
       at: center_of(wall.map(side => face_center(stitched.mesh, side.face))),
       detail: "it has a volume of {measure(shell.volume.abs())} beside {neighbor}, and "
-        + extent(stitched.mesh, wall),
+        + extent(stitched.mesh, wall.map(side => side.face), "open face"),
       seams: seams_across(pile, stitched, wall),
       cells: wall.map(side => stitched.cell_sources[side.cell]),
     }
@@ -214,10 +218,9 @@ fn part_findings(pile: Pile, stitched: Stitched, part_of: [Size]) -> List<Findin
   })
 }
 
-fn extent(mesh: Mesh, open: [OpenFace]) -> Text {
-  Bounds { low, high } =
-    Bounds.of(open.flat_map(side => side.face.map(corner => mesh.points[corner])))
-  "{open.size.with_noun("open face")} from {place(low)} to {place(high)}"
+fn extent(mesh: Mesh, wall: [Face], noun: Str) -> Text {
+  Bounds { low, high } = Bounds.of(wall.flat_map(face => corners_of(mesh, face)))
+  "{wall.size.with_noun(noun)} from {place(low)} to {place(high)}"
 }
 
 fn ownership_findings(pile: Pile, stitched: Stitched) -> List<Finding> {
@@ -300,6 +303,22 @@ fn folded_findings(pile: Pile, stitched: Stitched, matching: Faces) -> List<Find
   }
 
   found
+}
+
+fn wall_findings(pile: Pile, stitched: Stitched, matching: Faces) -> List<Finding> {
+  walls.closed_walls(pile, stitched, matching.matched).map(wall => {
+    sides =
+      wall.map(pair => [stitched.cell_sources[pair.first], stitched.cell_sources[pair.second]])
+    names = sides[0].map(cell => pile.cell_name(cell))
+    Finding {
+      kind: :closed_wall,
+      at: face_center(stitched.mesh, wall[0].face),
+      detail: "{names.join(" and ")} were joined across it, and it has "
+        + extent(stitched.mesh, wall.map(pair => pair.face), "face"),
+      seams: Set.of(sides.flat_map(cells => seams_between(pile, cells))).keys(),
+      cells: sides.flat_map(cells => cells),
+    }
+  })
 }
 
 fn point_value_findings(pile: Pile, stitched: Stitched, tolerances: Tolerances) -> List<Finding> {

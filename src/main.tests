@@ -4,7 +4,9 @@ import server/scenarios {
 }
 import ./mesh { Mesh, cell_of }
 import ./piece { Piece }
-import ./samples { at, block, cut, document, lower, piece_of, scalar, trailing_edge, upper }
+import ./samples {
+  at, block, cut, document, loose_piece_of, lower, piece_of, scalar, trailing_edge, upper,
+}
 
 // The machine starts with a.vtu and b.vtu, which are the halves of a block of two cubes.
 fn with_tool(scene: fn()) {
@@ -283,6 +285,69 @@ test "a baffle that gets closed is reported, though its values are on cells" wit
       """
     write_file("duct.vtu", document(duct()))
     expect run_command("duct.vtu -o whole.vtu") == CommandResult { exit_code: 1, stdout }
+  })
+}
+
+test "a baffle along a seam is a closed wall, and its values still have to agree" with scenarios {
+  with_tool(() => {
+    stdout = """
+      Stitched 2 pieces into 4 cells and 6 points.
+      Problems: 1 disagreeing point, 1 closed wall.
+
+      piece      cells kept  borrowed  repeated
+      upper.vtu           2         2         0
+      lower.vtu           2         2         0
+
+      seam                  faces  area  points  gap closed  borrowed  problems
+      upper.vtu  lower.vtu      2     1       4           0         4  1 disagreeing point, 1 closed wall
+
+      disagreeing point at (-1, 0, 0.5): pressure is 104 in upper.vtu point 2 (kept), 96 in upper.vtu point 6 (borrowed), 104 in lower.vtu point 2 (borrowed), 96 in lower.vtu point 6
+      closed wall at (-0.333333333, 0, 0.5): upper.vtu cell 0 and lower.vtu cell 1 were joined across it, and it has 1 face from (-1, 0, 0) to (0, 0, 1)
+
+      """
+    var halves = trailing_edge(at(-1.0, 0.0, 0.5), at(-1.0, 0.0, 0.5), true)
+    for edit half in halves {
+      half.mesh.point_fields = [
+        scalar("pressure", [100.0, 100.0, 104.0, 100.0, 100.0, 100.0, 96.0]),
+      ]
+    }
+
+    expect run_on_halves(halves) == CommandResult { exit_code: 1, stdout }
+  })
+}
+
+test "a baffle along a seam is closed unreported if the pieces borrow no cells" with scenarios {
+  with_tool(() => {
+    stdout = """
+      Stitched 2 pieces into 4 cells and 6 points.
+      No problems.
+
+      piece      cells kept  borrowed  repeated
+      upper.vtu           2         0         0
+      lower.vtu           2         0         0
+
+      seam                  faces  area  points  gap closed  borrowed  problems
+      upper.vtu  lower.vtu      2     1       4           0         0  none
+
+      """
+    expect run_on_halves(trailing_edge(at(-1.0, 0.0, 0.5), at(-1.0, 0.0, 0.5), false))
+      == CommandResult { stdout }
+  })
+}
+
+test "a piece whose cells all have their own points has no closed walls" with scenarios {
+  with_tool(() => {
+    stdout = """
+      Stitched 1 piece into 4 cells and 6 points.
+      No problems.
+
+      piece      cells kept  borrowed  repeated
+      loose.vtu           4         0         0
+
+      """
+    fan = trailing_edge(at(-1.0, 0.0, 0.5), at(-1.0, 0.0, 0.5), true)[0].mesh
+    write_file("loose.vtu", document(loose_piece_of(fan.points, fan.cells)))
+    expect run_command("loose.vtu -o whole.vtu") == CommandResult { stdout }
   })
 }
 

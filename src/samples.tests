@@ -35,6 +35,14 @@ pub fn piece_of(points: [Point], cells: [Cell]) -> Piece {
   }
 }
 
+// The same, but each cell has its own copies of its corners.
+pub fn loose_piece_of(points: [Point], cells: [Cell]) -> Piece {
+  piece_of(
+    cells.flat_map(cell => cell.map(corner => points[corner])),
+    List.filled_by(cells.size, i => cell_of(k => 4 * i + k)),
+  )
+}
+
 // The same piece, with its cells from this one on marked as borrowed.
 pub fn with_borrowed(take piece: Piece, first: Size) -> Piece {
   piece.is_borrowed_cell[first..].fill(true)

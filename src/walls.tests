@@ -1,10 +1,10 @@
 // These go by the report and the marks, and by README.md's words for what a closed wall is.
 import random
 import ./findings { Checks, place }
-import ./mesh { Point }
+import ./mesh { Cell, Point }
 import ./outcome { Outcome }
 import ./piece { Piece }
-import ./samples { at, block, cut, piece_of, pile_of, slit }
+import ./samples { at, block, cut, loose_piece_of, piece_of, pile_of, slit, trailing_edge }
 import ./values { Tolerances }
 
 fn outcome_of(pieces: [Piece]) -> Outcome {
@@ -13,6 +13,26 @@ fn outcome_of(pieces: [Piece]) -> Outcome {
 
 fn wall_lines(done: Outcome) -> List<Text> {
   done.report.lines().filter(line => line.starts_with("closed wall at ")).map(line => "{line}")
+}
+
+test "a closed wall comes after the cells that disagree, and before the obstacles" {
+  var hollow = block(3, 3, 3)
+  hollow.mesh.cells.remove_range(78, 84)
+  whole = slit(hollow, point => point == at(1.0, 0.0, 0.0), cell => cell >= 6)
+  var pieces = cut(whole, 2, true, cell => cell / 102)
+  pieces[1].mesh.cell_fields[0].components[0][0] += 1.0
+  checks = Checks { tolerances: Tolerances { usual: 1e-6 }, obstacles: 1 }
+  lines = outcome.of(pile_of(pieces), none, checks).report.lines()
+  expect lines[1] == "Problems: 1 disagreeing cell, 1 closed wall."
+  expect lines.last_items(3).map(line => "{line.cut_text(" at ").0}").join(", ")
+    == "disagreeing cell, closed wall, obstacle"
+}
+
+test "a thin wall is closed if --distance unifies its sides" {
+  pile = pile_of(trailing_edge(at(-1.0, 0.05, 0.5), at(-1.0, -0.05, 0.5), true))
+  done = outcome.of(pile, 0.2, Checks { tolerances: Tolerances { usual: 1.0 } })
+  expect done.report.lines()[1] == "Problems: 1 closed wall."
+  expect done.mesh.cell_fields[3].components[0] == [4096.0, 0.0, 0.0, 4096.0]
 }
 
 // The model tries every pair. It knows a unified point by its place, and a cell by its piece and
@@ -133,22 +153,21 @@ fn drawn_pieces(edit rng: random.Rng) -> List<Piece> {
   count = 1 + rng.below(3)
   cut(whole, count, true, _ => rng.below(count)).map(piece => {
     (borrowed_share, is_greedy) = ([0.0, 0.9, 1.0, 1.0][rng.below(4)], rng.below(5) == 0)
-    var changed = piece_of(piece.mesh.points, [])
-    for index, cell in piece.mesh.cells {
-      if piece.is_borrowed_cell[index] and rng.float() >= borrowed_share { continue }
-      changed.mesh.cells.push(cell)
-      changed.is_borrowed_cell.push(
-        piece.is_borrowed_cell[index] and not (is_greedy and index % 9 == 0)
-      )
+    var cells = List<Cell>(), is_borrowed_cell = List<Bool>()
+    for index, is_borrowed in piece.is_borrowed_cell {
+      if is_borrowed and rng.float() >= borrowed_share { continue }
+      cells.push(piece.mesh.cells[index])
+      is_borrowed_cell.push(is_borrowed and not (is_greedy and index % 9 == 0))
     }
 
-    var points = copy changed.mesh.points, cells = copy changed.mesh.cells
-    if rng.below(6) == 0 {
-      points = cells.flat_map(cell => cell.map(corner => piece.mesh.points[corner]))
-      cells = List.filled_by(cells.size, i => mesh.cell_of(k => 4 * i + k))
+    points = piece.mesh.points
+    changed = if rng.below(6) == 0 {
+      loose_piece_of(points, cells)
+    } else {
+      piece_of(points, cells)
     }
 
-    Piece { ..piece_of(points, cells), is_borrowed_cell: changed.is_borrowed_cell }
+    Piece { ..changed, is_borrowed_cell }
   })
 }
 
