@@ -26,9 +26,26 @@ pub spec fn cells_with(cells: [Cell], face: Face) -> Int {
   cells.count(cell => has_face(cell, face))
 }
 
+// Whether just these two cells have the face, with the earlier one first.
+pub spec fn is_match(cells: [Cell], pair: MatchedFace) -> Bool {
+  pair.first < pair.second < cells.size
+    and has_face(cells[pair.first], pair.face)
+    and has_face(cells[pair.second], pair.face)
+    and cells_with(cells, pair.face) == 2
+}
+
 pub fn match_faces(cells: [Cell]) -> Faces {
   // A face is listed as overshared exactly when more than two cells have it.
   claim every face: Face { result.overshared.has(face) == (cells_with(cells, face) > 2) }
+  claim every face: Face {
+    if cells_with(cells, face) == 1 {
+      any open in result.open { open.face == face }
+    }
+  }
+
+  claim every pair: MatchedFace {
+    if is_match(cells, pair) { result.matched.has(pair) }
+  }
 
   var sharings = Map<Face, Sharing>(), overshared = Map<Face, List<u32>>()
   for position, corners in cells {
@@ -37,6 +54,7 @@ pub fn match_faces(cells: [Cell]) -> Faces {
     }
 
     invariant every face: Face { overshared.has(face) == (count_in(sharings, face) > 2) }
+    invariant are_in_order(sharings, position) and lists_all(sharings, cells, position)
 
     cell = u32(position)
     own_faces = faces_of(corners)
@@ -47,6 +65,8 @@ pub fn match_faces(cells: [Cell]) -> Faces {
       }
 
       invariant every other: Face { overshared.has(other) == (count_in(sharings, other) > 2) }
+      invariant are_in_order(sharings, position) and lists_all(sharings, cells, position)
+      invariant every i in 0..done { lists(sharings, own_faces[i], position) }
 
       edit sharing = sharings.get_or_insert(face, Sharing { count: 0, first: cell, second: cell })
       sharing.count += 1
@@ -57,8 +77,22 @@ pub fn match_faces(cells: [Cell]) -> Faces {
     }
   }
 
+  prove every pair: MatchedFace {
+    if is_match(cells, pair) {
+      lists(sharings, pair.face, pair.first)
+        and lists(sharings, pair.face, pair.second)
+        and sharings.get(pair.face) == Sharing { count: 2, first: pair.first, second: pair.second }
+    }
+  }
+
   var open = List<OpenFace>(), matched = List<MatchedFace>()
   for face, Sharing { count, first, second } in sharings {
+    invariant every other, sharing in sharings {
+      _rest.has(other)
+        or sharing.count != 2
+        or matched.has(MatchedFace { face: other, first: sharing.first, second: sharing.second })
+    }
+
     if count == 1 { open.push(OpenFace { face, cell: first }) }
     if count == 2 { matched.push(MatchedFace { face, first, second }) }
   }
@@ -68,6 +102,27 @@ pub fn match_faces(cells: [Cell]) -> Faces {
 
 spec fn count_in(sharings: Map<Face, Sharing>, face: Face) -> Int {
   if sharings.get(face) is some(sharing) { sharing.count } else { 0 }
+}
+
+spec fn are_in_order(sharings: Map<Face, Sharing>, last: Int) -> Bool {
+  every _, sharing in sharings {
+    sharing.first <= sharing.second <= last
+      and sharing.count >= 1
+      and (sharing.count > 1 or sharing.first == sharing.second)
+  }
+}
+
+spec fn lists_all(sharings: Map<Face, Sharing>, cells: [Cell], count: Int) -> Bool {
+  every i, cell in cells {
+    every face: Face {
+      if i < count and has_face(cell, face) { lists(sharings, face, i) }
+    }
+  }
+}
+
+spec fn lists(sharings: Map<Face, Sharing>, face: Face, cell: Int) -> Bool {
+  sharings.get(face) is some(sharing)
+    and (sharing.count > 2 or cell == sharing.first or cell == sharing.second)
 }
 
 // A cell with a repeated corner has one face at most.

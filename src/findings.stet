@@ -53,10 +53,12 @@ pub data Checks { tolerances: Tolerances, crack_width: F64? = none, obstacles: S
 pub fn inspect(pile: Pile, stitched: Stitched, matching: Faces, checks: Checks) -> List<Finding> {
   proved require are_originals(stitched.point_originals, pile.mesh.points.size)
   proved require are_originals(stitched.cell_originals, pile.mesh.cells.size)
+  proved require stitched.has_no_cell_twice()
   claim every face, _ in matching.overshared { reports_overshared(result, stitched.mesh, face) }
   claim reports_point_values(result, pile, stitched.point_originals, checks.tolerances)
   claim reports_cell_values(result, pile, stitched.cell_originals, checks.tolerances)
   claim reports_repeats(result, pile, stitched.cell_originals)
+  claim reports_walls(result, pile, stitched, matching.matched)
 
   all_cracks = cracks.find(pile, stitched, matching.open, checks.crack_width)
   part_of = holes.parts(stitched.mesh.cells.size, matching)
@@ -135,6 +137,27 @@ pub spec fn reports_repeats(found: [Finding], pile: Pile, originals: [Size]) -> 
       }
     }
   }
+}
+
+// Whether each closed face is in a finding, which marks both its cells.
+spec fn reports_walls(
+  found: [Finding],
+  pile: Pile,
+  stitched: Stitched,
+  matched: [MatchedFace],
+) -> Bool {
+  every pair in matched {
+    if walls.is_closed(pile, stitched, pair) {
+      any finding in found {
+        finding.kind == :closed_wall and marks_both(finding, stitched, pair)
+      }
+    }
+  }
+}
+
+spec fn marks_both(finding: Finding, stitched: Stitched, pair: MatchedFace) -> Bool {
+  finding.cells.has(stitched.cell_sources[pair.first])
+    and finding.cells.has(stitched.cell_sources[pair.second])
 }
 
 fn crack_finding(pile: Pile, stitched: Stitched, open: [OpenFace], crack: Crack) -> Finding {
@@ -306,19 +329,26 @@ fn folded_findings(pile: Pile, stitched: Stitched, matching: Faces) -> List<Find
 }
 
 fn wall_findings(pile: Pile, stitched: Stitched, matching: Faces) -> List<Finding> {
-  walls.closed_walls(pile, stitched, matching.matched).map(wall => {
-    sides =
-      wall.map(pair => [stitched.cell_sources[pair.first], stitched.cell_sources[pair.second]])
-    names = sides[0].map(cell => pile.cell_name(cell))
-    Finding {
-      kind: :closed_wall,
-      at: face_center(stitched.mesh, wall[0].face),
-      detail: "{names.join(" and ")} were joined across it, and it has "
-        + extent(stitched.mesh, wall.map(pair => pair.face), "face"),
-      seams: Set.of(sides.flat_map(cells => seams_between(pile, cells))).keys(),
-      cells: sides.flat_map(cells => cells),
-    }
-  })
+  proved require stitched.has_no_cell_twice()
+  claim reports_walls(result, pile, stitched, matching.matched)
+
+  walls.closed_walls(pile, stitched, matching.matched)
+    .map(wall => wall_finding(pile, stitched, wall))
+}
+
+fn wall_finding(pile: Pile, stitched: Stitched, wall: [MatchedFace]) -> Finding {
+  claim result.kind == :closed_wall and every pair in wall { marks_both(result, stitched, pair) }
+
+  sides = wall.map(pair => [stitched.cell_sources[pair.first], stitched.cell_sources[pair.second]])
+  names = sides[0].map(cell => pile.cell_name(cell))
+  Finding {
+    kind: :closed_wall,
+    at: face_center(stitched.mesh, wall[0].face),
+    detail: "{names.join(" and ")} were joined across it, and it has "
+      + extent(stitched.mesh, wall.map(pair => pair.face), "face"),
+    seams: Set.of(sides.flat_map(cells => seams_between(pile, cells))).keys(),
+    cells: sides.map(cells => cells[0]) + sides.map(cells => cells[1]),
+  }
 }
 
 fn point_value_findings(pile: Pile, stitched: Stitched, tolerances: Tolerances) -> List<Finding> {

@@ -1,15 +1,16 @@
 // Works out all that a run gives back, from the pile. The spec's rules are claimed here, of the
 // mesh that's saved, the report that's printed and the exit code.
-import ./faces { Face, cells_with }
+import ./faces { Face, MatchedFace, cells_with }
 import ./findings { Checks, face_center }
 import ./marks
-import ./mesh { Mesh }
+import ./mesh { Mesh, Point }
 import ./pile { Pile }
 import ./report { has_line }
 import ./seams
 import ./stitch
 import ./unify { is_corner }
 import ./values { rows_disagree }
+import ./walls
 
 pub data Outcome { mesh: Mesh, report: Text, exit_code: u8 }
 
@@ -57,6 +58,15 @@ pub fn of(pile: Pile, distance: F64?, checks: Checks) -> Outcome {
           and rows_disagree(pile.mesh.cell_fields, a, b, checks.tolerances) {
         result.exit_code == 1
       }
+    }
+  }
+
+  claim every pair: MatchedFace {
+    if walls.is_closed(pile, plain, pair) {
+      result.exit_code == 1
+        and marks.shows(result.mesh.cell_fields, pair.first, :closed_wall)
+        and marks.shows(result.mesh.cell_fields, pair.second, :closed_wall)
+        and any at: Point { has_line(result.report, "closed wall", at) }
     }
   }
 

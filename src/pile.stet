@@ -241,6 +241,11 @@ pub fn Pile.point_name(self, point: Int) -> Text {
 
 // For each point, whether it's a corner of a cell that its piece owns.
 pub fn Pile.points_in_owned_cells(self) -> List<Bool> {
+  claim result.size == @mesh.points.size
+  claim every position, cell in @mesh.cells {
+    @is_borrowed_cell[position] or every k in 0..4 { result[cell[k]] }
+  }
+
   var is_in = List.filled(@mesh.points.size, false)
   for position, cell in @mesh.cells {
     if @is_borrowed_cell[position] { continue }

@@ -14,6 +14,12 @@ pub data Stitched {
   cell_originals: List<Size>,
 }
 
+pub spec fn Stitched.has_no_cell_twice(self) -> Bool {
+  every i, source in @cell_sources {
+    every j in 0..i { @cell_sources[j] != source }
+  }
+}
+
 pub fn stitch(pile: Pile, distance: F64?) -> Stitched {
   spec cells_in = pile.mesh.cells
   spec kept = result.cell_sources

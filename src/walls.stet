@@ -6,6 +6,27 @@ import ./faces { MatchedFace }
 import ./pile { Pile }
 import ./stitch { Stitched }
 
+// Whether exactly two kept cells share the face, it's bare for both, and they come from one piece
+// that's knit, or from two that are bordered.
+pub spec fn is_closed(pile: Pile, stitched: Stitched, pair: MatchedFace) -> Bool {
+  faces.is_match(stitched.mesh.cells, pair)
+    and borders.is_bare(pile, stitched, CellFace { cell: pair.first, face: pair.face })
+    and borders.is_bare(pile, stitched, CellFace { cell: pair.second, face: pair.face })
+    and can_show_wall(
+      pile,
+      pile.cell_origin(stitched.cell_sources[pair.first]).piece,
+      pile.cell_origin(stitched.cell_sources[pair.second]).piece,
+    )
+}
+
+spec fn can_show_wall(pile: Pile, a: Int, b: Int) -> Bool {
+  if a == b {
+    borders.is_knit(pile, a)
+  } else {
+    borders.is_bordered(pile, a) and borders.is_bordered(pile, b)
+  }
+}
+
 // Each wall is a list of faces. Those are in the order of their cells, and the walls are in the
 // order of their first faces.
 pub fn closed_walls(
@@ -13,10 +34,22 @@ pub fn closed_walls(
   stitched: Stitched,
   matched: [MatchedFace],
 ) -> List<List<MatchedFace>> {
+  proved require stitched.has_no_cell_twice()
+  claim every pair in matched {
+    if is_closed(pile, stitched, pair) {
+      any wall in result { wall.has(pair) }
+    }
+  }
+
   join_up(closed_faces(pile, stitched, matched).sorted_by(pair => (pair.first, pair.second)))
 }
 
 fn closed_faces(pile: Pile, stitched: Stitched, matched: [MatchedFace]) -> List<MatchedFace> {
+  proved require stitched.has_no_cell_twice()
+  claim every pair in matched {
+    if is_closed(pile, stitched, pair) { result.has(pair) }
+  }
+
   piece_of = stitched.cell_sources.map(source => pile.cell_origin(source).piece)
   (is_bordered, is_knit) = (borders.bordered_pieces(pile), borders.knit_pieces(pile))
   suspects = matched.filter(pair => {
@@ -35,14 +68,13 @@ fn closed_faces(pile: Pile, stitched: Stitched, matched: [MatchedFace]) -> List<
 // Whether the two cells had this face in common before unifying. That's true of nearly all, and is
 // much quicker to tell than whether it's bare.
 fn were_neighbors(pile: Pile, stitched: Stitched, pair: MatchedFace) -> Bool {
-  saved = stitched.mesh.cells[pair.first]
-  first = pile.mesh.cells[stitched.cell_sources[pair.first]]
-  second = pile.mesh.cells[stitched.cell_sources[pair.second]]
-  for k, corner in saved {
-    if pair.face.has(corner) and not second.has(first[k]) { return false }
+  claim if is_closed(pile, stitched, pair)
+      and stitched.cell_sources[pair.first] != stitched.cell_sources[pair.second] {
+    not result
   }
 
-  true
+  second = pile.mesh.cells[stitched.cell_sources[pair.second]]
+  borders.has_points_of(second, pile, stitched, CellFace { cell: pair.first, face: pair.face })
 }
 
 fn sides_of(pair: MatchedFace) -> [CellFace; 2] {
@@ -51,12 +83,23 @@ fn sides_of(pair: MatchedFace) -> [CellFace; 2] {
 
 // Faces belong to one wall if they touch, even at a corner.
 fn join_up(closed: [MatchedFace]) -> List<List<MatchedFace>> {
+  claim every pair in closed {
+    any wall in result { wall.has(pair) }
+  }
+
   var sets = UnionFind.new()
   for MatchedFace { face, .. } in closed {
     for corner in face { _ = sets.union(face[0], corner) }
   }
 
   var walls = Map<Size, List<MatchedFace>>()
-  for pair in closed { walls.get_or_insert(sets.find(pair.face[0]), []).push(pair) }
+  for done, pair in closed {
+    invariant every i in 0..done {
+      any _, wall in walls { wall.has(closed[i]) }
+    }
+
+    walls.get_or_insert(sets.find(pair.face[0]), []).push(pair)
+  }
+
   walls.values()
 }
