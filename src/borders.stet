@@ -87,12 +87,6 @@ pub fn knit_pieces(pile: Pile) -> List<Bool> {
       every k in 0..4 { is_used[pile.mesh.cells[b][k]] }
     }
 
-    invariant every a in 0..position {
-      every b in 0..a {
-        if touch(pile.mesh.cells[a], pile.mesh.cells[b]) { answers[pile.cell_origin(a).piece] }
-      }
-    }
-
     if cell.any(corner => is_used[corner]) { answers[pile.cell_origin(position).piece] = true }
     for corner in cell { is_used[corner] = true }
   }
@@ -155,8 +149,6 @@ proof fn only_holder_is_counted(cells: [Cell], source: Int, face: Face, keep: fn
   if is_only_holder(cells, source, face) {
     (before, after) = (cells[..source], cells[source + 1..])
     prove cells == before + [cells[source]] + after
-    filter_join(before + [cells[source]], after, keep)
-    filter_join(before, [cells[source]], keep)
     count_range(before.filter(keep), cell => has_face(cell, face))
     count_range(after.filter(keep), cell => has_face(cell, face))
   }
