@@ -1,12 +1,7 @@
 # Notes
 
 ## Open questions about the spec
-- **Which XML?** The spec names no format. We read VTK's XML unstructured grids (.vtu) with ASCII arrays and linear tetrahedra, and write the same.
-- **What if two pieces both own a cell?** "Exactly once" and "its original values" can't both hold if their values differ. The copy from the piece that's named first is written, and the report gives the cell, and both values if they disagree. Cells with the same corners in one piece are different cells, and so are cells that have a repeated corner, so those are all written, and reported as bad faces or flat cells. But if an earlier piece owns a cell that a later one lists twice, both of the later ones are dropped, and reported as repeats.
-- **Is an enclosed space a hole or an obstacle?** A sphere in the flow and a lost block of cells look the same. Each is reported as a hole, unless the user says how many obstacles there are.
-- **Do borrowed copies have to agree too?** We compare them, so a solver that doesn't refresh its border before it saves gets flagged. Their values are never written.
-- **How wide can a fault be, and still be found, if it's open to the outside?** Up to a quarter of the smallest measure of the cells beside it. In a boundary layer of 1 by 1 by 0.001, a wall point that's 0.01 astray is missed, and so is one that's pushed 0.8 of a cell into its neighbor. Borrowed cells show both, as missing cells, but pieces that have none exit with 0. The alternatives are a wider limit, which takes more walls for cracks, and a search of every cell for overlaps.
-- **Should a Float32 be rounded before it's compared?** We keep and compare the digits that were written. So 101325.1 and 101325.102 disagree, though they're one Float32. Rounding would change the values that are written, or hide a difference in them.
+None.
 
 ## Rules that must always hold
 1. Every owned cell appears exactly once, with its original values. No borrowed cell appears.
@@ -18,6 +13,13 @@
 7. Every closed face is reported in a closed wall, and both its cells are marked. Walls change nothing in the saved mesh but its marks.
 
 ## Other rules
+README.md defines *bare*, *bordered* and *closed*.
+- The pieces and the output are VTK's XML unstructured grids (.vtu), with linear tetrahedra and ASCII arrays that say they're ASCII.
+- If two pieces own a cell, the copy from the piece that's named first is written. The report gives the cell, and both values if they disagree. Cells with the same corners in one piece are different cells, and so are cells that have a repeated corner, so those are all written, and reported as bad faces or flat cells. But if an earlier piece owns a cell that a later one lists twice, both of the later ones are dropped, and reported as repeats.
+- Every enclosed space is a hole, unless `--obstacles` says how many are solid bodies.
+- A piece's own coincident points are unified like any others, even on the two sides of a wall.
+- Borrowed copies have to agree too, so a solver that doesn't refresh its border before it saves gets flagged. Their values are never written.
+- A Float32 is kept and compared as it was written. So 101325.1 and 101325.102 disagree, though they're one Float32.
 - Of a point's copies, the one that's kept is the first that's a corner of an owned cell and isn't marked as a duplicate. Failing that, it's the first that's a corner of an owned cell.
 - A corner is never moved more than 0.45 of its distance from the opposite face of any cell, unless that cell is flat. Copies that are unified are all held to the least limit among them. A move can still turn a sliver flat or inside out, which is then reported.
 - A point that may move less than 1e-150 is unified only with its exact copies, since such a distance can't be measured.
@@ -32,6 +34,8 @@
 - Two pieces have a seam if they share a point, a borrowed cell or a problem, even with no face in common.
 - The size of the cells beside a crack is the shortest edge of its two faces, or the height of their cells if that's less.
 - A crack's faces have to be within about 45 degrees of facing each other. Its width is measured from the middle of a face. Pieces that run into each other are a crack too, where the middle of a face is inside another cell, down to a quarter of the cells beside them, whatever `--crack-width` is.
-- Two bare faces of bordered pieces are judged as any other pair if either's middle is within that 1/1000 of the other, or has run into it. A face that's one side of a wall doesn't look past the other side for a crack.
+- Where pieces aren't bordered, a trailing edge of under 45 degrees with a piece on each side is a crack, a baffle along a seam is closed unreported, and a fault that's open to the outside and wider than a crack is missed.
+- A bordered piece is taken to borrow across all its seams. Where two bordered pieces meet and neither borrowed the other's cells, the seam is a closed wall.
+- Two bare faces of bordered pieces are judged as any other pair if either's middle is within rule 5's 1/1000 of the other, or has run into it. A face that's one side of a wall doesn't look past the other side for a crack.
 - If two of a cell's corners are unified, two of its faces become one, which is bare only if both were.
 - A hole that's walled entirely by cracks is reported only as those cracks.
