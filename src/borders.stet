@@ -99,32 +99,32 @@ pub fn bare_among(pile: Pile, stitched: Stitched, sides: [CellFace]) -> Set<Cell
     if is_bare(pile, stitched, side) { result.has(side) }
   }
 
-  unshared = unshared_faces(pile, sides.map(side => stitched.cell_sources[side.cell]))
+  unshared = unshared_faces(pile, sides.flat_map(side => own_faces(pile, stitched, side)))
   Set.of(sides.filter(side => own_faces(pile, stitched, side).all(own => unshared.has(own))))
 }
 
-// Has each face of these cells that no other cell has, and none of their other faces.
-fn unshared_faces(pile: Pile, sources: [Size]) -> Set<Face> {
-  claim every source in sources {
-    every face: Face {
+// Of the wanted faces, this has those that only one cell has. It may have unwanted ones too.
+fn unshared_faces(pile: Pile, wanted: [Face]) -> Set<Face> {
+  claim every face in wanted {
+    every source in 0..pile.mesh.cells.size {
       if is_only_holder(pile.mesh.cells, source, face) { result.has(face) }
     }
   }
 
   cells = pile.mesh.cells
   var is_near = List.filled(pile.mesh.points.size, false)
-  for done, source in sources {
+  for done, face in wanted {
     invariant every i in 0..done {
-      sources[i] < cells.size and every k in 0..4 { is_near[cells[sources[i]][k]] }
+      every k in 0..3 { wanted[i][k] < is_near.size and is_near[wanted[i][k]] }
     }
 
-    for corner in cells[source] { is_near[corner] = true }
+    for corner in face { is_near[corner] = true }
   }
 
   // Matching all of the pile's faces would take as long as matching the mesh's.
   nearby = cells.filter(cell => has_near_face(cell, is_near))
-  prove every source in sources {
-    every face: Face {
+  prove every face in wanted {
+    every source in 0..cells.size {
       if is_only_holder(cells, source, face) { cells_with(nearby, face) == 1 }
     }
   } by {
