@@ -61,7 +61,18 @@ fn closed_faces(pile: Pile, stitched: Stitched, matched: [MatchedFace]) -> List<
     }
   })
 
+  // The proof goes through without these two steps, but only by a long search.
+  prove every pair in matched {
+    if is_closed(pile, stitched, pair) { suspects.has(pair) }
+  }
+
   bare = borders.bare_among(pile, stitched, suspects.flat_map(pair => sides_of(pair)))
+  prove every pair in suspects {
+    if is_closed(pile, stitched, pair) {
+      bare.has(sides_of(pair)[0]) and bare.has(sides_of(pair)[1])
+    }
+  }
+
   suspects.filter(pair => sides_of(pair).all(side => bare.has(side)))
 }
 
