@@ -1,23 +1,27 @@
 # Notes
 
 ## Open questions about the spec
-None.
+1. Is a space that's enclosed partly by a thin wall's sides, and otherwise by cracks, still a hole or an overlap? The ticket only lets off one that's enclosed by sides alone, so it's reported, beside its cracks.
+2. Should a thin wall seal a hole? If the wall's gap leads from the hole to the outside, the space isn't enclosed, and so it's neither a hole nor an obstacle. A lost cell there is only found if a piece borrowed it.
 
 ## Rules that must always hold
 1. Every owned cell appears exactly once, with its original values. No borrowed cell appears.
 2. A face that's shared by more than two cells is always reported.
-3. Points whose values disagree beyond the tolerance are flagged. Every value that's written is one that a piece held, and never an average.
+3. Unified points whose values disagree beyond the tolerance are flagged. Every value that's written is one that a piece held, and never an average.
 4. Unifying points never moves one further than allowed, and never collapses a cell.
-5. A sound mesh that was cut cleanly comes back whole, with nothing reported but its enclosed spaces and the walls that unifying closed. In bordered pieces it has no crack, however sharp its walls, unless they come within 1/1000 of their cells' size of touching. Only where a piece isn't bordered may a sharp wall be taken for a crack.
+5. A sound mesh that was cut cleanly comes back whole, with nothing reported but its enclosed spaces, its thin walls and the walls that unifying closed. In bordered pieces, or with ids, it has no crack, however sharp its walls, unless they come within 1/1000 of their cells' size of touching. A thin wall's sides are never on a crack. Only without ids, where a piece isn't bordered, may a sharp wall be taken for a crack.
 6. A damaged piece is refused by name, with nothing written, and no input is ever overwritten.
 7. Every closed face is reported in a closed wall, and both its cells are marked. Walls change nothing in the saved mesh but its marks.
+8. With ids, points that have different ids never become one, and an id whose corners end up as several points is always reported.
+9. With ids, a sound mesh that was cut cleanly comes back with the solver's own points and its baffles open, whether or not its pieces borrow cells.
+10. Without `--point-ids`, a field of ids is just a field, and there are no split points or thin walls.
 
 ## Other rules
-README.md defines *bare*, *bordered* and *closed*.
+README.md defines *bare*, *bordered*, *closed*, *split point* and *thin wall*. "With ids" means with `--point-ids`.
 - The pieces and the output are VTK's XML unstructured grids (.vtu), with linear tetrahedra and ASCII arrays that say they're ASCII.
 - If two pieces own a cell, the copy from the piece that's named first is written. The report gives the cell, and both values if they disagree. Cells with the same corners in one piece are different cells, and so are cells that have a repeated corner, so those are all written, and reported as bad faces or flat cells. But if an earlier piece owns a cell that a later one lists twice, both of the later ones are dropped, and reported as repeats.
 - Every enclosed space is a hole, unless `--obstacles` says how many are solid bodies.
-- A piece's own coincident points are unified like any others, even on the two sides of a wall.
+- A piece's own coincident points are unified like any others, even on the two sides of a wall, unless their ids differ.
 - Borrowed copies have to agree too, so a solver that doesn't refresh its border before it saves gets flagged. Their values are never written.
 - A Float32 is kept and compared as it was written. So 101325.1 and 101325.102 disagree, though they're one Float32.
 - Of a point's copies, the one that's kept is the first that's a corner of an owned cell and isn't marked as a duplicate. Failing that, it's the first that's a corner of an owned cell.
@@ -34,8 +38,13 @@ README.md defines *bare*, *bordered* and *closed*.
 - Two pieces have a seam if they share a point, a borrowed cell or a problem, even with no face in common.
 - The size of the cells beside a crack is the shortest edge of its two faces, or the height of their cells if that's less.
 - A crack's faces have to be within about 45 degrees of facing each other. Its width is measured from the middle of a face. Pieces that run into each other are a crack too, where the middle of a face is inside another cell, down to a quarter of the cells beside them, whatever `--crack-width` is.
-- Where pieces aren't bordered, a trailing edge of under 45 degrees with a piece on each side is a crack, a baffle along a seam is closed unreported, and a fault that's open to the outside and wider than a crack is missed.
+- Where pieces aren't bordered, a fault that's open to the outside and wider than a crack is missed. Without ids, a trailing edge of under 45 degrees with a piece on each side is also a crack there, and a baffle along a seam is closed unreported.
 - A bordered piece is taken to borrow across all its seams. Where two bordered pieces meet and neither borrowed the other's cells, the seam is a closed wall.
 - Two bare faces of bordered pieces are judged as any other pair if either's middle is within rule 5's 1/1000 of the other, or has run into it. A face that's one side of a wall doesn't look past the other side for a crack.
 - If two of a cell's corners are unified, two of its faces become one, which is bare only if both were.
 - A hole that's walled entirely by cracks is reported only as those cracks.
+- Ids are read like any other field, even if `--field` leaves them out, so one beyond 2^53 is refused. A point that no cell uses can't have a negative id either, but it's never part of a split point.
+- With ids, how far a corner may move goes by the cells at that corner and its exact copies, and not by those of another id at the same place. An edge of no length sets no limit, with ids or without.
+- A *split corner* is any point whose id is split, even if the only copy that's apart is a borrowed one. Two faces of which either has one are judged for a crack as they are without ids.
+- Ids don't excuse a closed wall. A piece that gives one id to its points on both sides of a wall gets one, and so does a seam that two bordered pieces didn't borrow across.
+- A thin wall's sides may be in one piece or in two. A flat cell is on neither side of its faces, so they're never sides. Two pairs of sides that only touch at a place, with different ids there, don't share a point.
