@@ -6,7 +6,12 @@ import ./mesh {
 }
 
 // What one processor wrote. A borrowed cell or point is a copy of one that a neighbor owns.
-pub data Piece { mesh: Mesh, is_borrowed_cell: List<Bool>, is_borrowed_point: List<Bool> }
+pub data Piece {
+  mesh: Mesh,
+  is_borrowed_cell: List<Bool>,
+  is_borrowed_point: List<Bool>,
+  point_ids: List<Size> = [],  // The solver's own id for each point, or empty if none were read.
+}
 
 pub spec fn Piece.adds_up(self) -> Bool {
   @mesh.adds_up()
@@ -14,11 +19,13 @@ pub spec fn Piece.adds_up(self) -> Bool {
     and have_different_names(@mesh.cell_fields)
     and @is_borrowed_cell.size == @mesh.cells.size
     and @is_borrowed_point.size == @mesh.points.size
+    and (@point_ids.is_empty() or @point_ids.size == @mesh.points.size)
 }
 
 pub data ReadOptions {
   fields: List<Text> = [],    // The fields to keep, or empty for all of them.
   ghost_field: Text? = none,  // A cell field that's nonzero in borrowed cells, in place of VTK's.
+  id_field: Text? = none,     // A point field that holds the solver's ids.
 }
 
 pub data BadPiece { reason: Text }
@@ -57,6 +64,16 @@ pub fn decode(raw: RawPiece, options: ReadOptions) -> Piece {
       and are_read_from(result.mesh.cell_fields, raw.cell_data, options)
   }
 
+  // Ids are read just when they're asked for, whichever fields are kept.
+  claim if succeeds and not result.mesh.cells.is_empty() {
+    if options.id_field is some(name) {
+      result.point_ids.size == result.mesh.points.size
+        and every i, id in result.point_ids { integer_at(raw.point_data, name, i) == id }
+    } else {
+      result.point_ids.is_empty()
+    }
+  }
+
   point_count = count_in("NumberOfPoints", raw.point_count)
   cell_count = count_in("NumberOfCells", raw.cell_count)
 
@@ -68,6 +85,12 @@ pub fn decode(raw: RawPiece, options: ReadOptions) -> Piece {
   }
 
   points = decode_points(raw.points, point_count)
+  point_ids = if options.id_field is some(name) {
+    decode_ids(raw.point_data, name, point_count)
+  } else {
+    List<Size>()
+  }
+
   point_fields = decode_fields(raw.point_data, point_count, options)
   cell_fields = decode_fields(raw.cell_data, cell_count, options)
   is_borrowed_cell = if options.ghost_field is some(name) {
@@ -80,6 +103,7 @@ pub fn decode(raw: RawPiece, options: ReadOptions) -> Piece {
     mesh: Mesh { points, cells, point_fields, cell_fields },
     is_borrowed_cell,
     is_borrowed_point: ghost_marks(raw.point_data, point_count),
+    point_ids,
   }
 }
 
@@ -195,6 +219,23 @@ fn decode_points(section: [RawArray], count: Int) -> List<Point> {
   List.filled_by(count, i => Point { x: xyz[3 * i], y: xyz[3 * i + 1], z: xyz[3 * i + 2] })
 }
 
+fn decode_ids(section: [RawArray], name: Str, count: Int) -> List<Size> {
+  claim if succeeds {
+    result.size == count and every i, id in result { integer_at(section, name, i) == id }
+  }
+
+  array = section.first_where(each => each.name == name)
+    else fail BadPiece { reason: "it lacks the point field {name}, which should hold its ids" }
+  if declared_type(array)?.is_integer != true {
+    fail problem(array, "should hold ids, but isn't of an integer type")
+  }
+
+  ids = integers_named(section, name, count)
+  if ids.first_where(id => id < 0) is some(id) { fail problem(array, "holds a negative id, {id}") }
+  check_exact(array, ids)
+  ids.map(id => Size(id))
+}
+
 fn ghost_marks(section: [RawArray], count: Int) -> List<Bool> {
   if section.any(array => array.name == ghost_type) {
     // Only the lowest bit means a duplicate. The others describe cells that the piece does own.
@@ -273,11 +314,14 @@ fn check_range(array: RawArray, number_type: NumberType, values: [F64]) {
 
 fn exact_integers(array: RawArray, count: Int) -> List<F64> {
   whole = integers(array, count)
+  check_exact(array, whole)
+  whole.map(n => F64(n))
+}
+
+fn check_exact(array: RawArray, whole: [Int]) {
   if whole.first_where(n => not (-max_exact_integer <= n <= max_exact_integer)) is some(n) {
     fail problem(array, "holds {n}, which is too large to keep exactly")
   }
-
-  whole.map(n => F64(n))
 }
 
 fn integers(array: RawArray, count: Int) -> List<Int> {

@@ -73,6 +73,7 @@ test "an empty piece needs no arrays" {
   document = `<VTKFile type="UnstructuredGrid"><UnstructuredGrid>`
     + `<Piece NumberOfPoints="0" NumberOfCells="0"/></UnstructuredGrid></VTKFile>`
   expect read(document).mesh == Mesh {}
+  expect read(document, ReadOptions { id_field: "id" }).mesh == Mesh {}
 }
 
 test "an empty piece's fields take no room, however wide they say they are" {
@@ -176,4 +177,53 @@ test "a damaged piece is read or refused, and never panics" (position: u16, new_
   mesh = decode(raw_pieces[0], ReadOptions {}).mesh catch _ { return }
   expect mesh.cells.size == 2 and mesh.points.size == 5
   expect mesh.cells.all(cell => cell.all(corner => corner < 5))
+}
+
+const id_array =
+  `<DataArray type="Int64" Name="id" format="ascii">7 0 9007199254740992 7 3</DataArray>`
+
+fn with_ids(arrays: Str) -> Text { two_cells.replace("</PointData>", "{arrays}</PointData>") }
+
+test "ids are a field like any other, and are read even if it's left out" {
+  expect read(with_ids(id_array)).point_ids.is_empty()
+
+  kept = read(with_ids(id_array), ReadOptions { id_field: "id" })
+  expect kept.point_ids == [7, 0, 1 << 53, 7, 3]
+  expect kept.mesh.point_fields.map(field => field.name) == ["p", "id"]
+
+  left_out = read(with_ids(id_array), ReadOptions { id_field: "id", fields: ["U"] })
+  expect left_out.point_ids == kept.point_ids and left_out.mesh.point_fields.is_empty()
+}
+
+test "ids have to be there, and be one integer each that isn't negative" {
+  not_integer = "the array id should hold ids, but isn't of an integer type"
+  (arrays, reason) = each(
+    ("", "it lacks the point field id, which should hold its ids"),
+    (id_array.repeat(2), "it has two arrays named id"),
+    (id_array.replace("Int64", "Float64"), not_integer),
+    (id_array.replace("Int64", "String"), not_integer),
+    (id_array.replace(`type="Int64"`, ""), not_integer),
+    (
+      id_array.replace("format", `NumberOfComponents="2" format`),
+      "the array id should have 1 component, but declares 2",
+    ),
+    (id_array.replace(" 3<", " -3<"), "the array id holds a negative id, -3"),
+    (id_array.replace(" 3<", "<"), "the array id should have 5 numbers, but has 4"),
+    (
+      id_array.replace("740992", "740993"),
+      "the array id holds 9007199254740993, which is too large to keep exactly",
+    ),
+  )
+
+  options = ReadOptions { id_field: "id", fields: if each(false, true) { ["p"] } else { [] } }
+  _ = read(with_ids(arrays), options) catch BadPiece(e) {
+    expect e.reason == reason
+    return
+  }
+
+  panic("it was accepted")
+}
+
+test "a cell field can't be the ids" {
+  expect read(two_cells, ReadOptions { id_field: "vtkGhostType" }) fails BadPiece { .. }
 }

@@ -8,12 +8,14 @@ pub type Pile {
   pub readonly mesh: Mesh = Mesh {},
   pub readonly is_borrowed_cell: List<Bool> = [],
   pub readonly is_borrowed_point: List<Bool> = [],
+  pub readonly point_ids: List<Size> = [],
   first_cells: List<Size> = [],
   first_points: List<Size> = [],
 }
   claim @mesh.adds_up()
   claim have_different_names(@mesh.point_fields) and have_different_names(@mesh.cell_fields)
   claim @is_borrowed_cell.size == @mesh.cells.size and @is_borrowed_point.size == @mesh.points.size
+  claim @point_ids.is_empty() or @point_ids.size == @mesh.points.size
   claim if @mesh.cells.is_empty() { @mesh.points.is_empty() }
   claim @first_cells.size == @names.size and are_starts(@first_cells, @mesh.cells.size)
   claim @first_points.size == @names.size and are_starts(@first_points, @mesh.points.size)
@@ -50,6 +52,12 @@ pub fn Pile.new() -> Pile { Pile {} }
 
 pub fn Pile.add(edit self, name: Str, take piece: Piece) {
   proved require piece.adds_up()
+
+  // Either all the pieces that have cells have ids, or none do.
+  require @mesh.cells.is_empty()
+    or piece.mesh.cells.is_empty()
+    or @point_ids.is_empty() == piece.point_ids.is_empty()
+
   spec before = old @mesh
   spec added = (old piece).mesh
   spec is_added = succeeds and not added.cells.is_empty()
@@ -59,6 +67,7 @@ pub fn Pile.add(edit self, name: Str, take piece: Piece) {
     identical(@mesh, before)
       and @is_borrowed_cell == old @is_borrowed_cell
       and @is_borrowed_point == old @is_borrowed_point
+      and @point_ids == old @point_ids
   }
 
   // The piece goes after what's there, with each corner still at its own point.
@@ -76,6 +85,7 @@ pub fn Pile.add(edit self, name: Str, take piece: Piece) {
   claim if is_added {
     @is_borrowed_cell == old @is_borrowed_cell + (old piece).is_borrowed_cell
       and @is_borrowed_point == old @is_borrowed_point + (old piece).is_borrowed_point
+      and @point_ids == old @point_ids + (old piece).point_ids
   }
 
   claim if is_added and before.cells.is_empty() { identical(@mesh, added) }
@@ -114,6 +124,7 @@ pub fn Pile.add(edit self, name: Str, take piece: Piece) {
     if first_cell == 0 { @mesh = take piece.mesh } else { append_mesh(edit @mesh, piece.mesh) }
     @is_borrowed_cell.extend(piece.is_borrowed_cell)
     @is_borrowed_point.extend(piece.is_borrowed_point)
+    @point_ids.extend(piece.point_ids)
   }
 
   @names.push(name)

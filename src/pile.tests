@@ -46,3 +46,9 @@ test "a piece with points but no cells doesn't shift the others" {
   expect pile.is_borrowed_point == [false, false, false, false, false, true, false, false]
   expect pile.point_origin(5) == Origin { piece: 2, index: 1 }
 }
+
+test "each point keeps its id, and an empty piece needs none" {
+  first = Piece { ..upper(), point_ids: [5, 6, 7, 8] }
+  second = Piece { ..lower(), point_ids: [5, 6, 7, 0] }
+  expect pile_of([empty(), first, empty(), second]).point_ids == [5, 6, 7, 8, 5, 6, 7, 0]
+}
