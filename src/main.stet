@@ -21,7 +21,8 @@ data Options {
   out: cli.File,       // where to save the joined mesh
   fields: List<Text>,  // keep only this field and not all of them
   ghost_field: Text?,  // the cell field that's nonzero in borrowed cells (default: vtkGhostType)
-  // how far apart a point's copies may be (default: 1/1000 of its shortest edge)
+  id_field: Text?,     // the point field that holds the solver's own ids, to join by
+  // how far apart a point's copies may be (default: 1/1000 of its shortest edge, or 1/4 with ids)
   distance: Amount?,
   tolerance: Amount = 1e-6,  // how far apart the values of a point's or a cell's copies may be
   field_tolerances: List<(Text, Amount)>,  // the same for one field
@@ -35,6 +36,7 @@ Options is cli.Cli {
   out as "-o --out FILE",
   fields as "--field NAME",
   ghost_field as "--ghost-field NAME",
+  id_field as "--point-ids NAME",
   distance as "--distance LENGTH",
   tolerance as "--tolerance AMOUNT",
   field_tolerances as "--field-tolerance NAME=AMOUNT",
@@ -114,7 +116,12 @@ fn read_pile(options: Options) -> Pile {
   // This comes first, so that a piece isn't blamed when it's compared with the output.
   _ = io.stat(options.out.path()) catch e { fail Failure.write_failed("{e.unquoted()}") }
 
-  read_options = ReadOptions { fields: options.fields, ghost_field: options.ghost_field }
+  read_options = ReadOptions {
+    fields: options.fields,
+    ghost_field: options.ghost_field,
+    id_field: options.id_field,
+  }
+
   var pile = Pile.new()
   for file in options.pieces {
     // This is also what stops a second run of `stitch *.vtu -o all.vtu`.

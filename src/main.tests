@@ -6,6 +6,7 @@ import ./mesh { Mesh, cell_of }
 import ./piece { Piece }
 import ./samples {
   at, block, cut, document, loose_piece_of, lower, piece_of, scalar, trailing_edge, upper,
+  with_borrowed, with_ids,
 }
 
 // The machine starts with a.vtu and b.vtu, which are the halves of a block of two cubes.
@@ -150,10 +151,10 @@ test "an obstacle is listed, but isn't a problem, and doesn't hide a smaller hol
   })
 }
 
-fn run_on_halves(halves: [Piece]) -> CommandResult {
+fn run_on_halves(halves: [Piece], options: Str = "") -> CommandResult {
   write_file("upper.vtu", document(halves[0]))
   write_file("lower.vtu", document(halves[1]))
-  run_command("upper.vtu lower.vtu -o whole.vtu")
+  run_command("upper.vtu lower.vtu -o whole.vtu {options}")
 }
 
 test "a trailing edge between bordered pieces isn't a crack" with scenarios {
@@ -348,6 +349,60 @@ test "a piece whose cells all have their own points has no closed walls" with sc
     fan = trailing_edge(at(-1.0, 0.0, 0.5), at(-1.0, 0.0, 0.5), true)[0].mesh
     write_file("loose.vtu", document(loose_piece_of(fan.points, fan.cells)))
     expect run_command("loose.vtu -o whole.vtu") == CommandResult { stdout }
+  })
+}
+
+const by_ids = "--point-ids GlobalNodeId"
+
+// Each owns one cell and borrows the other's. The lower one's point 1 has sunk by 0.01, and has
+// another pressure.
+fn halves_with_sunk_point() -> List<Piece> {
+  points = upper().mesh.points + [at(0.0, 0.0, -1.0)]
+  var halves: List<Piece> = [
+    piece_of(points, [[0, 1, 2, 3], [0, 2, 1, 4]]),
+    piece_of(points, [[0, 2, 1, 4], [0, 1, 2, 3]]),
+  ]
+  halves[0].mesh.point_fields = [scalar("pressure", [101.0, 101.5, 102.0, 103.0, 99.0])]
+  halves[1].mesh.point_fields = [scalar("pressure", [101.0, 101.75, 102.0, 103.0, 99.0])]
+  halves[1].mesh.points[1].z = -0.01
+  halves.map(half => with_ids(with_borrowed(half, 1), [10, 11, 12, 40, 7]))
+}
+
+test "copies with one id are unified and compared, though the ids aren't kept" with scenarios {
+  with_tool(() => {
+    stdout = """
+      Stitched 2 pieces into 2 cells and 5 points.
+      Problems: 1 disagreeing point.
+
+      piece      cells kept  borrowed  repeated
+      upper.vtu           1         1         0
+      lower.vtu           1         1         0
+
+      seam                  faces  area  points  gap closed  borrowed  problems
+      upper.vtu  lower.vtu      1   0.5       3        0.01         2  1 disagreeing point
+
+      disagreeing point at (1, 0, 0): pressure is 101.5 in upper.vtu point 1 (kept), 101.75 in lower.vtu point 1
+
+      """
+    expect run_on_halves(halves_with_sunk_point(), "{by_ids} --field pressure")
+      == CommandResult { exit_code: 1, stdout }
+    expect mesh_in("whole.vtu").point_fields.map(field => field.name) == ["pressure"]
+
+    expect run_on_halves(halves_with_sunk_point(), by_ids) == CommandResult { exit_code: 1, stdout }
+    expect mesh_in("whole.vtu").point_fields[1].components == [[10.0, 11.0, 12.0, 40.0, 7.0]]
+
+    expect run_on_halves(halves_with_sunk_point()).stdout
+      .contains("Problems: 1 crack, 1 detached part, 2 missing cells.")
+  })
+}
+
+test "a piece with no ids is refused by name, even if they wouldn't be kept" with scenarios {
+  with_tool(() => {
+    var halves = trailing_edge(at(-1.0, 0.05, 0.5), at(-1.0, -0.05, 0.5), false)
+    halves[0].point_ids = [0, 1, 2, 3, 4, 5, 6]
+    expect run_on_halves(halves, "{by_ids} --field velocity")
+      == refused("lower.vtu: it lacks the point field GlobalNodeId, which should hold its ids")
+    expect read_file("whole.vtu") is none
   })
 }
 

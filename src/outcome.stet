@@ -70,11 +70,14 @@ pub fn of(pile: Pile, distance: F64?, checks: Checks) -> Outcome {
     }
   }
 
-  // However points are unified, two values at one place can't disagree in a run that exits with 0.
+  // However points are unified, two values at one place can't disagree in a run that exits with 0,
+  // unless their ids differ.
   claim every a in 0..points.size {
     every b in 0..points.size {
       if a != b and is_corner(pile, a) and is_corner(pile, b) and points[a] == points[b] {
-        result.exit_code == 1 or not rows_disagree(pile.mesh.point_fields, a, b, checks.tolerances)
+        result.exit_code == 1
+          or not rows_disagree(pile.mesh.point_fields, a, b, checks.tolerances)
+          or (pile.has_ids() and pile.point_ids[a] != pile.point_ids[b])
       }
     }
   }

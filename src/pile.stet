@@ -237,6 +237,13 @@ fn append_field(edit field: Field, other: Field) {
   for k, values in other.components { field.components[k].extend(values) }
 }
 
+pub fn Pile.has_ids(self) -> Bool { not @point_ids.is_empty() }
+
+// Without ids, nothing but its place tells one point from another, so they all get the same.
+pub fn Pile.id_of(self, point: Int) -> Size {
+  if @has_ids() { @point_ids[point] } else { 0 }
+}
+
 pub fn Pile.cell_origin(self, cell: Int) -> Origin { origin(@first_cells, cell) }
 pub fn Pile.point_origin(self, point: Int) -> Origin { origin(@first_points, point) }
 

@@ -49,6 +49,8 @@ pub fn with_borrowed(take piece: Piece, first: Size) -> Piece {
   piece
 }
 
+pub fn with_ids(take piece: Piece, ids: [Size]) -> Piece { Piece { ..piece, point_ids: copy ids } }
+
 // One cell that stands on the triangle (0 0 0), (1 0 0), (0 1 0), or hangs below it.
 pub fn tent(apex: Point) -> Piece {
   cell: Cell = if apex.z < 0.0 { [0, 2, 1, 3] } else { [0, 1, 2, 3] }
@@ -139,7 +141,7 @@ pub fn slit(whole: Piece, is_on_wall: fn(Point) -> Bool, is_beyond: fn(Size) -> 
 }
 
 // Cuts a piece up as a solver would. A cell's owner is a number below `count`, or else the cell is
-// lost. With `borrows`, each piece also gets the cells that touch its own.
+// lost. With `borrows`, each piece also gets the cells that touch its own. Points keep any ids.
 pub fn cut(whole: Piece, count: Size, borrows: Bool, owner_of: fn(Size) -> Int) -> List<Piece> {
   owners = List.filled_by(whole.mesh.cells.size, cell => owner_of(cell))
   List.filled_by(count, number => {
@@ -159,7 +161,8 @@ pub fn cut(whole: Piece, count: Size, borrows: Bool, owner_of: fn(Size) -> Int) 
     }
 
     points = numbers.keys().map(point => whole.mesh.points[point])
-    Piece { ..piece_of(points, cells), is_borrowed_cell: is_borrowed }
+    point_ids = numbers.keys().filter_map(point => whole.point_ids.get(point))
+    Piece { ..piece_of(points, cells), is_borrowed_cell: is_borrowed, point_ids }
   })
 }
 
@@ -168,6 +171,11 @@ pub fn document(piece: Piece) -> List<u8> {
   var mesh = copy piece.mesh, bytes = List<u8>()
   marks = scalar("vtkGhostType", piece.is_borrowed_cell.map(is_borrowed => F64(Int(is_borrowed))))
   mesh.cell_fields.push(Field { ..marks, number_type: :uint8 })
+  if not piece.point_ids.is_empty() {
+    ids = scalar("GlobalNodeId", piece.point_ids.map(id => F64(id)))
+    mesh.point_fields.push(Field { ..ids, number_type: :int64 })
+  }
+
   vtu.write(mesh, chunk => bytes.extend(chunk))
   bytes
 }

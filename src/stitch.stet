@@ -26,6 +26,7 @@ pub fn stitch(pile: Pile, distance: F64?) -> Stitched {
 
   // The claims after these go by which points are unified, so these say which may be.
   claim are_originals(result.point_originals, pile.mesh.points.size)
+  claim unify.keeps_ids_apart(result.point_originals, pile)
   claim unify.joins_exact_copies(result.point_originals, pile)
   claim unify.moves_no_point_far(result.point_originals, pile, distance)
   claim unify.collapses_no_edge(result.point_originals, pile)

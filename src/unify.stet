@@ -27,19 +27,22 @@ const max_reach_to_face = 0.45
 // The square of a length that's much under this is lost to rounding.
 const min_reach = 1e-150
 
-// Returns each point's original. Two points are unified only if each is within the other's reach,
-// which is `distance` if that's given. A point that no cell uses is left by itself.
+// Returns each point's original. Two points are unified only if they have the same id and each is
+// within the other's reach, which is `distance` if that's given. A point that no cell uses is left
+// by itself.
 pub fn unify_points(pile: Pile, distance: F64?) -> List<Size> {
   claim are_originals(result, pile.mesh.points.size)
+  claim keeps_ids_apart(result, pile)
   claim joins_exact_copies(result, pile)
   claim moves_no_point_far(result, pile, distance)
   claim collapses_no_edge(result, pile)
 
   points = pile.mesh.points
+  ids = List.filled_by(points.size, point => pile.id_of(point))
   ranks = ranks_of(pile)
 
   // Exact copies go first, so that any number of them costs the search only one site.
-  site_of = sites_of(points, ranks)
+  site_of = sites_of(points, ids, ranks)
   reaches = reaches_of(pile, site_of, distance)
 
   var sites = List<Size>()
@@ -52,7 +55,7 @@ pub fn unify_points(pile: Pile, distance: F64?) -> List<Size> {
     site < points.size and site_of[site] == site and ranks[site] != Standing.unused.rank
   }
 
-  leaders = gather(points, sites, reaches)
+  leaders = gather(points, ids, sites, reaches)
   originals = List<Size>.filled_by(points.size, point => {
     if ranks[point] == Standing.unused.rank { point } else { leaders[site_of[point]] }
   })
@@ -68,13 +71,18 @@ pub fn unify_points(pile: Pile, distance: F64?) -> List<Size> {
   originals
 }
 
-// Whether corners that are at the same place always have the same original.
+pub spec fn keeps_ids_apart(originals: [Size], pile: Pile) -> Bool {
+  every point, id in pile.point_ids { pile.point_ids[originals[point]] == id }
+}
+
+// Whether corners that are at the same place always have the same original, unless their ids
+// differ.
 pub spec fn joins_exact_copies(originals: [Size], pile: Pile) -> Bool {
   points = pile.mesh.points
   every a in 0..points.size {
     every b in 0..points.size {
       if is_corner(pile, a) and is_corner(pile, b) and points[a] == points[b] {
-        originals[a] == originals[b]
+        originals[a] == originals[b] or (pile.has_ids() and pile.point_ids[a] != pile.point_ids[b])
       }
     }
   }
@@ -89,7 +97,7 @@ pub spec fn is_corner(pile: Pile, point: Int) -> Bool {
 pub spec fn moves_no_point_far(originals: [Size], pile: Pile, distance: F64?) -> Bool {
   points = pile.mesh.points
   (every cell in pile.mesh.cells {
-    keeps_shape(cell, points, originals, allowed_share(distance))
+    keeps_shape(cell, points, originals, allowed_share(pile, distance))
   })
     and every point, original in originals {
       if distance is some(limit) and limit >= 0.0 {
@@ -99,8 +107,8 @@ pub spec fn moves_no_point_far(originals: [Size], pile: Pile, distance: F64?) ->
 }
 
 // These are README.md's limits, and not the constants above.
-spec fn allowed_share(distance: F64?) -> F64 {
-  if distance is none { 0.001 } else { 0.25 }
+spec fn allowed_share(pile: Pile, distance: F64?) -> F64 {
+  if distance is none and pile.point_ids.is_empty() { 0.001 } else { 0.25 }
 }
 
 // Whether neither end of any edge moves by more than this share of it.
@@ -165,18 +173,24 @@ fn ranks_of(pile: Pile) -> List<u8> {
   ranks
 }
 
-// A point's site is the best of the points that are at exactly its place.
-fn sites_of(points: [Point], ranks: [u8]) -> List<Size> {
-  proved require every point in points { is_in_range(point) }
+// A point's site is the best of the points that are at exactly its place, and have its id.
+fn sites_of(points: [Point], ids: [Size], ranks: [u8]) -> List<Size> {
+  proved require ids.size == points.size, every point in points { is_in_range(point) }
   claim are_originals(result, points.size)
-  claim every i, site in result { points[site] == points[i] and ranks[site] <= ranks[i] }
+  claim every i, site in result {
+    points[site] == points[i] and ids[site] == ids[i] and ranks[site] <= ranks[i]
+  }
+
   claim every i in 0..points.size {
     every j in 0..points.size {
-      if points[i] == points[j] { result[i] == result[j] }
+      if points[i] == points[j] and ids[i] == ids[j] { result[i] == result[j] }
     }
   }
 
-  keys = points.map(point => [bits_of(point.x), bits_of(point.y), bits_of(point.z)])
+  keys = List.filled_by(points.size, i => {
+    [bits_of(points[i].x), bits_of(points[i].y), bits_of(points[i].z), u64(ids[i])]
+  })
+
   copies.choose_originals(keys, ranks)
 }
 
@@ -194,11 +208,11 @@ fn reaches_of(pile: Pile, site_of: [Size], distance: F64?) -> List<F64> {
   }
 
   claim every cell in pile.mesh.cells {
-    suit_edges(result, cell, pile.mesh.points, site_of, allowed_share(distance))
+    suit_edges(result, cell, pile.mesh.points, site_of, allowed_share(pile, distance))
   }
 
   points = pile.mesh.points
-  share = if distance is none { usual_reach } else { max_reach }
+  share = if distance is none and not pile.has_ids() { usual_reach } else { max_reach }
   var reaches = List.filled(points.size, F64.infinity())
   for done, cell in pile.mesh.cells {
     invariant every reach in reaches { reach >= 0.0 }
@@ -233,7 +247,7 @@ fn shorten(edit reaches: [F64], cell: Cell, points: [Point], site_of: [Size], sh
       }
 
       (a, b) = (site_of[cell[from]], site_of[cell[to]])
-      if a == b { continue }
+      if points[a] == points[b] { continue }
       reach = share * (points[a] - points[b]).length()
       proof has_length(points[a], points[b], share)
       reaches[a] = min(reaches[a], reach)
@@ -262,17 +276,18 @@ fn keep_off_faces(edit reaches: [F64], cell: Cell, mesh: Mesh, site_of: [Size]) 
   }
 }
 
-// Each site in turn, if it's still free, becomes the leader of the free sites in its reach. Only
-// leaders gather others, so a chain of near points can't drag one a long way.
-fn gather(points: [Point], sites: [Size], reaches: [F64]) -> List<Size> {
-  claim are_led(result, points, sites, reaches)
+// Each site in turn, if it's still free, becomes the leader of the free sites in its reach that
+// have its id. Only leaders gather others, so a chain of near points can't drag one a long way.
+fn gather(points: [Point], ids: [Size], sites: [Size], reaches: [F64]) -> List<Size> {
+  proved require ids.size == points.size
+  claim are_led(result, points, ids, sites, reaches)
 
   tree = BoundsTree.new(sites.size, i => Bounds.around(points[sites[i]], 0.0))
   var leaders = List<Size>.filled_by(points.size, point => point)
   var is_settled = List.filled(points.size, false), near = List<Size>()
   for leader in sites {
     // A site that has a leader is settled, and so is that leader, so no chain can form.
-    invariant are_led(leaders, points, sites, reaches) and are_settled(leaders, is_settled)
+    invariant are_led(leaders, points, ids, sites, reaches) and are_settled(leaders, is_settled)
 
     if is_settled[leader] { continue }
     is_settled[leader] = true
@@ -282,11 +297,14 @@ fn gather(points: [Point], sites: [Size], reaches: [F64]) -> List<Size> {
     near.clear()
     tree.each_touching(Bounds.around(points[leader], reaches[leader]), i => {
       invariant identical(reach, reaches[leader]) or not reach.is_nan()
-      invariant every site in near { site < reaches.size and reach <= reaches[site] }
+      invariant every site in near {
+        site < reaches.size and reach <= reaches[site] and ids[site] == ids[leader]
+      }
 
       site = sites[i]
       limit = min(reaches[leader], reaches[site])
       if not is_settled[site]
+          and ids[site] == ids[leader]
           and limit > 0.0
           and (points[site] - points[leader]).length() <= limit {
         near.push(site)
@@ -296,7 +314,7 @@ fn gather(points: [Point], sites: [Size], reaches: [F64]) -> List<Size> {
 
     for site in near {
       invariant is_settled[leader] and leaders[leader] == leader
-      invariant are_led(leaders, points, sites, reaches) and are_settled(leaders, is_settled)
+      invariant are_led(leaders, points, ids, sites, reaches) and are_settled(leaders, is_settled)
 
       if not is_settled[site] and (points[site] - points[leader]).length() <= reach {
         is_settled[site] = true

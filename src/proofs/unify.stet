@@ -18,18 +18,25 @@ spec fn suit_edges(
 
 spec fn suit_edge(reaches: [F64], points: [Point], a: Size, b: Size, share: F64) -> Bool {
   limit = share * (points[a] - points[b]).length()
-  a == b or (reaches[a] <= limit and reaches[b] <= limit)
+  points[a] == points[b] or (reaches[a] <= limit and reaches[b] <= limit)
 }
 
 spec fn is_nowhere_longer(lengths: [F64], earlier: [F64]) -> Bool {
   lengths.size == earlier.size and every i, length in lengths { 0.0 <= length <= earlier[i] }
 }
 
-// Whether each site leads itself, or has a leader within its reach that does.
-spec fn are_led(leaders: [Size], points: [Point], sites: [Size], reaches: [F64]) -> Bool {
+// Whether each site leads itself, or has a leader with its id and within its reach that does.
+spec fn are_led(
+  leaders: [Size],
+  points: [Point],
+  ids: [Size],
+  sites: [Size],
+  reaches: [F64],
+) -> Bool {
   are_originals(leaders, points.size) and every site, leader in leaders {
     site == leader
       or (sites.has(leader)
+        and ids[site] == ids[leader]
         and site < reaches.size
         and (points[site] - points[leader]).length() <= reaches[site])
   }
@@ -61,7 +68,7 @@ proof fn reaches_are_short(
   reaches: [F64],
 ) {
   spec points = pile.mesh.points
-  spec share = allowed_share(distance)
+  spec share = allowed_share(pile, distance)
 
   require are_originals(originals, points.size), are_originals(site_of, points.size)
   require reaches.size == points.size
@@ -93,6 +100,7 @@ proof fn reaches_are_short(
 
 proof fn short_moves_collapse_nothing(originals: [Size], pile: Pile, distance: F64?) {
   spec points = pile.mesh.points
+  spec share = allowed_share(pile, distance)
 
   require are_originals(originals, points.size), moves_no_point_far(originals, pile, distance)
 
@@ -108,18 +116,19 @@ proof fn short_moves_collapse_nothing(originals: [Size], pile: Pile, distance: F
         }
       }
     } by {
-      ends_stay_apart(points[cell[i]], points[cell[j]], points[originals[cell[i]]], distance)
+      ends_stay_apart(points[cell[i]], points[cell[j]], points[originals[cell[i]]], share)
     }
   }
 }
 
 // If both ends of an edge were within a quarter of it from c, they'd differ by about half of it at
 // most along each axis. The edge would then be under 0.93 of its own length.
-proof fn ends_stay_apart(a: Point, b: Point, c: Point, distance: F64?) {
+proof fn ends_stay_apart(a: Point, b: Point, c: Point, share: F64) {
   spec edge = (a - b).length()
-  spec limit = allowed_share(distance) * edge
+  spec limit = share * edge
 
   require is_under(a, 1e25), is_under(b, 1e25), is_under(c, 1e25), edge >= 1e-25
+  require share == 0.001 or share == 0.25
 
   claim a != b and not (is_within(a, c, limit) and is_within(b, c, limit))
 
