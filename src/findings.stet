@@ -8,6 +8,7 @@ import ./geometry { center_of, corners_of }
 import ./holes { Shell }
 import ./mesh { Field, Mesh, Point }
 import ./pile { PiecePair, Pile }
+import ./splits { SplitPoint }
 import ./stitch { Stitched }
 import ./values { Tolerances, rows_disagree }
 import ./vtu
@@ -29,6 +30,7 @@ pub table Kind      | label: Str {
   disagreeing_point | "disagreeing point"
   disagreeing_cell  | "disagreeing cell"
   closed_wall       | "closed wall"
+  split_point       | "split point"
   obstacle          | "obstacle"
 }
 
@@ -60,6 +62,7 @@ pub fn inspect(pile: Pile, stitched: Stitched, matching: Faces, checks: Checks) 
   claim reports_repeats(result, pile, stitched.cell_originals)
   claim reports_walls(result, pile, stitched, matching.matched)
 
+  split_points = splits.find(pile, stitched.point_originals)
   all_cracks = cracks.find(pile, stitched, matching.open, checks.crack_width)
   part_of = holes.parts(stitched.mesh.cells.size, matching)
   shells = holes.inner_shells(stitched.mesh, matching.open, part_of)
@@ -75,6 +78,7 @@ pub fn inspect(pile: Pile, stitched: Stitched, matching: Faces, checks: Checks) 
   found.append(point_value_findings(pile, stitched, checks.tolerances))
   found.append(cell_value_findings(pile, stitched, checks.tolerances))
   found.append(wall_findings(pile, stitched, matching))
+  found.append(split_points.map(split => split_finding(pile, split)))
   found.sort_by_int(finding => Int(finding.kind))
   found
 }
@@ -348,6 +352,24 @@ fn wall_finding(pile: Pile, stitched: Stitched, wall: [MatchedFace]) -> Finding 
       + extent(stitched.mesh, wall.map(pair => pair.face), "face"),
     seams: Set.of(sides.flat_map(cells => seams_between(pile, cells))).keys(),
     cells: sides.map(cells => cells[0]) + sides.map(cells => cells[1]),
+  }
+}
+
+fn split_finding(pile: Pile, split: SplitPoint) -> Finding {
+  first = split.corners[0]
+  at = pile.mesh.points[first]
+  furthest = split.apart.max_by(point => (pile.mesh.points[point] - at).length())
+    else panic("a split point has a copy that's apart")
+  gap = (pile.mesh.points[furthest] - at).length()
+  home = pile.point_origin(first).piece
+  others = Set.of(split.apart.map(point => pile.point_origin(point).piece)).keys()
+  Finding {
+    kind: :split_point,
+    at,
+    detail: "id {split.id} is {pile.point_name(first)}, "
+      + "but {pile.point_name(furthest)} is {measure(gap)} away",
+    seams: others.filter(piece => piece != home).map(piece => PiecePair.of(home, piece)),
+    points: split.corners,
   }
 }
 

@@ -247,6 +247,11 @@ fn numbers_in(text: Str) -> List<Int> {
   text.words().map(word => word.to_int() else panic("it's a number"))
 }
 
+fn spelled_piece(coordinates: Str, corners: Str) -> Piece {
+  points = numbers_in(coordinates).chunks(3).map(p => at(F64(p[0]), F64(p[1]), F64(p[2])))
+  piece_of(points, numbers_in(corners).chunks(4).map(cell => cell_of(k => cell[k])))
+}
+
 // Two rows of three cubes, with a baffle between them at each end. The last four points are the
 // second row's own copies of the baffles' outer edges.
 fn duct() -> Piece {
@@ -264,8 +269,7 @@ fn duct() -> Piece {
     2 17 20 21  17 2 18 21  8 2 20 21  2 8 9 21  2 3 18 21  3 2 9 21
     8 20 22 23  20 8 21 23  26 8 22 23  8 26 27 23  8 9 21 23  9 8 27 23
     """
-  points = numbers_in(coordinates).chunks(3).map(p => at(F64(p[0]), F64(p[1]), F64(p[2])))
-  var piece = piece_of(points, numbers_in(corners).chunks(4).map(cell => cell_of(k => cell[k])))
+  var piece = spelled_piece(coordinates, corners)
   piece.mesh.cell_fields = [scalar("pressure", [100.0; 18][..] + [90.0; 18])]
   piece.mesh.point_fields = []
   piece
@@ -393,6 +397,64 @@ test "copies with one id are unified and compared, though the ids aren't kept" w
 
     expect run_on_halves(halves_with_sunk_point()).stdout
       .contains("Problems: 1 crack, 1 detached part, 2 missing cells.")
+  })
+}
+
+test "copies that --distance keeps apart are a split point" with scenarios {
+  with_tool(() => {
+    stdout = """
+      Stitched 2 pieces into 2 cells and 6 points.
+      Problems: 1 crack, 1 detached part, 2 missing cells, 1 split point.
+
+      piece      cells kept  borrowed  repeated
+      upper.vtu           1         1         0
+      lower.vtu           1         1         0
+
+      seam                  faces  area  points  gap closed  borrowed  problems
+      upper.vtu  lower.vtu      0     0       2           0         0  1 crack, 1 split point
+
+      crack at (0.333333333, 0.333333333, -0.00333333333): lower.vtu cell 0 and upper.vtu cell 0 are 0.003333 apart, and it has 2 open faces from (0, 0, -0.01) to (1, 1, 0)
+      detached part at (0.25, 0.25, -0.2525): lower.vtu cell 0 is in a part of 1 cell that shares no face with the rest
+      missing cell at (0.25, 0.25, -0.25): upper.vtu cell 1 is borrowed, but no piece owns it
+      missing cell at (0.25, 0.25, 0.2475): lower.vtu cell 1 is borrowed, but no piece owns it
+      split point at (1, 0, 0): id 11 is upper.vtu point 1, but lower.vtu point 1 is 0.01 away
+
+      """
+    expect run_on_halves(halves_with_sunk_point(), "{by_ids} --distance 0.001")
+      == CommandResult { exit_code: 1, stdout }
+  })
+}
+
+test "an id that's given to several places is a split point, even within a piece" with scenarios {
+  with_tool(() => {
+    stdout = """
+      Stitched 3 pieces into 18 cells and 16 points.
+      Problems: 2 split points.
+
+      piece  cells kept  borrowed  repeated
+      a.vtu           6         0         0
+      b.vtu           6         0         0
+      c.vtu           6         0         0
+
+      seam          faces  area  points  gap closed  borrowed  problems
+      a.vtu  b.vtu      2     1       4           0         0  none
+      a.vtu  c.vtu      0     0       0           0         0  1 split point
+      b.vtu  c.vtu      2     1       4           0         0  none
+
+      split point at (0, 1, 0): id 5 is a.vtu point 5, but a.vtu point 6 is 1 away
+      split point at (0, 0, 0): id 9 is a.vtu point 0, but c.vtu point 5 is 3.162 away
+
+      """
+    first = "0 1 2 3  1 0 4 3  5 0 2 3  0 5 6 3  0 7 4 3  7 0 6 3"
+    later = "0 4 5 6  4 0 7 6  1 0 5 6  0 1 2 6  0 3 7 6  3 0 2 6"
+    a = spelled_piece("0 0 0  1 0 0  1 1 0  1 1 1  1 0 1  0 1 0  0 1 1  0 0 1", first)
+    b = spelled_piece("1 0 0  1 1 0  1 1 1  1 0 1  2 0 0  2 1 0  2 1 1  2 0 1", later)
+    c = spelled_piece("2 0 0  2 1 0  2 1 1  2 0 1  3 0 0  3 1 0  3 1 1  3 0 1", later)
+    write_file("a.vtu", document(with_ids(a, [9, 101, 102, 103, 104, 5, 5, 107])))
+    write_file("b.vtu", document(with_ids(b, [101, 102, 103, 104, 108, 109, 110, 111])))
+    write_file("c.vtu", document(with_ids(c, [108, 109, 110, 111, 9, 9, 114, 115])))
+    expect run_command("a.vtu b.vtu c.vtu -o whole.vtu {by_ids}")
+      == CommandResult { exit_code: 1, stdout }
   })
 }
 

@@ -53,8 +53,8 @@ test "the marks' type has room for any position in a piece" {
 }
 
 test "the bits are the ones in README.md" {
-  expect Kind.all[..13].map(kind => kind.label).join(", ")
+  expect Kind.all[..14].map(kind => kind.label).join(", ")
     == "crack, hole, overlap, detached part, overshared face, "
       + "folded face, missing cell, repeated cell, inverted cell, flat cell, disagreeing point, "
-      + "disagreeing cell, closed wall"
+      + "disagreeing cell, closed wall, split point"
 }

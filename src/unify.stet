@@ -149,6 +149,17 @@ spec fn is_under(point: Point, limit: F64) -> Bool {
   point.x.abs() <= limit and point.y.abs() <= limit and point.z.abs() <= limit
 }
 
+// For each id that several points have, those of them that are corners. The first is the one that
+// would be kept if all were unified, and the rest are in order.
+pub fn corners_by_id(pile: Pile) -> List<List<Size>> {
+  require pile.has_ids()
+
+  ranks = ranks_of(pile)
+  copies.groups(copies.choose_originals(pile.point_ids, ranks))
+    .values()
+    .map(points => points.filter(point => ranks[point] != Standing.unused.rank))
+}
+
 fn ranks_of(pile: Pile) -> List<u8> {
   claim result.size == pile.mesh.points.size
   claim every cell in pile.mesh.cells {
