@@ -1,6 +1,6 @@
 // Finds where two pieces should have met and didn't. An open face is usually just the outside of
 // the mesh. It's on a crack if an open face of another piece looks back at it from close by,
-// unless the pieces' borrowed cells show that the two are the sides of a wall.
+// unless the pieces' ids or borrowed cells show that the two are the sides of a wall.
 import graph { UnionFind }
 import ./borders { CellFace }
 import ./bounds { Bounds, BoundsTree }
@@ -34,7 +34,13 @@ const edge_slack = 1e-6
 // or the height of its cell if that's less.
 type Plate { corners: [Point; 3], normal: Point, scale: F64 }
 
-pub fn find(pile: Pile, stitched: Stitched, open: [OpenFace], width: F64?) -> List<Crack> {
+pub fn find(
+  pile: Pile,
+  stitched: Stitched,
+  open: [OpenFace],
+  vouched: Set<Size>,
+  width: F64?,
+) -> List<Crack> {
   mesh = stitched.mesh
   pieces = open.map(face => pile.cell_origin(stitched.cell_sources[face.cell]).piece)
   plates = open.map(face => plate_of(mesh, face))
@@ -61,15 +67,17 @@ pub fn find(pile: Pile, stitched: Stitched, open: [OpenFace], width: F64?) -> Li
   })
 
   // Walls are left out last, so that a face can't look through one at a crack beyond it.
-  join_up(without_walls(pile, stitched, open, pieces, nearest), open, pieces)
+  join_up(without_walls(pile, stitched, open, pieces, vouched, nearest), open, pieces)
 }
 
-// Two bare faces of bordered pieces are a wall, unless either's middle isn't clear of the other.
+// Two faces that the ids vouch for are a wall, and so are two bare faces of bordered pieces, unless
+// either's middle isn't clear of the other.
 fn without_walls(
   pile: Pile,
   stitched: Stitched,
   open: [OpenFace],
   pieces: [Int],
+  vouched: Set<Size>,
   facings: [Facing],
 ) -> List<Facing> {
   if facings.is_empty() { return [] }
@@ -80,8 +88,10 @@ fn without_walls(
   close =
     Set.of(facings.filter(f => not f.is_clear).flat_map(f => [(f.near, f.far), (f.far, f.near)]))
   facings.filter(facing => {
+    both = [facing.near, facing.far]
     is_wall = not close.has((facing.near, facing.far))
-      and [facing.near, facing.far].all(face => is_bordered[pieces[face]] and bare.has(sides[face]))
+      and (both.all(face => vouched.has(face))
+        or both.all(face => is_bordered[pieces[face]] and bare.has(sides[face])))
     not is_wall
   })
 }

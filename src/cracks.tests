@@ -1,14 +1,17 @@
 import random
 import ./piece { Piece }
 import ./samples {
-  at, block, cut, piece_of, pile_of, slit, split, trailing_edge, upper, with_borrowed,
+  at, block, cut, numbered, piece_of, pile_of, slit, split, trailing_edge, upper, with_borrowed,
 }
+import ./splits
 
 // Each crack's number of faces, and its widest gap in thousandths.
 fn cracks_in(pieces: [Piece], width: F64? = none) -> List<(Int, F64)> {
   pile = pile_of(pieces)
   stitched = stitch.stitch(pile, none)
-  find(pile, stitched, faces.match_faces(stitched.mesh.cells).open, width)
+  open = faces.match_faces(stitched.mesh.cells).open
+  vouched = splits.vouched_faces(pile, stitched, open, splits.find(pile, stitched.point_originals))
+  find(pile, stitched, open, vouched, width)
     .map(crack => (crack.faces.size, (crack.widest.gap * 1000.0).round()))
 }
 
@@ -95,7 +98,7 @@ test "a convex solid has no cracks, however it's squashed, meshed and cut" (seed
 // The wall is a wedge that comes in from one side, a fin that stands on the floor, or a plate
 // that's inside the flow. Its two sides needn't line up, and its cells may be a thin boundary
 // layer.
-test "a sound mesh in bordered pieces has no cracks, however sharp its walls" (seed: u16) {
+test "a sound mesh with borders or ids has no cracks, however sharp its walls" (seed: u16) {
   var rng = random.new(seed)
   plain = block(3, 2, 2)
   shape = rng.below(3)
@@ -113,8 +116,9 @@ test "a sound mesh in bordered pieces has no cracks, however sharp its walls" (s
   (thickness, scale) = ([1.0, 0.001][rng.below(2)], [1e-6, 1.0, 1e6][rng.below(3)])
   sized = moved(whole, point => at(point.x, point.y * thickness, point.z) * scale)
   count = 2 + rng.below(4)
-  expect cracks_in(cut(sized, count, true, _ => rng.below(count)), each(none, 5.0 * scale))
-    .is_empty()
+  width = each(none, 5.0 * scale)
+  expect cracks_in(cut(sized, count, true, _ => rng.below(count)), width).is_empty()
+  expect cracks_in(cut(numbered(sized), count, false, _ => rng.below(count)), width).is_empty()
 }
 
 // The cells' size is 1. The gap is 1/3 of the opening at one side's middle, and 0.3 at the other's.
@@ -165,6 +169,21 @@ test "a wall is a crack unless both its pieces are bordered, and both its faces 
   }
 
   expect cracks_in(halves) == [(2, 33.0)]
+}
+
+test "with ids, a wall is a crack within 1/1000 of its cells, though nothing's borrowed" {
+  (opening, cracks) = each((0.0034, 0), (0.0033, 1), (0.0, 1), (-0.1, 1))
+  halves = trailing_edge(at(-1.0, opening, 0.5), at(-0.9, 0.0, 0.5), false)
+  expect cracks_in(halves.map(half => numbered(half)), each(none, 5.0)).size == cracks
+}
+
+test "a wall with a split corner on either side is judged as it is without ids" {
+  borrows = each(false, true)
+  var halves =
+    trailing_edge(at(-1.0, 0.05, 0.5), at(-1.0, -0.05, 0.5), borrows).map(half => numbered(half))
+  tip = each(2, 6)
+  for edit half in halves { half.point_ids[3] = tip }
+  expect cracks_in(halves).size == if borrows { 0 } else { 1 }
 }
 
 test "a face doesn't look through a wall at a crack beyond it" {

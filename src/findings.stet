@@ -63,7 +63,8 @@ pub fn inspect(pile: Pile, stitched: Stitched, matching: Faces, checks: Checks) 
   claim reports_walls(result, pile, stitched, matching.matched)
 
   split_points = splits.find(pile, stitched.point_originals)
-  all_cracks = cracks.find(pile, stitched, matching.open, checks.crack_width)
+  vouched = splits.vouched_faces(pile, stitched, matching.open, split_points)
+  all_cracks = cracks.find(pile, stitched, matching.open, vouched, checks.crack_width)
   part_of = holes.parts(stitched.mesh.cells.size, matching)
   shells = holes.inner_shells(stitched.mesh, matching.open, part_of)
 

@@ -5,7 +5,7 @@ import server/scenarios {
 import ./mesh { Mesh, cell_of }
 import ./piece { Piece }
 import ./samples {
-  at, block, cut, document, loose_piece_of, lower, piece_of, scalar, trailing_edge, upper,
+  at, block, cut, document, loose_piece_of, lower, numbered, piece_of, scalar, trailing_edge, upper,
   with_borrowed, with_ids,
 }
 
@@ -455,6 +455,45 @@ test "an id that's given to several places is a split point, even within a piece
     write_file("c.vtu", document(with_ids(c, [108, 109, 110, 111, 9, 9, 114, 115])))
     expect run_command("a.vtu b.vtu c.vtu -o whole.vtu {by_ids}")
       == CommandResult { exit_code: 1, stdout }
+  })
+}
+
+test "with ids, a trailing edge is no crack, unless its sides touch and don't line up"
+    with scenarios {
+  with_tool(() => {
+    sound = """
+      Stitched 2 pieces into 4 cells and 7 points.
+      No problems.
+
+      piece      cells kept  borrowed  repeated
+      upper.vtu           2         0         0
+      lower.vtu           2         0         0
+
+      seam                  faces  area  points  gap closed  borrowed  problems
+      upper.vtu  lower.vtu      1   0.5       3           0         0  none
+
+      """
+    clear = trailing_edge(at(-1.0, 0.05, 0.5), at(-1.0, -0.05, 0.5), false)
+    expect run_on_halves(clear.map(half => numbered(half)), by_ids)
+      == CommandResult { stdout: sound }
+
+    cracked = """
+      Stitched 2 pieces into 4 cells and 7 points.
+      Problems: 1 crack.
+
+      piece      cells kept  borrowed  repeated
+      upper.vtu           2         0         0
+      lower.vtu           2         0         0
+
+      seam                  faces  area  points  gap closed  borrowed  problems
+      upper.vtu  lower.vtu      1   0.5       3           0         0  1 crack
+
+      crack at (-0.333333333, 0, 0.5): upper.vtu cell 0 and lower.vtu cell 1 are 0 apart, and it has 2 open faces from (-1, 0, 0) to (0, 0, 1)
+
+      """
+    touching = trailing_edge(at(-1.0, 0.0, 0.5), at(-0.9, 0.0, 0.5), false)
+    expect run_on_halves(touching.map(half => numbered(half)), by_ids)
+      == CommandResult { exit_code: 1, stdout: cracked }
   })
 }
 

@@ -51,6 +51,11 @@ pub fn with_borrowed(take piece: Piece, first: Size) -> Piece {
 
 pub fn with_ids(take piece: Piece, ids: [Size]) -> Piece { Piece { ..piece, point_ids: copy ids } }
 
+// Each point's id is its position.
+pub fn numbered(piece: Piece) -> Piece {
+  with_ids(piece, List.filled_by(piece.mesh.points.size, point => point))
+}
+
 // One cell that stands on the triangle (0 0 0), (1 0 0), (0 1 0), or hangs below it.
 pub fn tent(apex: Point) -> Piece {
   cell: Cell = if apex.z < 0.0 { [0, 2, 1, 3] } else { [0, 1, 2, 3] }
