@@ -23,7 +23,7 @@ pub fn Bounds.joined(self, other: Bounds) -> Bounds {
   Bounds { low: @low.min(other.low), high: @high.max(other.high) }
 }
 
-fn Bounds.center(self) -> Point { (@low + @high) / 2.0 }
+pub fn Bounds.center(self) -> Point { (@low + @high) / 2.0 }
 
 fn Bounds.touches(self, other: Bounds) -> Bool {
   @low.x <= other.high.x

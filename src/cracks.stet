@@ -21,8 +21,9 @@ pub data Crack { pieces: PiecePair, faces: List<Size>, widest: Facing }
 // limit.
 const usual_width = 0.25
 
-// The two sides of a wall are further apart than this share of the cells beside them.
-const min_wall_width = 0.001
+// The two sides of a wall are further apart than this share of the cells beside them, unless it's a
+// thin wall.
+pub const min_wall_width = 0.001
 
 // Two faces look at each other if their normals are within about 45 degrees of opposite.
 const max_normal_product = -0.7
@@ -32,13 +33,14 @@ const edge_slack = 1e-6
 
 // A face with its outward normal, which is zero if it has no area. The scale is its shortest edge,
 // or the height of its cell if that's less.
-type Plate { corners: [Point; 3], normal: Point, scale: F64 }
+pub data Plate { corners: [Point; 3], normal: Point, scale: F64 }
 
 pub fn find(
   pile: Pile,
   stitched: Stitched,
   open: [OpenFace],
   vouched: Set<Size>,
+  thin_sides: Set<Size>,
   width: F64?,
 ) -> List<Crack> {
   mesh = stitched.mesh
@@ -67,7 +69,9 @@ pub fn find(
   })
 
   // Walls are left out last, so that a face can't look through one at a crack beyond it.
-  join_up(without_walls(pile, stitched, open, pieces, vouched, nearest), open, pieces)
+  suspects =
+    nearest.filter(facing => not thin_sides.has(facing.near) and not thin_sides.has(facing.far))
+  join_up(without_walls(pile, stitched, open, pieces, vouched, suspects), open, pieces)
 }
 
 // Two faces that the ids vouch for are a wall, and so are two bare faces of bordered pieces, unless
@@ -115,7 +119,7 @@ fn buried_faces(mesh: Mesh, open: [OpenFace], suspects: [Size]) -> Set<Size> {
   buried
 }
 
-fn plate_of(mesh: Mesh, open: OpenFace) -> Plate {
+pub fn plate_of(mesh: Mesh, open: OpenFace) -> Plate {
   corners = corners_of(mesh, open.outward(mesh))
   [a, b, c] = corners
   normal = (b - a).cross(c - a).normalize_or_zero()

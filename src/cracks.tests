@@ -4,6 +4,7 @@ import ./samples {
   at, block, cut, numbered, piece_of, pile_of, slit, split, trailing_edge, upper, with_borrowed,
 }
 import ./splits
+import ./thin_walls
 
 // Each crack's number of faces, and its widest gap in thousandths.
 fn cracks_in(pieces: [Piece], width: F64? = none) -> List<(Int, F64)> {
@@ -11,7 +12,8 @@ fn cracks_in(pieces: [Piece], width: F64? = none) -> List<(Int, F64)> {
   stitched = stitch.stitch(pile, none)
   open = faces.match_faces(stitched.mesh.cells).open
   vouched = splits.vouched_faces(pile, stitched, open, splits.find(pile, stitched.point_originals))
-  find(pile, stitched, open, vouched, width)
+  pairs = thin_walls.find(stitched.mesh, open, vouched).flat_map(wall => wall)
+  find(pile, stitched, open, vouched, Set.of(pairs.flat_map(pair => pair)), width)
     .map(crack => (crack.faces.size, (crack.widest.gap * 1000.0).round()))
 }
 

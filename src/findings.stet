@@ -10,12 +10,13 @@ import ./mesh { Field, Mesh, Point }
 import ./pile { PiecePair, Pile }
 import ./splits { SplitPoint }
 import ./stitch { Stitched }
+import ./thin_walls { Sides }
 import ./values { Tolerances, rows_disagree }
 import ./vtu
 import ./walls
 
 // A kind's position here is also its bit in the saved mesh's marks, so add new ones after the last
-// problem. An obstacle marks nothing.
+// problem. Obstacles and thin walls mark nothing.
 pub table Kind      | label: Str {
   crack             | "crack"
   hole              | "hole"
@@ -32,13 +33,15 @@ pub table Kind      | label: Str {
   closed_wall       | "closed wall"
   split_point       | "split point"
   obstacle          | "obstacle"
+  thin_wall         | "thin wall"
 }
 
-// An obstacle is listed only so that the user can see that it's the one they meant.
+// Obstacles and thin walls are listed only so that the user can see that they're the ones they
+// meant.
 pub fn problems(found: [Finding]) -> List<Kind> {
-  claim result.is_empty() == every finding in found { finding.kind == :obstacle }
+  claim result.is_empty() == every finding in found { finding.kind is :obstacle | :thin_wall }
 
-  found.map(finding => finding.kind).filter(kind => kind != :obstacle)
+  found.map(finding => finding.kind).filter(kind => kind != :obstacle and kind != :thin_wall)
 }
 
 pub data Finding {
@@ -64,7 +67,9 @@ pub fn inspect(pile: Pile, stitched: Stitched, matching: Faces, checks: Checks) 
 
   split_points = splits.find(pile, stitched.point_originals)
   vouched = splits.vouched_faces(pile, stitched, matching.open, split_points)
-  all_cracks = cracks.find(pile, stitched, matching.open, vouched, checks.crack_width)
+  thin = thin_walls.find(stitched.mesh, matching.open, vouched)
+  thin_sides = Set.of(thin.flat_map(wall => wall.flat_map(pair => pair)))
+  all_cracks = cracks.find(pile, stitched, matching.open, vouched, thin_sides, checks.crack_width)
   part_of = holes.parts(stitched.mesh.cells.size, matching)
   shells = holes.inner_shells(stitched.mesh, matching.open, part_of)
 
@@ -80,6 +85,7 @@ pub fn inspect(pile: Pile, stitched: Stitched, matching: Faces, checks: Checks) 
   found.append(cell_value_findings(pile, stitched, checks.tolerances))
   found.append(wall_findings(pile, stitched, matching))
   found.append(split_points.map(split => split_finding(pile, split)))
+  found.append(thin.map(wall => thin_wall_finding(pile, stitched, matching.open, wall)))
   found.sort_by_int(finding => Int(finding.kind))
   found
 }
@@ -247,8 +253,12 @@ fn part_findings(pile: Pile, stitched: Stitched, part_of: [Size]) -> List<Findin
 }
 
 fn extent(mesh: Mesh, wall: [Face], noun: Str) -> Text {
+  "{wall.size.with_noun(noun)} {box_around(mesh, wall)}"
+}
+
+fn box_around(mesh: Mesh, wall: [Face]) -> Text {
   Bounds { low, high } = Bounds.of(wall.flat_map(face => corners_of(mesh, face)))
-  "{wall.size.with_noun(noun)} from {place(low)} to {place(high)}"
+  "from {place(low)} to {place(high)}"
 }
 
 fn ownership_findings(pile: Pile, stitched: Stitched) -> List<Finding> {
@@ -353,6 +363,17 @@ fn wall_finding(pile: Pile, stitched: Stitched, wall: [MatchedFace]) -> Finding 
       + extent(stitched.mesh, wall.map(pair => pair.face), "face"),
     seams: Set.of(sides.flat_map(cells => seams_between(pile, cells))).keys(),
     cells: sides.map(cells => cells[0]) + sides.map(cells => cells[1]),
+  }
+}
+
+fn thin_wall_finding(pile: Pile, stitched: Stitched, open: [OpenFace], wall: [Sides]) -> Finding {
+  names = wall[0].map(side => pile.cell_name(stitched.cell_sources[open[side].cell]))
+  both_sides = wall.flat_map(pair => pair.map(side => open[side].face))
+  Finding {
+    kind: :thin_wall,
+    at: face_center(stitched.mesh, both_sides[0]),
+    detail: "{names.join(" and ")} are on its two sides, and it has "
+      + "{wall.size.with_noun("face")} {box_around(stitched.mesh, both_sides)}",
   }
 }
 

@@ -497,6 +497,42 @@ test "with ids, a trailing edge is no crack, unless its sides touch and don't li
   })
 }
 
+test "with ids, a baffle along a seam stays open, and each side keeps its pressure" with scenarios {
+  with_tool(() => {
+    stdout = """
+      Stitched 2 pieces into 24 cells and 20 points.
+      No problems.
+
+      piece      cells kept  borrowed  repeated
+      left.vtu           12         0         0
+      right.vtu          12         0         0
+
+      seam                 faces  area  points  gap closed  borrowed  problems
+      left.vtu  right.vtu      2     1       4           0         0  none
+
+      thin wall at (1, 0.666666667, 0.333333333): left.vtu cell 0 and right.vtu cell 3 are on its two sides, and it has 2 faces from (1, 0, 0) to (1, 1, 1)
+
+      """
+    var left = spelled_piece(
+      "0 0 0  1 0 0  1 1 0  1 1 1  1 0 1  0 1 0  0 1 1  0 0 1  1 2 0  1 2 1  0 2 0  0 2 1",
+      "0 1 2 3  1 0 4 3  5 0 2 3  0 5 6 3  0 7 4 3  7 0 6 3  "
+        + "5 2 8 9  2 5 3 9  10 5 8 9  5 10 11 9  5 6 3 9  6 5 11 9",
+    )
+    var right = spelled_piece(
+      "1 1 0  1 1 1  1 2 0  1 2 1  2 0 0  2 1 0  2 1 1  2 0 1  2 2 0  2 2 1  1 0 0  1 0 1",
+      "10 4 5 6  4 10 7 6  0 10 5 6  10 0 1 6  10 11 7 6  11 10 1 6  "
+        + "0 5 8 9  5 0 6 9  2 0 8 9  0 2 3 9  0 1 6 9  1 0 3 9",
+    )
+    upstream = numbers_in("104 104 102 102 104 104 104 104 102 102 104 104").map(n => F64(n))
+    left.mesh.point_fields = [scalar("pressure", upstream)]
+    right.mesh.point_fields = [scalar("pressure", [102.0; 4][..] + [100.0; 8])]
+    write_file("left.vtu", document(numbered(left)))
+    write_file("right.vtu", document(with_ids(right, [2, 3, 8, 9, 12, 13, 14, 15, 16, 17, 18, 19])))
+    expect run_command("left.vtu right.vtu -o whole.vtu {by_ids}") == CommandResult { stdout }
+    expect mesh_in("whole.vtu").point_fields[0] == scalar("pressure", upstream + [100.0; 8])
+  })
+}
+
 test "a piece with no ids is refused by name, even if they wouldn't be kept" with scenarios {
   with_tool(() => {
     var halves = trailing_edge(at(-1.0, 0.05, 0.5), at(-1.0, -0.05, 0.5), false)
