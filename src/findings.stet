@@ -72,6 +72,7 @@ pub fn inspect(pile: Pile, stitched: Stitched, matching: Faces, checks: Checks) 
   all_cracks = cracks.find(pile, stitched, matching.open, vouched, thin_sides, checks.crack_width)
   part_of = holes.parts(stitched.mesh.cells.size, matching)
   shells = holes.inner_shells(stitched.mesh, matching.open, part_of)
+    .filter(shell => not shell.faces.all(face => thin_sides.has(face)))
 
   var found = all_cracks.map(crack => crack_finding(pile, stitched, matching.open, crack))
   enclosed = hole_findings(pile, stitched, matching.open, shells, all_cracks)

@@ -2,11 +2,11 @@
 import server/scenarios {
   CommandResult, check_all_or_nothing, main_host, read_file, run_command, write_file,
 }
-import ./mesh { Mesh, cell_of }
+import ./mesh { Cell, Mesh, cell_of }
 import ./piece { Piece }
 import ./samples {
-  at, block, cut, document, loose_piece_of, lower, numbered, piece_of, scalar, trailing_edge, upper,
-  with_borrowed, with_ids,
+  at, block, cut, document, loose_piece_of, lower, numbered, piece_of, scalar, slit, trailing_edge,
+  upper, with_borrowed, with_ids,
 }
 
 // The machine starts with a.vtu and b.vtu, which are the halves of a block of two cubes.
@@ -530,6 +530,43 @@ test "with ids, a baffle along a seam stays open, and each side keeps its pressu
     write_file("right.vtu", document(with_ids(right, [2, 3, 8, 9, 12, 13, 14, 15, 16, 17, 18, 19])))
     expect run_command("left.vtu right.vtu -o whole.vtu {by_ids}") == CommandResult { stdout }
     expect mesh_in("whole.vtu").point_fields[0] == scalar("pressure", upstream + [100.0; 8])
+  })
+}
+
+// Four cubes each way, with one left out. There's a plate at x = 1, whose middle point is doubled.
+fn tank() -> Piece {
+  var cells = List<Cell>()
+  plain = block(4, 4, 4)
+  for n in 0..64 {
+    (x, y, z) = (n / 16, n / 4 % 4, n % 4)
+    if (x, y, z) == (2, 1, 1) { continue }
+    first = x + 5 * y + 25 * z
+    for (a, b) in [(1, 5), (1, 25), (5, 1), (5, 25), (25, 1), (25, 5)] {
+      var cell = cell_of(k => first + [0, a, a + b, 31][k])
+      if [(1, 25), (5, 1), (25, 5)].has((a, b)) { cell.swap(0, 1) }
+      cells.push(cell)
+    }
+  }
+
+  whole = piece_of(plain.mesh.points, cells)
+  numbered(slit(whole, point => point == at(1.0, 2.0, 2.0), cell => cell >= 96))
+}
+
+test "a plate inside the flow is a thin wall, and comes after the obstacles" with scenarios {
+  with_tool(() => {
+    stdout = """
+      Stitched 1 piece into 378 cells and 126 points.
+      No problems.
+
+      piece     cells kept  borrowed  repeated
+      tank.vtu         378         0         0
+
+      obstacle at (2.5, 1.5, 1.5): it has a volume of 1 beside tank.vtu cell 126, and 12 open faces from (2, 1, 1) to (3, 2, 2)
+      thin wall at (1, 1.66666667, 1.33333333): tank.vtu cell 30 and tank.vtu cell 129 are on its two sides, and it has 6 faces from (1, 1, 1) to (1, 3, 3)
+
+      """
+    write_file("tank.vtu", document(tank()))
+    expect run_command("tank.vtu -o whole.vtu {by_ids} --obstacles 2") == CommandResult { stdout }
   })
 }
 

@@ -87,3 +87,31 @@ test "a wall is found among small cells that are far from the origin" {
   for edit point in whole.mesh.points { point = point * 1.1e-5 + at(1e9, -2e9, 3e9) }
   expect outcome_of([numbered(whole)]).report.contains("two sides, and it has 18 faces from")
 }
+
+// A plate inside a block, whose two sides share all their points but the middle one.
+fn block_with_plate(bulge: F64) -> Piece {
+  var whole = slit(block(4, 4, 4), point => point == at(1.0, 2.0, 2.0), cell => cell / 6 % 4 > 0)
+  whole.mesh.points[125].x += bulge
+  numbered(whole)
+}
+
+test "the space between its sides is no hole, overlap or obstacle" {
+  whole = block_with_plate(each(0.0, 0.0005, -0.0005))
+  expect kinds_in(outcome_of([whole], obstacles: each(0, 1))) == "thin wall"
+}
+
+test "but it is if they don't match" {
+  expect kinds_in(outcome_of([block_with_plate(0.01)])) == "hole"
+  expect kinds_in(outcome_of([block_with_plate(-0.01)])) == "overlap"
+}
+
+test "a cell that's lost from beside such a wall leaves a hole" {
+  pieces = cut(block_with_plate(0.0), 1, false, cell => Int(cell == 129))
+  expect kinds_in(outcome_of(pieces)) == "hole, thin wall"
+}
+
+test "a sealed box of thin walls is a detached part, and doesn't use up an obstacle" {
+  sealed = slit(block(5, 3, 3), _ => true, cell => cell / 6 == 21)
+  pieces = cut(numbered(sealed), 1, false, cell => Int(cell == 138))
+  expect kinds_in(outcome_of(pieces, obstacles: 1)) == "detached part, obstacle, thin wall"
+}
