@@ -1,10 +1,13 @@
 // These go by the report, and by README.md's words for what a thin wall is.
-import ./findings { Checks }
+import random
+import ./findings { Checks, place }
+import ./holes
 import ./mesh { Point }
 import ./outcome { Outcome }
 import ./piece { Piece }
 import ./samples {
-  at, block, cut, lower, numbered, pile_of, slit, tent, trailing_edge, upper, with_ids,
+  at, block, cut, lower, numbered, piece_of, pile_of, scalar, slit, tent, trailing_edge, upper,
+  with_ids,
 }
 import ./values { Tolerances }
 
@@ -114,4 +117,136 @@ test "a sealed box of thin walls is a detached part, and doesn't use up an obsta
   sealed = slit(block(5, 3, 3), _ => true, cell => cell / 6 == 21)
   pieces = cut(numbered(sealed), 1, false, cell => Int(cell == 138))
   expect kinds_in(outcome_of(pieces, obstacles: 1)) == "detached part, obstacle, thin wall"
+}
+
+// A block with baffles on any of its faces, numbered as a solver would: the cells around a place
+// have one point there if they can reach each other without crossing a baffle.
+fn drawn_baffles(edit rng: random.Rng) -> Piece {
+  plain = block(3, 3, 2).mesh
+  percent = [3, 15, 40][rng.below(3)]
+  plane = F64(rng.below(3))
+  var corners = UnionFind.new()
+  for faces.MatchedFace { face, first, second } in faces.match_faces(plain.cells).matched {
+    is_baffle = rng.below(100)
+      < if face.all(n => plain.points[n].x == plane) { 80 } else { percent }
+    if is_baffle { continue }
+    for n in face {
+      [a, b] = [first, second].map(cell => 4 * cell + (plain.cells[cell].find(n) else -1))
+        else panic("there are two")
+      _ = corners.union(a, b)
+    }
+  }
+
+  var numbers = Map<Size, u32>(), cells = copy plain.cells
+  for position, edit cell in cells {
+    for k, edit corner in cell {
+      corner = numbers.get_or_insert(corners.find(4 * position + k), u32(numbers.size))
+    }
+  }
+
+  rng.shuffle(edit cells)
+  points = numbers.keys().map(corner => plain.points[plain.cells[corner / 4][corner % 4]])
+  with_ids(piece_of(points, cells), List.filled_by(points.size, n => (n * 37 % 1009) << 40))
+}
+
+// The model tries every pair of cells. It knows a place by its coordinates, and a point by its id.
+data KeptCell { name: Text, places: List<Point>, ids: List<Size> }
+data Pair { names: Text, places: List<Point>, ids: List<Size> }
+
+fn kept_cells(pieces: [Piece]) -> List<KeptCell> {
+  var kept = List<KeptCell>()
+  for piece, given in pieces {
+    for index, cell in given.mesh.cells {
+      if given.is_borrowed_cell[index] { continue }
+      kept.push(KeptCell {
+        name: "{Char(u8(97 + piece))} cell {index}",
+        places: cell.map(n => given.mesh.points[n]),
+        ids: cell.map(n => given.point_ids[n]),
+      })
+    }
+  }
+
+  kept
+}
+
+fn model_lines(kept: [KeptCell]) -> List<Text> {
+  var pairs = List<Pair>(), lines = List<Text>()
+  for i, a in kept {
+    for b in kept[i + 1..] {
+      if a.places.count(point => b.places.has(point)) != 3 { continue }
+      places = a.places.filter(point => b.places.has(point))
+      ids = [a, b].flat_map(cell => places.map(p => cell.ids[cell.places.find(p) else -1]))
+      if ids[..3] != ids[3..] {
+        pairs.push(Pair { names: "{a.name} and {b.name}", places, ids })
+      }
+    }
+  }
+
+  while not pairs.is_empty() {
+    first = pairs.remove(0)
+    var ids = Set.of(first.ids), places = copy first.places, count = 1
+    while pairs.find_where(pair => pair.ids.any(id => ids.has(id))) is some(next) {
+      pair = pairs.remove(next)
+      ids.extend(pair.ids)
+      places.extend(pair.places)
+      count += 1
+    }
+
+    var low = places[0], high = places[0]
+    for point in places {
+      low = low.min(point)
+      high = high.max(point)
+    }
+
+    lines.push(
+      "thin wall at {place((places[0] + places[1] + places[2]) / 3.0)}: {first.names} are on its "
+        + "two sides, and it has {count.with_noun("face")} from {place(low)} to {place(high)}"
+    )
+  }
+
+  lines
+}
+
+test "the thin walls are those that trying every pair of cells gives" (seed: u16, borrows: Bool) {
+  var rng = random.new(seed)
+  count = 1 + rng.below(4)
+  pieces = cut(drawn_baffles(edit rng), count, borrows, _ => rng.below(count))
+  lines = outcome_of(pieces).report.lines().filter(line => line.starts_with("thin wall at "))
+  expect lines.map(line => "{line}") == model_lines(kept_cells(pieces))
+}
+
+// The cells lean, and may be thin layers. Each piece's rounding is up to 1/50 of their thickness.
+test "a clean cut comes back with the solver's own points, and its baffles open" (
+  seed: u16,
+  borrows: Bool,
+) {
+  var rng = random.new(seed)
+  whole = drawn_baffles(edit rng)
+  count = 1 + rng.below(4)
+  var pieces = cut(whole, count, borrows, _ => rng.below(count))
+  thickness = [1.0, 1e-4][rng.below(2)]
+  for edit piece in pieces {
+    for edit point in piece.mesh.points {
+      // Where there's a baffle, its sides still have to match.
+      blur = if whole.mesh.points.count(other => other == point) > 1 { 1e-4 } else { 0.02 }
+      noise = at(rng.float(), rng.float(), rng.float()) * (blur * thickness)
+      point = at(point.x * thickness, point.y + 0.3 * point.z, point.z) + noise
+    }
+
+    piece.mesh.point_fields = [scalar("id", piece.point_ids.map(id => F64(id)))]
+  }
+
+  done = outcome_of(pieces)
+  saved_ids = done.mesh.point_fields[0].components[0]
+  expect saved_ids.sorted() == whole.point_ids.map(id => F64(id)).sorted()
+  expect done.mesh.cells.map(cell => cell.map(n => saved_ids[n])).sorted()
+    == whole.mesh.cells.map(cell => cell.map(n => F64(whole.point_ids[n]))).sorted()
+
+  parts = Set.of(holes.parts(108, faces.match_faces(whole.mesh.cells))).size
+  expect done.report.lines()[1]
+    == if parts == 1 {
+      "No problems."
+    } else {
+      "Problems: {(parts - 1).with_noun("detached part")}."
+    }
 }
