@@ -64,6 +64,7 @@ pub fn inspect(pile: Pile, stitched: Stitched, matching: Faces, checks: Checks) 
   claim reports_cell_values(result, pile, stitched.cell_originals, checks.tolerances)
   claim reports_repeats(result, pile, stitched.cell_originals)
   claim reports_walls(result, pile, stitched, matching.matched)
+  claim reports_splits(result, pile, stitched.point_originals)
 
   split_points = splits.find(pile, stitched.point_originals)
   vouched = splits.vouched_faces(pile, stitched, matching.open, split_points)
@@ -170,6 +171,25 @@ spec fn reports_walls(
 spec fn marks_both(finding: Finding, stitched: Stitched, pair: MatchedFace) -> Bool {
   finding.cells.has(stitched.cell_sources[pair.first])
     and finding.cells.has(stitched.cell_sources[pair.second])
+}
+
+// Whether each corner of a split id is in a finding, at the place of a point that has that id.
+spec fn reports_splits(found: [Finding], pile: Pile, originals: [Size]) -> Bool {
+  every a in 0..originals.size {
+    every b in 0..originals.size {
+      if splits.are_split(pile, originals, a, b) {
+        any finding in found {
+          finding.kind == :split_point
+            and finding.points.has(a)
+            and is_place_of(finding.at, pile, pile.point_ids[a])
+        }
+      }
+    }
+  }
+}
+
+pub spec fn is_place_of(at: Point, pile: Pile, id: Size) -> Bool {
+  any point, other in pile.point_ids { other == id and identical(at, pile.mesh.points[point]) }
 }
 
 fn crack_finding(pile: Pile, stitched: Stitched, open: [OpenFace], crack: Crack) -> Finding {

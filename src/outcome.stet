@@ -7,6 +7,7 @@ import ./mesh { Mesh, Point }
 import ./pile { Pile }
 import ./report { has_line }
 import ./seams
+import ./splits
 import ./stitch
 import ./unify { is_corner }
 import ./values { rows_disagree }
@@ -70,6 +71,21 @@ pub fn of(pile: Pile, distance: F64?, checks: Checks) -> Outcome {
     }
   }
 
+  claim every a in 0..points.size {
+    every b in 0..points.size {
+      if splits.are_split(pile, originals, a, b) {
+        result.exit_code == 1
+          and (any at: Point {
+            findings.is_place_of(at, pile, pile.point_ids[a])
+              and has_line(result.report, "split point", at)
+          })
+          and every i, source in plain.point_sources {
+            if source == a { marks.shows(result.mesh.point_fields, i, :split_point) }
+          }
+      }
+    }
+  }
+
   // However points are unified, two values at one place can't disagree in a run that exits with 0,
   // unless their ids differ.
   claim every a in 0..points.size {
@@ -78,6 +94,15 @@ pub fn of(pile: Pile, distance: F64?, checks: Checks) -> Outcome {
         result.exit_code == 1
           or not rows_disagree(pile.mesh.point_fields, a, b, checks.tolerances)
           or (pile.has_ids() and pile.point_ids[a] != pile.point_ids[b])
+      }
+    }
+  }
+
+  // Nor can two values of one id, wherever they are.
+  claim every a, id in pile.point_ids {
+    every b, other in pile.point_ids {
+      if a != b and is_corner(pile, a) and is_corner(pile, b) and id == other {
+        result.exit_code == 1 or not rows_disagree(pile.mesh.point_fields, a, b, checks.tolerances)
       }
     }
   }

@@ -62,6 +62,13 @@ pub fn stitch(pile: Pile, distance: F64?) -> Stitched {
     }
   }
 
+  // So each of its corners is still at a point with the id that it had.
+  claim every i, cell in result.mesh.cells {
+    every k in 0..4 {
+      pile.point_ids.get(result.point_sources[cell[k]]) == pile.point_ids.get(cells_in[kept[i]][k])
+    }
+  }
+
   claim result.mesh.points.size == result.point_sources.size
   claim every i, source in result.point_sources {
     identical(result.mesh.points[i], pile.mesh.points[source])

@@ -153,6 +153,15 @@ spec fn is_under(point: Point, limit: F64) -> Bool {
 // would be kept if all were unified, and the rest are in order.
 pub fn corners_by_id(pile: Pile) -> List<List<Size>> {
   require pile.has_ids()
+  claim every a, id in pile.point_ids {
+    every b, other in pile.point_ids {
+      if a != b and id == other and is_corner(pile, a) and is_corner(pile, b) {
+        any corners in result {
+          corners.has(a) and corners.has(b) and pile.point_ids.get(corners[0]) == id
+        }
+      }
+    }
+  }
 
   ranks = ranks_of(pile)
   copies.groups(copies.choose_originals(pile.point_ids, ranks))
