@@ -43,7 +43,7 @@ README.md defines *bare*, *bordered*, *closed*, *split point* and *thin wall*. "
 - Two bare faces of bordered pieces are judged as any other pair if either's middle is within rule 5's 1/1000 of the other, or has run into it. A face that's one side of a wall doesn't look past the other side for a crack.
 - If two of a cell's corners are unified, two of its faces become one, which is bare only if both were.
 - A hole that's walled entirely by cracks is reported only as those cracks.
-- Ids are read like any other field, even if `--field` leaves them out, so one beyond 2^53 is refused. A point that no cell uses can't have a negative id either, but it's never part of a split point.
+- A point that no cell uses can't have a negative id, but it's never part of a split point.
 - With ids, how far a corner may move goes by the cells at that corner and its exact copies, and not by those of another id at the same place. An edge of no length sets no limit, with ids or without.
 - A *split corner* is any point whose id is split, even if the only copy that's apart is a borrowed one. Two faces of which either has one are judged for a crack as they are without ids.
 - Ids don't excuse a closed wall. A piece that gives one id to its points on both sides of a wall gets one, and so does a seam that two bordered pieces didn't borrow across.
