@@ -1,8 +1,7 @@
 # Notes
 
 ## Open questions about the spec
-1. Is a space that's enclosed partly by a thin wall's sides, and otherwise by cracks, still a hole or an overlap? The ticket only lets off one that's enclosed by sides alone, so it's reported, beside its cracks.
-2. Should a thin wall seal a hole? If the wall's gap leads from the hole to the outside, the space isn't enclosed, and so it's neither a hole nor an obstacle. A lost cell there is only found if a piece borrowed it.
+None.
 
 ## Rules that must always hold
 1. Every owned cell appears exactly once, with its original values. No borrowed cell appears.
@@ -10,11 +9,13 @@
 3. Unified points whose values disagree beyond the tolerance are flagged. Every value that's written is one that a piece held, and never an average.
 4. Unifying points never moves one further than allowed, and never collapses a cell.
 5. A sound mesh that was cut cleanly comes back whole, with nothing reported but its enclosed spaces, its thin walls and the walls that unifying closed. In bordered pieces, or with ids, it has no crack, however sharp its walls, unless they come within 1/1000 of their cells' size of touching. A thin wall's sides are never on a crack. Only without ids, where a piece isn't bordered, may a sharp wall be taken for a crack.
-6. A damaged piece is refused by name, with nothing written, and no input is ever overwritten.
+6. A damaged piece or index is refused by name, with nothing written, and no input is ever overwritten. An index and the files that it lists are inputs, even if one of them is where the mesh would be saved without `-o`.
 7. Every closed face is reported in a closed wall, and both its cells are marked. Walls change nothing in the saved mesh but its marks.
 8. With ids, points that have different ids never become one, and an id whose corners end up as several points is always reported.
 9. With ids, a sound mesh that was cut cleanly comes back with the solver's own points and its baffles open, whether or not its pieces borrow cells.
 10. Without `--point-ids`, a field of ids is just a field, and there are no split points or thin walls.
+11. The report and the mesh from an index are those from naming its files in its order.
+12. If a listed file is lost, the run is refused and nothing is written.
 
 ## Other rules
 README.md defines *bare*, *bordered*, *closed*, *split point* and *thin wall*. "With ids" means with `--point-ids`.
@@ -31,7 +32,7 @@ README.md defines *bare*, *bordered*, *closed*, *split point* and *thin wall*. "
 - Cells are written in the order that their pieces were named. Coordinates are written as Float64, and so is a field whose type differs between pieces.
 - Only the lowest bit of `vtkGhostType` means borrowed. A piece with no ghost field owns all its cells. Ghost fields, `FieldData` and an earlier run's `stitch_` marks aren't copied.
 - A piece with no cells adds nothing but its name. Every piece that has cells must have the same fields, among those that are kept. At least one piece must own a cell.
-- A file may hold several pieces, which are named FILE#0, FILE#1 and so on. A .pvtu index, binary data, an array that doesn't say `format="ascii"` and any other shape of cell are refused.
+- A file may hold several pieces, which are named FILE#0, FILE#1 and so on. Binary data, an array that doesn't say `format="ascii"` and any other shape of cell are refused.
 - An array has to be what it declares: each number fits its type, points have three components, and the cells' arrays and ghost marks have one. Those arrays may leave their type or their number of components unsaid, but can't be there twice.
 - A field may hold NaN and infinity, which agree only with themselves.
 - What can't be held or measured exactly is refused: an integer beyond 2^53, a coordinate that's beyond 1e50 or isn't a number, and more than 2^32 - 1 points in all.
@@ -42,9 +43,13 @@ README.md defines *bare*, *bordered*, *closed*, *split point* and *thin wall*. "
 - A bordered piece is taken to borrow across all its seams. Where two bordered pieces meet and neither borrowed the other's cells, the seam is a closed wall.
 - Two bare faces of bordered pieces are judged as any other pair if either's middle is within rule 5's 1/1000 of the other, or has run into it. A face that's one side of a wall doesn't look past the other side for a crack.
 - If two of a cell's corners are unified, two of its faces become one, which is bare only if both were.
-- A hole that's walled entirely by cracks is reported only as those cracks.
+- A hole that's walled entirely by cracks is reported only as those cracks. A space that's enclosed partly by a thin wall's sides, and otherwise by cracks, is still a hole or an overlap, and is reported beside its cracks.
+- A thin wall doesn't seal a hole. A lost cell that its gap connects to the outside is only found if a piece borrowed it.
 - A point that no cell uses can't have a negative id, but it's never part of a split point.
 - With ids, how far a corner may move goes by the cells at that corner and its exact copies, and not by those of another id at the same place. An edge of no length sets no limit, with ids or without.
 - A *split corner* is any point whose id is split, even if the only copy that's apart is a borrowed one. Two faces of which either has one are judged for a crack as they are without ids.
 - Ids don't excuse a closed wall. A piece that gives one id to its points on both sides of a wall gets one, and so does a seam that two bordered pieces didn't borrow across.
 - A thin wall's sides may be in one piece or in two. A flat cell is on neither side of its faces, so they're never sides. Two pairs of sides that only touch at a place, with different ids there, don't share a point.
+- A source is taken letter for letter, so its spaces count, and a backslash or a `*` is part of a name. A file that's listed twice is read twice, as if it were named twice.
+- An index's folder is its name as typed, up to the last slash, even if the index is a link to somewhere else.
+- Without `-o`, a single file whose name ends in `.pvtu` is refused by name if it's lost or isn't VTK's XML, since it may have been an index. If it's a piece, the run is refused for lacking `-o`. The ending has to be in lower case.
