@@ -2,7 +2,7 @@
 import io
 import xml.etree.ElementTree as ElementTree
 
-from stet import NotAGrid, RawArray, RawPiece
+from stet import Contents, NotAGrid, RawArray, RawPiece
 
 
 def raw_array(element):
@@ -42,11 +42,11 @@ def parse(document):
 
     kind = root.get("type") if root.tag == "VTKFile" else None
     if kind == "PUnstructuredGrid":
-        raise NotAGrid("it's an index of pieces, so name the .vtu files that it lists")
+        return Contents.index([element.get("Source", "") for element in root.findall("PUnstructuredGrid/Piece")])
     if kind != "UnstructuredGrid":
         raise NotAGrid("it isn't a VTK unstructured grid")
 
     pieces = [raw_piece(element) for element in root.findall("UnstructuredGrid/Piece")]
     if not pieces:
         raise NotAGrid("it has no Piece element")
-    return pieces
+    return Contents.grid(pieces)

@@ -16,8 +16,12 @@ pub data RawPiece {
   cell_data: List<RawArray>,
 }
 
+pub type Contents =
+  | grid(pieces: List<RawPiece>)
+  | index(sources: List<Text>)  // The Source of each Piece element, or empty where it's missing.
+
 pub data NotAGrid { reason: Text }
 
 pub port GridXml {
-  parse(document: [u8]) readonly -> List<RawPiece> fails NotAGrid
+  parse(document: [u8]) readonly -> Contents fails NotAGrid
 }

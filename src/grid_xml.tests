@@ -1,4 +1,5 @@
 // These tests call the real Python.
+import ./samples { pieces_in }
 
 fn grid(inside: Str) -> Text {
   `<VTKFile type="UnstructuredGrid"><UnstructuredGrid>` + inside + "</UnstructuredGrid></VTKFile>"
@@ -10,7 +11,7 @@ fn refusal(document: Str) -> Text {
 }
 
 test "each piece comes back with its arrays as they were written" {
-  pieces = GridXml.parse(
+  pieces = pieces_in(
     grid(
       `<Piece NumberOfPoints="4" NumberOfCells="1"><PointData>`
         + `<DataArray type="Float32" Name="a&amp;b" NumberOfComponents="2" format="ascii">1.50 x`
@@ -31,7 +32,7 @@ test "each piece comes back with its arrays as they were written" {
 }
 
 test "an information key hides no numbers, and adds none" {
-  pieces = GridXml.parse(
+  pieces = pieces_in(
     grid(
       "<Piece><Points><DataArray>1 2<InformationKey><Value>9</Value>"
         + "</InformationKey>3</DataArray></Points></Piece>"
@@ -41,11 +42,20 @@ test "an information key hides no numbers, and adds none" {
   expect pieces[0].points[0].text == "1 2 3"
 }
 
-test "anything but an unstructured grid is refused" {
+test "an index comes back as its sources, in order and as they were written" {
+  index = `<VTKFile type="PUnstructuredGrid"><PUnstructuredGrid>`
+    + `<PPointData><PDataArray Name="p" Source="field.vtu"/></PPointData>`
+    + `<Piece Source="b.vtu"/><Piece/><Piece Source=" ./a&amp;é.vtu"/><Piece Source="b.vtu"/>`
+    + "</PUnstructuredGrid></VTKFile>"
+  expect GridXml.parse(index) == :index(["b.vtu", "", " ./a&é.vtu", "b.vtu"])
+  expect GridXml.parse(`<VTKFile type="PUnstructuredGrid"/>`) == :index([])
+}
+
+test "anything but an unstructured grid or its index is refused" {
+  expect refusal(`<VTKFile type="PPolyData"/>`) == "it isn't a VTK unstructured grid"
   expect refusal("") == "it isn't well-formed XML: no element found: line 1, column 0"
   expect refusal("<html/>") == "it isn't a VTK unstructured grid"
   expect refusal(`<VTKFile type="PolyData"/>`) == "it isn't a VTK unstructured grid"
-  expect refusal(`<VTKFile type="PUnstructuredGrid"/>`).contains("name the .vtu files")
   expect refusal(grid("")) == "it has no Piece element"
   expect refusal("<VTKFile><AppendedData>_<<").contains("save it as ASCII")
   expect refusal(`<?xml version="1.0" encoding="martian"?><a/>`).contains("unknown encoding")

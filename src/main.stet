@@ -73,7 +73,7 @@ fn add_file(edit pile: Pile, file: cli.File, options: ReadOptions) {
 
   claim before piece.decode(raw, how) {
     how == options
-      and last GridXml.parse returned raw_pieces
+      and last GridXml.parse returned :grid(raw_pieces)
       and raw_pieces.get(piece.decode.calls.size) == raw
   }
 
@@ -83,15 +83,19 @@ fn add_file(edit pile: Pile, file: cli.File, options: ReadOptions) {
 
   claim if succeeds { piece.decode never failed and Pile.add never failed }
   claim if succeeds {
-    last GridXml.parse returned raw_pieces
+    last GridXml.parse returned :grid(raw_pieces)
       and piece.decode.calls.size == raw_pieces.size
       and Pile.add.calls.size == raw_pieces.size
   }
 
   document = io.read(file.path()) catch e { fail Failure.bad_input("{e.unquoted()}") }
-  raw_pieces = GridXml.parse(document) catch NotAGrid(e) {
+  contents = GridXml.parse(document) catch NotAGrid(e) {
     fail Failure.bad_input("{file.text()}: {e.reason}")
   }
+
+  :grid(raw_pieces) = contents else fail Failure.bad_input(
+    "{file.text()}: it's an index of pieces, so name the .vtu files that it lists"
+  )
 
   for index, raw in raw_pieces {
     name = if raw_pieces.size == 1 { "{file.text()}" } else { "{file.text()}#{index}" }

@@ -5,8 +5,8 @@ import server/scenarios {
 import ./mesh { Cell, Mesh, cell_of }
 import ./piece { Piece }
 import ./samples {
-  at, block, cut, document, loose_piece_of, lower, numbered, piece_of, scalar, slit, trailing_edge,
-  upper, with_borrowed, with_ids,
+  at, block, cut, document, loose_piece_of, lower, numbered, piece_of, pieces_in, scalar, slit,
+  trailing_edge, upper, with_borrowed, with_ids,
 }
 
 // The machine starts with a.vtu and b.vtu, which are the halves of a block of two cubes.
@@ -22,7 +22,7 @@ fn with_tool(scene: fn()) {
 fn text_of(path: Str) -> Text { read_file(path) else panic("{path} wasn't written") }
 
 fn mesh_in(path: Str) -> Mesh {
-  piece.decode(GridXml.parse(text_of(path))[0], ReadOptions {}).mesh
+  piece.decode(pieces_in(text_of(path))[0], ReadOptions {}).mesh
 }
 
 fn refused(message: Str) -> CommandResult {
@@ -131,7 +131,7 @@ test "a stitched mesh can be a piece, and gets new marks" with scenarios {
   with_tool(() => {
     expect run_command("a.vtu -o half.vtu").stdout.contains("Problems: 6 missing cells.")
     expect run_command("half.vtu b.vtu -o all.vtu").exit_code == 0
-    expect GridXml.parse(text_of("all.vtu"))[0].cell_data.map(array => array.name)
+    expect pieces_in(text_of("all.vtu"))[0].cell_data.map(array => array.name)
       == ["pressure", "stitch_piece", "stitch_index", "stitch_problems"]
   })
 }

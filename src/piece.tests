@@ -1,4 +1,4 @@
-import ./grid_xml { GridXml }
+import ./samples { pieces_in }
 
 const two_cells = """
   <VTKFile type="UnstructuredGrid"><UnstructuredGrid><Piece NumberOfPoints="5" NumberOfCells="2">
@@ -19,7 +19,7 @@ const two_cells = """
   """
 
 fn read(document: Str, options: ReadOptions = ReadOptions {}) -> Piece {
-  decode(GridXml.parse(document)[0], options)
+  decode(pieces_in(document)[0], options)
 }
 
 fn refusal(before: Str, after: Str) -> Text {
@@ -173,7 +173,7 @@ test "a damaged piece is read or refused, and never panics" (position: u16, new_
   var document = copy two_cells.bytes
   index = Int(position) % document.size
   if new_byte is some(byte) { document[index] = byte } else { _ = document.remove(index) }
-  raw_pieces = GridXml.parse(document) catch _ { return }
+  raw_pieces = pieces_in(document) catch _ { return }
   mesh = decode(raw_pieces[0], ReadOptions {}).mesh catch _ { return }
   expect mesh.cells.size == 2 and mesh.points.size == 5
   expect mesh.cells.all(cell => cell.all(corner => corner < 5))

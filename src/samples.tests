@@ -1,4 +1,5 @@
 // Small meshes for the tests.
+import ./grid_xml { GridXml, RawPiece }
 import ./mesh { Cell, Field, Mesh, Point, cell_of }
 import ./piece { Piece }
 import ./pile { Pile }
@@ -183,4 +184,9 @@ pub fn document(piece: Piece) -> List<u8> {
 
   vtu.write(mesh, chunk => bytes.extend(chunk))
   bytes
+}
+
+pub fn pieces_in(text: [u8]) -> List<RawPiece> {
+  :grid(pieces) = GridXml.parse(text) else panic("it's a grid")
+  pieces
 }

@@ -1,11 +1,10 @@
-import ./grid_xml { GridXml }
 import ./piece { ReadOptions }
-import ./samples { at, block, lower, scalar, upper }
+import ./samples { at, block, lower, pieces_in, scalar, upper }
 
 fn read_back(mesh: Mesh) -> Mesh {
   var document = List<u8>()
   write(mesh, bytes => document.extend(bytes))
-  piece.decode(GridXml.parse(document)[0], ReadOptions {}).mesh
+  piece.decode(pieces_in(document)[0], ReadOptions {}).mesh
 }
 
 test "a mesh reads back as it was" {
