@@ -5,7 +5,8 @@ import cli
 import io
 import system
 import ./findings { Checks }
-import ./grid_xml { GridXml, NotAGrid }
+import ./grid_xml { Contents, GridXml, NotAGrid, RawPiece }
+import ./index { BadIndex }
 import ./outcome { Outcome }
 import ./piece { BadPiece, ReadOptions }
 import ./pile { Pile }
@@ -15,7 +16,7 @@ import ./vtu
 // The only file that's ever changed is the one that `run` saves.
 claim never uses files except [files.read, run]
 
-// Joins the pieces of a tetrahedral mesh, which are ASCII .vtu files, into one.
+// Joins the pieces of a tetrahedral mesh into one. Name their ASCII .vtu files, or a .pvtu index.
 data Options {
   pieces: Pieces,
   out: cli.File,       // where to save the joined mesh
@@ -65,16 +66,43 @@ fn Options.checks(self) -> Checks {
 // Each holds the message for the user.
 type Failure = bad_input(Text) | write_failed(Text)
 
-fn add_file(edit pile: Pile, file: cli.File, options: ReadOptions) {
-  // Each of the file's pieces is decoded and added, and a refusal is never passed over.
+// A file to read, which was named on the command line or listed by an index.
+data Input { name: Text, path: Path, is_listed: Bool }
+
+fn Input.named(file: cli.File) -> Input {
+  Input { name: file.text(), path: file.path(), is_listed: false }
+}
+
+// An index may list any file, even by an absolute path.
+fn Input.listed(name: Str) -> Input { Input { name, path: system.any_path(name), is_listed: true } }
+
+fn Input.unreadable(self, e: io.Error) -> Failure {
+  // The error's own path turns a/./b into a/b, but a source is named as it was written.
+  :bad_input(if @is_listed { io.Error { ..e, path: @name }.unquoted() } else { e.unquoted() })
+}
+
+// Each input is read just once, since it may be a pipe.
+fn read_input(input: Input, out: Path) -> Contents {
   claim before GridXml.parse(document) {
-    any io.read(path, _) returned bytes { path == file.path() and bytes == document }
+    any io.read(path, _) returned bytes { path == input.path and bytes == document }
   }
 
+  claim if succeeds { last GridXml.parse returned contents and result == contents }
+
+  // This is also what stops a second run of `stitch *.vtu -o all.vtu`.
+  is_output = io.is_same_file(input.path, out) catch e { fail input.unreadable(e) }
+  if is_output {
+    fail Failure.bad_input("{input.name} is both a piece and the output")
+  }
+
+  document = io.read(input.path) catch e { fail input.unreadable(e) }
+  GridXml.parse(document) catch NotAGrid(e) { fail Failure.bad_input("{input.name}: {e.reason}") }
+}
+
+fn add_pieces(edit pile: Pile, file_name: Str, raw_pieces: [RawPiece], options: ReadOptions) {
+  // Each of the file's pieces is decoded and added, and a refusal is never passed over.
   claim before piece.decode(raw, how) {
-    how == options
-      and last GridXml.parse returned :grid(raw_pieces)
-      and raw_pieces.get(piece.decode.calls.size) == raw
+    how == options and raw_pieces.get(piece.decode.calls.size) == raw
   }
 
   claim before Pile.add(_, _, added) {
@@ -83,25 +111,35 @@ fn add_file(edit pile: Pile, file: cli.File, options: ReadOptions) {
 
   claim if succeeds { piece.decode never failed and Pile.add never failed }
   claim if succeeds {
-    last GridXml.parse returned :grid(raw_pieces)
-      and piece.decode.calls.size == raw_pieces.size
-      and Pile.add.calls.size == raw_pieces.size
+    piece.decode.calls.size == raw_pieces.size and Pile.add.calls.size == raw_pieces.size
   }
 
-  document = io.read(file.path()) catch e { fail Failure.bad_input("{e.unquoted()}") }
-  contents = GridXml.parse(document) catch NotAGrid(e) {
-    fail Failure.bad_input("{file.text()}: {e.reason}")
-  }
-
-  :grid(raw_pieces) = contents else fail Failure.bad_input(
-    "{file.text()}: it's an index of pieces, so name the .vtu files that it lists"
-  )
-
-  for index, raw in raw_pieces {
-    name = if raw_pieces.size == 1 { "{file.text()}" } else { "{file.text()}#{index}" }
+  for position, raw in raw_pieces {
+    name = if raw_pieces.size == 1 { "{file_name}" } else { "{file_name}#{position}" }
     pile.add(name, piece.decode(raw, options)) catch BadPiece(e) {
       fail Failure.bad_input("{name}: {e.reason}")
     }
+  }
+}
+
+fn add_listed(edit pile: Pile, index_name: Str, sources: [Text], out: Path, options: ReadOptions) {
+  names = index.listed_names(index_name, sources) catch BadIndex(e) {
+    fail Failure.bad_input("{index_name}: {e.reason}")
+  }
+
+  for name in names {
+    :grid(raw_pieces) = read_input(Input.listed(name), out)
+      else fail Failure.bad_input("{index_name}: it lists {name}, which is another index")
+    add_pieces(edit pile, name, raw_pieces, options)
+  }
+}
+
+fn add_file(edit pile: Pile, file: cli.File, out: Path, options: ReadOptions) {
+  claim if succeeds { io.is_same_file(file.path(), out) returned false }
+
+  match read_input(Input.named(file), out) {
+    :grid(raw_pieces) => add_pieces(edit pile, file.text(), raw_pieces, options)
+    :index(sources) => add_listed(edit pile, file.text(), sources, out, options)
   }
 }
 
@@ -127,18 +165,7 @@ fn read_pile(options: Options) -> Pile {
   }
 
   var pile = Pile.new()
-  for file in options.pieces {
-    // This is also what stops a second run of `stitch *.vtu -o all.vtu`.
-    is_output = io.is_same_file(file.path(), options.out.path()) catch e {
-      fail Failure.bad_input("{e.unquoted()}")
-    }
-
-    if is_output {
-      fail Failure.bad_input("{file.text()} is both a piece and the output")
-    }
-
-    add_file(edit pile, file, read_options)
-  }
+  for file in options.pieces { add_file(edit pile, file, options.out.path(), read_options) }
 
   if pile.is_borrowed_cell.all(is_borrowed => is_borrowed) {
     fail Failure.bad_input("no piece owns any cells")
