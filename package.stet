@@ -4,7 +4,8 @@ stet 55 sha384:26ddffcae810c9e652173bd82c143449b901fbec22662ef3d37be99e9c436ea6b
 limits src/main.stet
   // An index may list a file anywhere.
   may read anything
-  may edit $--out
+  // No narrower limit covers the file beside an index. Claims in src/main.stet say what's written.
+  may edit anything
   only src/main may use files, system.any_path
 
 foreign src/grid_xml sandboxed

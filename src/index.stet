@@ -34,3 +34,13 @@ fn folder_of(name: Str) -> Str {
   slash = name.find_last('/') else return ""
   name[..slash + 1]
 }
+
+// Where the mesh is saved if that isn't said, or none if the name doesn't end in .pvtu.
+pub fn output_name(index_name: Str) -> Text? {
+  claim (result is not none) == index_name.ends_with(".pvtu")
+  claim if result is some(name) {
+    name.bytes == index_name.bytes[..index_name.size - ".pvtu".size] + ".vtu".bytes
+  }
+
+  (try index_name.strip_suffix(".pvtu")) + ".vtu"
+}

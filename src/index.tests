@@ -17,3 +17,10 @@ test "an index has to list something, and every source has to name something" {
     reason: "the Source of its piece 1 is missing or empty",
   }
 }
+
+test "only a final .pvtu gives a name for the output" {
+  expect output_name("run/step.pvtu") == "run/step.vtu"
+  expect output_name("a.pvtu/0.5.pvtu.pvtu") == "a.pvtu/0.5.pvtu.vtu"
+  expect output_name("run/.pvtu") == "run/.vtu"
+  expect output_name(each("step.xml", "step.PVTU", "steppvtu", "step.pvtu.bak", "a.pvtu/b")) is none
+}

@@ -1,4 +1,5 @@
 // stitch PIECE... --out FILE
+// stitch INDEX.pvtu
 //
 // Reads the pieces, saves them as one mesh, and prints a report. Only this module touches files.
 import cli
@@ -19,10 +20,10 @@ claim never uses files except [files.read, run]
 // Joins the pieces of a tetrahedral mesh into one. Name their ASCII .vtu files, or a .pvtu index.
 data Options {
   pieces: Pieces,
-  out: cli.File,       // where to save the joined mesh
+  out: cli.File?,  // where to save the joined mesh (required, unless you name just one .pvtu index)
   fields: List<Text>,  // keep only this field and not all of them
   ghost_field: Text?,  // the cell field that's nonzero in borrowed cells (default: vtkGhostType)
-  id_field: Text?,     // the point field that holds the solver's own ids, to join by
+  id_field: Text?,  // the point field that holds the solver's own ids, to join by
   // how far apart a point's copies may be (default: 1/1000 of its shortest edge, or 1/4 with ids)
   distance: Amount?,
   tolerance: Amount = 1e-6,  // how far apart the values of a point's or a cell's copies may be
@@ -47,6 +48,10 @@ Options is cli.Cli {
 type Pieces = List<cli.File> where it.size > 0
 type Amount = F64 where it >= 0.0, "can't be negative"
 
+fn Options.reading(self) -> ReadOptions {
+  ReadOptions { fields: @fields, ghost_field: @ghost_field, id_field: @id_field }
+}
+
 fn Options.checks(self) -> Checks {
   claim identical(result.tolerances.usual, F64(@tolerance))
   claim every name, amount in result.tolerances.by_field {
@@ -65,6 +70,19 @@ fn Options.checks(self) -> Checks {
 
 // Each holds the message for the user.
 type Failure = bad_input(Text) | write_failed(Text)
+
+const out_is_needed = "--out is needed (see --help)"
+
+// Without --out, this goes by the file's name. add_file refuses it if it turns out to be no index.
+fn output_path(options: Options) -> Path {
+  if options.out is some(out) { return out.path() }
+  [file] = options.pieces else fail Failure.bad_input(out_is_needed)
+  name = index.output_name(file.text()) else fail Failure.bad_input(out_is_needed)
+
+  // If the index's folder can't be reached, that's the fault of the input and not of the output.
+  _ = io.stat(file.path()) catch e { fail Failure.bad_input("{e.unquoted()}") }
+  system.any_path(name)
+}
 
 // A file to read, which was named on the command line or listed by an index.
 data Input { name: Text, path: Path, is_listed: Bool }
@@ -134,38 +152,32 @@ fn add_listed(edit pile: Pile, index_name: Str, sources: [Text], out: Path, opti
   }
 }
 
-fn add_file(edit pile: Pile, file: cli.File, out: Path, options: ReadOptions) {
+fn add_file(edit pile: Pile, file: cli.File, out: Path, options: Options) {
   claim if succeeds { io.is_same_file(file.path(), out) returned false }
 
   match read_input(Input.named(file), out) {
-    :grid(raw_pieces) => add_pieces(edit pile, file.text(), raw_pieces, options)
-    :index(sources) => add_listed(edit pile, file.text(), sources, out, options)
+    :grid(_) if options.out is none => fail Failure.bad_input(out_is_needed)
+    :grid(raw_pieces) => add_pieces(edit pile, file.text(), raw_pieces, options.reading())
+    :index(sources) => add_listed(edit pile, file.text(), sources, out, options.reading())
   }
 }
 
-fn read_pile(options: Options) -> Pile {
+fn read_pile(options: Options, out: Path) -> Pile {
   claim if succeeds {
     add_file.calls.size == options.pieces.size and add_file never failed
   }
 
   claim if succeeds {
     every file in options.pieces {
-      add_file(file: file) returned _
-        and io.is_same_file(file.path(), options.out.path()) returned false
+      add_file(file: file) returned _ and io.is_same_file(file.path(), out) returned false
     }
   }
 
   // This comes first, so that a piece isn't blamed when it's compared with the output.
-  _ = io.stat(options.out.path()) catch e { fail Failure.write_failed("{e.unquoted()}") }
-
-  read_options = ReadOptions {
-    fields: options.fields,
-    ghost_field: options.ghost_field,
-    id_field: options.id_field,
-  }
+  _ = io.stat(out) catch e { fail Failure.write_failed("{e.unquoted()}") }
 
   var pile = Pile.new()
-  for file in options.pieces { add_file(edit pile, file, options.out.path(), read_options) }
+  for file in options.pieces { add_file(edit pile, file, out, options) }
 
   if pile.is_borrowed_cell.all(is_borrowed => is_borrowed) {
     fail Failure.bad_input("no piece owns any cells")
@@ -187,8 +199,12 @@ fn check_field_names(pile: Pile, names: [Text]) {
 fn run(options: Options) -> u8 {
   // Nothing is written until every piece has been read, and found not to be the output.
   claim never uses files except [files.read, io.save_with]
-  claim before io.save_with(path, _, _) { path == options.out.path() and read_pile returned _ }
-  claim before read_pile(given) { identical(given, options) }
+  claim before io.save_with(path, _, _) {
+    last output_path returned chosen and path == chosen and read_pile(out: path) returned _
+  }
+
+  claim before output_path(given) { identical(given, options) }
+  claim before read_pile(given, _) { identical(given, options) }
 
   // What's saved, printed and returned is the outcome for those pieces and options.
   claim before outcome.of(pile, distance, checks) {
@@ -204,9 +220,10 @@ fn run(options: Options) -> u8 {
     last outcome.of returned done and io.printed() == done.report.bytes and result == done.exit_code
   }
 
+  out = output_path(options)
   Outcome { mesh, report, exit_code } =
-    outcome.of(read_pile(options), options.distance, options.checks())
-  io.save_with(options.out.path(), add => vtu.write(mesh, add)) catch e {
+    outcome.of(read_pile(options, out), options.distance, options.checks())
+  io.save_with(out, add => vtu.write(mesh, add)) catch e {
     fail Failure.write_failed("{e.unquoted()}")
   }
 

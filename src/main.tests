@@ -735,6 +735,102 @@ test "neither an index nor a file that it lists can be the output" with scenario
   })
 }
 
+test "without -o, the mesh replaces the file beside its index" with scenarios {
+  with_tool(() => {
+    stdout = """
+      Stitched 3 pieces into 3 cells and 6 points.
+      No problems.
+
+      piece            cells kept  borrowed  repeated
+      run/parts/0.vtu           1         2         0
+      run/parts/1.vtu           1         2         0
+      run/parts/2.vtu           1         2         0
+
+      seam                              faces   area  points  gap closed  borrowed  problems
+      run/parts/0.vtu  run/parts/1.vtu      1    0.5       3           0         2  none
+      run/parts/0.vtu  run/parts/2.vtu      1  0.866       3           0         2  none
+      run/parts/1.vtu  run/parts/2.vtu      0      0       2           0         2  none
+
+      """
+    points = "0 0 0  1 0 0  0 1 0  0 0 1  0 0 -1  1 1 1"
+    pressures = [100.0, 101.0, 102.0, 103.0, 104.0, 105.0]
+    for n, corners in [
+      "0 1 2 3  0 2 1 4  1 2 3 5",
+      "0 2 1 4  0 1 2 3  1 2 3 5",
+      "1 2 3 5  0 1 2 3  0 2 1 4",
+    ] {
+      write_file("run/parts/{n}.vtu", document(owning_first(points, corners, pressures)))
+    }
+
+    write_file("run/step.pvtu", index_of(["parts/0.vtu", "parts/1.vtu", "parts/2.vtu"]))
+    write_file("run/step.vtu", document(upper()))
+    expect run_command("run/step.pvtu") == CommandResult { stdout }
+
+    again = """
+      Stitched 1 piece into 3 cells and 6 points.
+      No problems.
+
+      piece         cells kept  borrowed  repeated
+      run/step.vtu           3         0         0
+
+      """
+    expect run_command("run/step.vtu -o again.vtu") == CommandResult { stdout: again }
+  })
+}
+
+test "with -o, nothing is saved beside the index" with scenarios {
+  with_tool(() => {
+    write_file("step.pvtu", index_of(["a.vtu", "b.vtu"]))
+    expect run_command("step.pvtu -o all.vtu").exit_code == 0
+    expect read_file("step.vtu") is none
+    expect run_command("step.pvtu").exit_code == 0
+    expect text_of("step.vtu") == text_of("all.vtu")
+  })
+}
+
+test "any other run needs -o" with scenarios {
+  with_tool(() => {
+    for name in ["step.pvtu", "step.xml"] { write_file(name, index_of(["a.vtu"])) }
+    write_file("piece.pvtu", text_of("a.vtu"))
+    for files in [
+      "a.vtu",
+      "lost.vtu",
+      "step.xml",
+      "piece.pvtu",
+      "step.pvtu b.vtu",
+      "step.pvtu step.pvtu",
+    ] {
+      expect run_command(files) == refused("--out is needed (see --help)")
+    }
+
+    expect read_file("step.vtu") is none and read_file("piece.vtu") is none
+  })
+}
+
+test "a refused run leaves the file beside its index as it was" with scenarios {
+  with_tool(() => {
+    write_file("run/step.vtu", text_of("b.vtu"))
+    expect run_command("run/step.pvtu") == refused("run/step.pvtu: no such file or folder")
+    write_file("run/step.pvtu", index_of(["../a.vtu", "lost.vtu"]))
+    expect run_command("run/step.pvtu") == refused("run/lost.vtu: no such file or folder")
+
+    // A solver that ran on one processor may well give its only piece this name.
+    write_file("run/step.pvtu", index_of(["step.vtu"]))
+    expect run_command("run/step.pvtu") == refused("run/step.vtu is both a piece and the output")
+    expect text_of("run/step.vtu") == text_of("b.vtu")
+  })
+}
+
+test "without -o, a bad path exits with 2 for the index, and with 3 for the mesh" with scenarios {
+  with_tool(() => {
+    write_file("step.pvtu", index_of(["a.vtu", "b.vtu"]))
+    main_host().edit_disk(disk => { disk.denied = ["private", "step.vtu"] })
+    expect run_command("{each("nowhere", "b.vtu", "private", "x".repeat(300))}/step.pvtu").exit_code
+      == 2
+    expect run_command("step.pvtu").exit_code == 3
+  })
+}
+
 test "bad input is refused by name, and nothing is written" with scenarios {
   with_tool(() => {
     before = text_of("b.vtu")
@@ -779,5 +875,13 @@ test "whatever fails, the output is the old file or the new one" with scenarios 
   with_tool(() => {
     write_file("all.vtu", "an earlier mesh")
     check_all_or_nothing("a.vtu b.vtu -o all.vtu")
+  })
+}
+
+test "whatever fails, the file beside an index is the old one or the new one" with scenarios {
+  with_tool(() => {
+    write_file("step.pvtu", index_of(["a.vtu", "b.vtu"]))
+    write_file("step.vtu", "an earlier mesh")
+    check_all_or_nothing("step.pvtu")
   })
 }
