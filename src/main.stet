@@ -75,6 +75,14 @@ const out_is_needed = "--out is needed (see --help)"
 
 // Without --out, this goes by the file's name. add_file refuses it if it turns out to be no index.
 fn output_path(options: Options) -> Path {
+  claim if options.out is some(out) {
+    succeeds and result == out.path()
+  } else if succeeds {
+    options.pieces.size == 1
+      and index.output_name(options.pieces[0].text()) is some(name)
+      and result == system.any_path(name)
+  }
+
   if options.out is some(out) { return out.path() }
   [file] = options.pieces else fail Failure.bad_input(out_is_needed)
   name = index.output_name(file.text()) else fail Failure.bad_input(out_is_needed)
@@ -106,6 +114,9 @@ fn read_input(input: Input, out: Path) -> Contents {
   }
 
   claim if succeeds { last GridXml.parse returned contents and result == contents }
+  claim if succeeds {
+    io.read never failed and io.is_same_file(input.path, out) returned false
+  }
 
   // This is also what stops a second run of `stitch *.vtu -o all.vtu`.
   is_output = io.is_same_file(input.path, out) catch e { fail input.unreadable(e) }
@@ -141,6 +152,27 @@ fn add_pieces(edit pile: Pile, file_name: Str, raw_pieces: [RawPiece], options: 
 }
 
 fn add_listed(edit pile: Pile, index_name: Str, sources: [Text], out: Path, options: ReadOptions) {
+  // The listed files are read in order, each one's pieces are added, and none is passed over.
+  claim before index.listed_names(name, listing) { name == index_name and listing == sources }
+  claim before read_input(input, _) {
+    last index.listed_names returned listed
+      and listed.get(read_input.calls.size) == input.name
+      and input.path == system.any_path(input.name)
+      and add_pieces.calls.size == read_input.calls.size
+  }
+
+  claim before add_pieces(_, name, added, how) {
+    last read_input(input, _) returned :grid(found)
+      and name == input.name
+      and added == found
+      and how == options
+  }
+
+  claim if succeeds { read_input never failed and add_pieces never failed }
+  claim if succeeds {
+    read_input.calls.size == sources.size and add_pieces.calls.size == sources.size
+  }
+
   names = index.listed_names(index_name, sources) catch BadIndex(e) {
     fail Failure.bad_input("{index_name}: {e.reason}")
   }
@@ -155,6 +187,17 @@ fn add_listed(edit pile: Pile, index_name: Str, sources: [Text], out: Path, opti
 fn add_file(edit pile: Pile, file: cli.File, out: Path, options: Options) {
   claim if succeeds { io.is_same_file(file.path(), out) returned false }
 
+  // The file's own pieces are added, or those that it lists. Without --out, it has to be an index.
+  claim if succeeds {
+    any read_input(input, _) returned contents {
+      input.path == file.path() and match contents {
+        :grid(raw_pieces) =>
+          options.out is not none and add_pieces(raw_pieces: raw_pieces) returned _
+        :index(sources) => add_listed(index_name: file.text(), sources: sources) returned _
+      }
+    }
+  }
+
   match read_input(Input.named(file), out) {
     :grid(_) if options.out is none => fail Failure.bad_input(out_is_needed)
     :grid(raw_pieces) => add_pieces(edit pile, file.text(), raw_pieces, options.reading())
@@ -163,6 +206,8 @@ fn add_file(edit pile: Pile, file: cli.File, out: Path, options: Options) {
 }
 
 fn read_pile(options: Options, out: Path) -> Pile {
+  claim before io.read(path, _) { io.is_same_file(path, out) returned false }
+  claim if succeeds { io.read never failed }
   claim if succeeds {
     add_file.calls.size == options.pieces.size and add_file never failed
   }
@@ -203,6 +248,9 @@ fn run(options: Options) -> u8 {
     last output_path returned chosen and path == chosen and read_pile(out: path) returned _
   }
 
+  claim before io.save_with(_, _, _) { io.read never failed }
+  claim never uses io.read except [read_pile]
+  claim read_pile.calls.size <= 1
   claim before output_path(given) { identical(given, options) }
   claim before read_pile(given, _) { identical(given, options) }
 
