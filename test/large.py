@@ -4,6 +4,7 @@
 The pieces are written here, and the result is read here, so nothing is shared with the program. The mesh is a cube
 whose layers get thinner toward one wall. An argument sets how many small cubes there are along each edge.
 """
+import filecmp
 import itertools
 import os
 import random
@@ -90,9 +91,16 @@ def write_piece(octant, is_damaged=False, has_ids=False):
     return name
 
 
-def stitch(arguments, exit_code):
+def write_index(names):
+    pieces = "".join(f'<Piece Source="{name}"/>' for name in names)
+    with open("step.pvtu", "w") as file:
+        file.write(f'<VTKFile type="PUnstructuredGrid"><PUnstructuredGrid>{pieces}</PUnstructuredGrid></VTKFile>')
+    return "step.pvtu"
+
+
+def stitch(arguments, exit_code, out=("-o", "all.vtu")):
     start = time.monotonic()
-    run = subprocess.run([os.environ["PROGRAM"], *arguments, "-o", "all.vtu"], capture_output=True, text=True)
+    run = subprocess.run([os.environ["PROGRAM"], *arguments, *out], capture_output=True, text=True)
     print(f"{6 * SIZE**3:,} cells took {time.monotonic() - start:.1f} s")
     assert run.returncode == exit_code, run.stderr + run.stdout[:3000]
     return run.stdout
@@ -138,6 +146,9 @@ names = [write_piece(octant) for octant in itertools.product((0, 1), repeat=3)]
 report = stitch(names, 0)
 assert "No problems." in report and report.count("  none\n") == 28, report
 check_mesh()
+
+assert stitch([write_index(names)], 0, out=()) == report
+assert filecmp.cmp("step.vtu", "all.vtu", shallow=False)
 
 write_piece((1, 0, 0), is_damaged=True)
 write_piece((1, 0, 1), is_damaged=True)

@@ -33,6 +33,13 @@ piece() {
 END
 }
 
+# Prints an index of these sources.
+index() {
+  echo '<VTKFile type="PUnstructuredGrid"><PUnstructuredGrid>'
+  printf '<Piece Source="%s"/>\n' "$@"
+  echo '</PUnstructuredGrid></VTKFile>'
+}
+
 piece 1 '0 1 2 3' > upper.vtu
 piece -1 '0 2 1 3' > lower.vtu
 expect_exit 0 "$PROGRAM" upper.vtu lower.vtu -o all.vtu
@@ -51,6 +58,24 @@ expect_text err 'both a piece and the output'
 ln -s lower.vtu link.vtu
 expect_exit 2 "$PROGRAM" upper.vtu lower.vtu -o link.vtu
 expect_text err 'both a piece and the output'
+
+# The index and its files are outside the working folder.
+mkdir run elsewhere
+index ../upper.vtu "$PWD/lower.vtu" > run/step.pvtu
+expect_exit 0 sh -c 'cd elsewhere && "$0" ../run/step.pvtu' "$PROGRAM"
+expect_text out "../run/../upper.vtu  $PWD/lower.vtu"
+cmp run/step.vtu all.vtu
+
+# A pipe can only be read once, whichever it holds.
+index "$PWD/upper.vtu" | expect_exit 0 "$PROGRAM" /dev/stdin lower.vtu -o piped.vtu
+cmp piped.vtu all.vtu
+cat upper.vtu | expect_exit 0 "$PROGRAM" /dev/stdin lower.vtu -o piped.vtu
+
+for input in ../lower.vtu step.pvtu; do
+  ln -sf "$input" run/step.vtu
+  expect_exit 2 "$PROGRAM" run/step.pvtu
+  expect_text err 'both a piece and the output'
+done
 
 ln -s loop loop
 expect_exit 3 "$PROGRAM" upper.vtu lower.vtu -o loop
