@@ -168,7 +168,10 @@ fn add_listed(edit pile: Pile, index_name: Str, sources: [Text], out: Path, opti
       and how == options
   }
 
-  claim if succeeds { read_input never failed and add_pieces never failed }
+  claim if succeeds {
+    index.listed_names returned _ and read_input never failed and add_pieces never failed
+  }
+
   claim if succeeds {
     read_input.calls.size == sources.size and add_pieces.calls.size == sources.size
   }
@@ -197,6 +200,14 @@ fn add_file(edit pile: Pile, file: cli.File, out: Path, options: Options) {
       }
     }
   }
+
+  // Nothing else is added.
+  claim before add_pieces(_, _, added, how) {
+    last read_input returned :grid(found) and added == found and how == options.reading()
+  }
+
+  claim add_listed.calls.size <= 1
+  claim if add_listed never called { read_input.calls.size <= 1 and add_pieces.calls.size <= 1 }
 
   match read_input(Input.named(file), out) {
     :grid(_) if options.out is none => fail Failure.bad_input(out_is_needed)
