@@ -2,7 +2,7 @@
 import server/scenarios {
   CommandResult, check_all_or_nothing, main_host, read_file, run_command, write_file,
 }
-import ./mesh { Cell, Mesh, cell_of }
+import ./mesh { Cell, Mesh, Point, cell_of }
 import ./piece { Piece }
 import ./samples {
   at, block, cut, document, loose_piece_of, lower, numbered, piece_of, pieces_in, scalar, slit,
@@ -533,22 +533,27 @@ test "with ids, a baffle along a seam stays open, and each side keeps its pressu
   })
 }
 
-// Four cubes each way, with one left out. There's a plate at x = 1, whose middle point is doubled.
-fn tank() -> Piece {
+// A block with its cells in the order that the owner's files have them.
+fn boxes(width: Size, depth: Size, height: Size, left_out: [Point] = []) -> Piece {
+  (row, layer) = (width + 1, (width + 1) * (depth + 1))
+  points = block(width, depth, height).mesh.points
   var cells = List<Cell>()
-  plain = block(4, 4, 4)
-  for n in 0..64 {
-    (x, y, z) = (n / 16, n / 4 % 4, n % 4)
-    if (x, y, z) == (2, 1, 1) { continue }
-    first = x + 5 * y + 25 * z
-    for (a, b) in [(1, 5), (1, 25), (5, 1), (5, 25), (25, 1), (25, 5)] {
-      var cell = cell_of(k => first + [0, a, a + b, 31][k])
-      if [(1, 25), (5, 1), (25, 5)].has((a, b)) { cell.swap(0, 1) }
+  for n in 0..width * depth * height {
+    first = n / (depth * height) + row * (n / height % depth) + layer * (n % height)
+    if left_out.has(points[first]) { continue }
+    for (a, b) in [(1, row), (1, layer), (row, 1), (row, layer), (layer, 1), (layer, row)] {
+      var cell = cell_of(k => first + [0, a, a + b, 1 + row + layer][k])
+      if [(1, layer), (row, 1), (layer, row)].has((a, b)) { cell.swap(0, 1) }
       cells.push(cell)
     }
   }
 
-  whole = piece_of(plain.mesh.points, cells)
+  piece_of(points, cells)
+}
+
+// Four cubes each way, with one left out. There's a plate at x = 1, whose middle point is doubled.
+fn tank() -> Piece {
+  whole = boxes(4, 4, 4, [at(2.0, 1.0, 1.0)])
   numbered(slit(whole, point => point == at(1.0, 2.0, 2.0), cell => cell >= 96))
 }
 
@@ -567,6 +572,102 @@ test "a plate inside the flow is a thin wall, and comes after the obstacles" wit
       """
     write_file("tank.vtu", document(tank()))
     expect run_command("tank.vtu -o whole.vtu {by_ids} --obstacles 2") == CommandResult { stdout }
+  })
+}
+
+// Cuts a block at x = 2, with nothing borrowed.
+fn left_and_right(whole: Piece) -> List<Piece> {
+  Mesh { points, cells, .. } = whole.mesh
+  cut(whole, 2, false, cell => Int(cells[cell].any(corner => points[corner].x > 2.0)))
+}
+
+fn run_on_sides(sides: [Piece], options: Str = "") -> CommandResult {
+  write_file("left.vtu", document(sides[0]))
+  write_file("right.vtu", document(sides[1]))
+  run_command("left.vtu right.vtu -o whole.vtu {options}")
+}
+
+fn move_point(edit piece: Piece, from: Point, to: Point) {
+  piece.mesh.points[piece.mesh.points.find(from) else panic("the piece has it")] = to
+}
+
+// The marks of the cells that have any.
+fn cell_marks_in(path: Str) -> List<Int> {
+  marks = pieces_in(text_of(path))[0].cell_data.last() else panic("it has marks")
+  numbers_in(marks.text).filter(mark => mark != 0)
+}
+
+test "an overlap is found though it touches the outside along its rim" with scenarios {
+  with_tool(() => {
+    stdout = """
+      Stitched 2 pieces into 96 cells and 46 points.
+      Problems: 1 overlap.
+
+      piece      cells kept  borrowed  repeated
+      left.vtu           48         0         0
+      right.vtu          48         0         0
+
+      seam                 faces  area  points  gap closed  borrowed  problems
+      left.vtu  right.vtu      2     1       8           0         0  1 overlap
+
+      overlap at (2.25, 1, 1): it has a volume of 1.5 beside left.vtu cell 24, and 12 open faces from (2, 0, 0) to (3.5, 2, 2)
+
+      """
+    var sides = left_and_right(boxes(4, 2, 2))
+    move_point(edit sides[0], at(2.0, 1.0, 1.0), at(3.5, 1.0, 1.0))
+    expect run_on_sides(sides) == CommandResult { exit_code: 1, stdout }
+    expect cell_marks_in("whole.vtu") == [4; 12]
+  })
+}
+
+test "so is one in thin layers, with just one edge on the outside" with scenarios {
+  with_tool(() => {
+    stdout = """
+      Stitched 2 pieces into 384 cells and 126 points.
+      Problems: 1 overlap.
+
+      piece      cells kept  borrowed  repeated
+      left.vtu          192         0         0
+      right.vtu         192         0         0
+
+      seam                 faces  area  points  gap closed  borrowed  problems
+      left.vtu  right.vtu     26    13      24           0         0  1 overlap
+
+      overlap at (0.00175, 3, 2): it has a volume of 0.0015 beside left.vtu cell 150, and 12 open faces from (0.0005, 2, 1) to (0.002, 4, 3)
+
+      """
+    var sides = left_and_right(boxes(4, 4, 4))
+    move_point(edit sides[1], at(2.0, 3.0, 2.0), at(0.5, 3.0, 2.0))
+    for edit side in sides {
+      for edit point in side.mesh.points { point.x /= 1000.0 }
+    }
+
+    expect run_on_sides(sides) == CommandResult { exit_code: 1, stdout }
+  })
+}
+
+test "so is a lost cell beside it, which is part of it if they share a face" with scenarios {
+  with_tool(() => {
+    (corners, problems) = each(
+      ([at(1.0, 1.0, 2.0), at(2.0, 1.0, 2.0), at(2.0, 2.0, 2.0), at(2.0, 2.0, 3.0)], "1 overlap"),
+      (
+        [at(1.0, 1.0, 2.0), at(1.0, 2.0, 2.0), at(2.0, 2.0, 2.0), at(2.0, 2.0, 3.0)],
+        "1 hole, 1 overlap",
+      ),
+    )
+    whole = boxes(4, 4, 4).mesh
+    kept = whole.cells.filter(cell => not cell.all(corner => corners.has(whole.points[corner])))
+    var sides = left_and_right(piece_of(whole.points, kept))
+    move_point(edit sides[0], at(2.0, 1.0, 2.0), at(3.5, 1.0, 2.0))
+    expect run_on_sides(sides).stdout.lines()[1] == "Problems: {problems}."
+  })
+}
+
+test "an overlap that's open to the outside still looks like the domain's shape" with scenarios {
+  with_tool(() => {
+    var sides = left_and_right(boxes(4, 2, 2))
+    move_point(edit sides[0], at(2.0, 1.0, 2.0), at(3.5, 1.0, 2.0))
+    expect run_on_sides(sides).stdout.lines()[1] == "No problems."
   })
 }
 
