@@ -16,6 +16,7 @@ None.
 10. Without `--point-ids`, a field of ids is just a field, and there are no split points or thin walls.
 11. The report and the mesh from an index are those from naming its files in its order.
 12. If a listed file is lost, the run is refused and nothing is written.
+13. An enclosed overlap or hole is reported, even if it touches the outside along edges or at corners.
 
 ## Other rules
 README.md defines *bare*, *bordered*, *closed*, *split point* and *thin wall*. "With ids" means with `--point-ids`.
@@ -44,6 +45,7 @@ README.md defines *bare*, *bordered*, *closed*, *split point* and *thin wall*. "
 - Two bare faces of bordered pieces are judged as any other pair if either's middle is within rule 5's 1/1000 of the other, or has run into it. A face that's one side of a wall doesn't look past the other side for a crack.
 - If two of a cell's corners are unified, two of its faces become one, which is bare only if both were.
 - A hole that's walled entirely by cracks is reported only as those cracks. A space that's enclosed partly by a thin wall's sides, and otherwise by cracks, is still a hole or an overlap, and is reported beside its cracks.
+- A hole and an overlap that only touch are two problems. If they run into each other, as when a lost cell had one of the overlap's faces, they can be one, whose volume is the difference. It's an overlap if more is filled twice than is empty.
 - A thin wall doesn't seal a hole. A lost cell that its gap connects to the outside is only found if a piece borrowed it.
 - A point that no cell uses can't have a negative id, but it's never part of a split point.
 - With ids, how far a corner may move goes by the cells at that corner and its exact copies, and not by those of another id at the same place. An edge of no length sets no limit, with ids or without.

@@ -1,5 +1,6 @@
 import random
-import ./mesh { Cell }
+import ./geometry { center_of }
+import ./mesh { Cell, Point }
 import ./samples { at, block, slit, split }
 
 // The number of cells that would fill each hole, largest first. A block's cells are all a sixth.
@@ -157,4 +158,12 @@ test "a lost cell that only touches an overlap is a hole of its own" {
     if faces.faces_of(cell).any(face => open.has(face)) or cell.has(64) { continue }
     expect hole_sizes(without(torn, other => other == lost)) == [1.0, -6.0 * depth]
   }
+}
+
+test "a stray corner may land on a point of the surface, and lay an edge along it" {
+  var mesh = block(3, 3, 3).mesh
+  edit cell = mesh.cells.first_where(corners => corners.sorted() == [17, 21, 22, 38])
+    else panic("the block has it")
+  cell[cell.find(21) else -1] = 16
+  expect hole_sizes(mesh).size == 1
 }
