@@ -795,6 +795,87 @@ test "an index gives the report and the mesh that naming its files does" with sc
   })
 }
 
+fn time_array(number: Str, number_type: Str = "Float64") -> Text {
+  "<DataArray type=\"{number_type}\" Name=\"TimeValue\" NumberOfTuples=\"1\" format=\"ascii\">"
+    + "{number}</DataArray>"
+}
+
+fn with_field_data(file: [u8], arrays: Str) -> Text {
+  file.utf8_lossy()
+    .replace("UnstructuredGrid>\n<Piece", "UnstructuredGrid><FieldData>{arrays}</FieldData><Piece")
+}
+
+test "a file that's left from the step before is refused" with scenarios {
+  with_tool(() => {
+    write_file("run/fresh.vtu", with_field_data(text_of("a.vtu"), time_array("2")))
+    write_file("run/stale.vtu", with_field_data(text_of("b.vtu"), time_array("1")))
+    write_file("run/step.pvtu", index_of(["fresh.vtu", "stale.vtu"]))
+    expect run_command("run/step.pvtu")
+      == refused("run/stale.vtu: its TimeValue is 1, but that of run/fresh.vtu is 2")
+    expect read_file("run/step.vtu") is none
+  })
+}
+
+test "the saved mesh keeps the time, so it can't be joined to a later piece" with scenarios {
+  with_tool(() => {
+    cubes = cut(numbered(block(4, 1, 1)), 4, false, cell => cell / 6).map(cube => document(cube))
+    cycle = `<DataArray type="Int32" Name="Cycle" format="binary">x</DataArray>`
+    write_file("a.vtu", with_field_data(cubes[0], cycle))
+    write_file("b.vtu", with_field_data(cubes[1], cycle + time_array("0.1", "Float32")))
+    write_file("c.vtu", with_field_data(cubes[2], time_array("1e-1")))
+    write_file("late.vtu", with_field_data(cubes[3], time_array("0.2")))
+    expect run_command("a.vtu b.vtu c.vtu -o abc.vtu {by_ids}").exit_code == 0
+    expect text_of("abc.vtu").contains("""
+      <UnstructuredGrid>
+      <FieldData>
+      <DataArray type="Float64" Name="TimeValue" NumberOfTuples="1" format="ascii">
+      0.1
+      </DataArray>
+      </FieldData>
+      <Piece
+      """)
+    expect run_command("abc.vtu late.vtu -o whole.vtu")
+      == refused("late.vtu: its TimeValue is 0.2, but that of abc.vtu is 0.1")
+  })
+}
+
+test "a time that isn't one finite number in ASCII is refused by its file's name" with scenarios {
+  with_tool(() => {
+    one = time_array("1")
+    for (arrays, reason) in [
+      (time_array("1 2"), "the array TimeValue should have 1 number, but has 2"),
+      (time_array(""), "the array TimeValue should have 1 number, but has 0"),
+      (time_array("nan"), "the array TimeValue can't hold nan"),
+      (time_array("-inf"), "the array TimeValue can't hold -inf"),
+      (time_array("1e999"), "the array TimeValue can't hold 1e999"),
+      (time_array("noon"), "the array TimeValue can't hold noon"),
+      (time_array("1.5", "Int32"), "the array TimeValue can't hold 1.5"),
+      (
+        time_array("256", "UInt8"),
+        "the array TimeValue holds 256, which doesn't fit its type, UInt8",
+      ),
+      (
+        time_array("9007199254740993", "Int64"),
+        "the array TimeValue holds 9007199254740993, which is too large to keep exactly",
+      ),
+      (
+        time_array("0", "String").replace("DataArray", "Array"),
+        "the array TimeValue isn't numeric",
+      ),
+      (one.replace("ascii", "binary"), "the array TimeValue isn't plain text, so save it as ASCII"),
+      (
+        one.replace("NumberOfTuples=\"1", "NumberOfComponents=\"2"),
+        "the array TimeValue should have 1 component, but declares 2",
+      ),
+      (one + one, "it has two arrays named TimeValue"),
+    ] {
+      write_file("odd.vtu", with_field_data(text_of("b.vtu"), arrays))
+      expect run_command("a.vtu odd.vtu -o whole.vtu") == refused("odd.vtu: {reason}")
+      expect read_file("whole.vtu") is none
+    }
+  })
+}
+
 test "a bad index is refused by its name, and a bad listed file by its own" with scenarios {
   with_tool(() => {
     write_file("run/cut.vtu", "<VTKFile>")
