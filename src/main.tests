@@ -1,4 +1,5 @@
 // These tests run the real main, and the real Python, on a simulated machine.
+import random
 import server/scenarios {
   CommandResult, check_all_or_nothing, main_host, read_file, run_command, write_file,
 }
@@ -872,6 +873,59 @@ test "a time that isn't one finite number in ASCII is refused by its file's name
       write_file("odd.vtu", with_field_data(text_of("b.vtu"), arrays))
       expect run_command("a.vtu odd.vtu -o whole.vtu") == refused("odd.vtu: {reason}")
       expect read_file("whole.vtu") is none
+    }
+  })
+}
+
+// Each row is one time, in several spellings and types.
+const spelled_times: List<List<(Text, Text)>> = [
+  [("0", "Int8"), ("-0.0", "Float64"), ("0e5", "Float32")],
+  [("0.1", "Float32"), ("1e-1", "Float64"), ("0.10000000000000001", "Float64")],
+  [("0.100000001", "Float32"), ("1.00000001E-1", "Float64")],
+  [("2", "UInt64"), ("2.0", "Float32"), ("+2", "Int32")],
+  [("-2", "Int64"), ("-.2e1", "Float64")],
+]
+
+// A file has one cube, or that and an empty piece, or no cells. It's named, or listed by an index
+// that has a time of its own.
+test "files are joined just if their times agree, and the mesh has that time" (seed: u16)
+    with scenarios {
+  with_tool(() => {
+    var rng = random.new(seed), timed = List<(Text, Size, Text)>(), arguments = ""
+    count = 1 + rng.below(4)
+    usual = rng.below(spelled_times.size)
+    no_cells = `<Piece NumberOfPoints="0" NumberOfCells="0"/></UnstructuredGrid>`
+    for n, cube in cut(block(count, 1, 1), count, false, cell => cell / 6) {
+      name = "{n}.vtu"
+      whole = document(cube).utf8_lossy()
+      var file = match rng.below(if n == 0 { 2 } else { 3 }) {
+        0 => whole
+        1 => whole.replace("</UnstructuredGrid>", no_cells)
+        else => "{whole.cut_text("<Piece").0}{no_cells}</VTKFile>"
+      }
+
+      if rng.below(4) > 0 {
+        time = if rng.below(3) > 0 { usual } else { rng.below(spelled_times.size) }
+        (number, number_type) = spelled_times[time][rng.below(spelled_times[time].size)]
+        file = with_field_data(file, time_array(" {number}\n", number_type))
+        timed.push((name, time, number))
+      }
+
+      write_file(name, file)
+      own_time = "<FieldData>{time_array(["7", "7 8"][rng.below(2)])}</FieldData><PPointData>"
+      write_file("{n}.pvtu", index_of([name]).replace("<PPointData>", own_time))
+      arguments.add(if rng.below(2) == 0 { "{name} " } else { "{n}.pvtu " })
+    }
+
+    run = run_command("{arguments}-o all.vtu")
+    if timed.first_where(each => each.1 != timed[0].1) is some((name, _, number)) {
+      expect run
+        == refused("{name}: its TimeValue is {number}, but that of {timed[0].0} is {timed[0].2}")
+      expect read_file("all.vtu") is none
+    } else {
+      expect run.exit_code < 2
+      saved = text_of("all.vtu").cut_text(`"TimeValue"`).1.map(rest => rest.lines()[1].to_float())
+      expect saved == timed.first().map(first => spelled_times[first.1][0].0.to_float())
     }
   })
 }
