@@ -17,6 +17,7 @@ None.
 11. The report and the mesh from an index are those from naming its files in its order.
 12. If a listed file is lost, the run is refused and nothing is written.
 13. An enclosed overlap or hole is reported, even if it touches the outside along edges or at corners.
+14. Files with different times are never joined, and nothing is written then.
 
 ## Other rules
 README.md defines *bare*, *bordered*, *closed*, *split point* and *thin wall*. "With ids" means with `--point-ids`.
@@ -31,10 +32,11 @@ README.md defines *bare*, *bordered*, *closed*, *split point* and *thin wall*. "
 - A point that may move less than 1e-150 is unified only with its exact copies, since such a distance can't be measured.
 - Points that no kept cell uses are dropped. Those that no cell at all uses aren't compared either.
 - Cells are written in the order that their pieces were named. Coordinates are written as Float64, and so is a field whose type differs between pieces.
-- Only the lowest bit of `vtkGhostType` means borrowed. A piece with no ghost field owns all its cells. Ghost fields, `FieldData` and an earlier run's `stitch_` marks aren't copied.
-- A piece with no cells adds nothing but its name. Every piece that has cells must have the same fields, among those that are kept. At least one piece must own a cell.
+- Only the lowest bit of `vtkGhostType` means borrowed. A piece with no ghost field owns all its cells. Ghost fields, an earlier run's `stitch_` marks and all `FieldData` but the time aren't copied.
+- A piece with no cells adds nothing but its name, and its file's time. Every piece that has cells must have the same fields, among those that are kept. At least one piece must own a cell.
 - A file may hold several pieces, which are named FILE#0, FILE#1 and so on. Binary data, an array that doesn't say `format="ascii"` and any other shape of cell are refused.
 - An array has to be what it declares: each number fits its type, points have three components, and the cells' arrays and ghost marks have one. Those arrays may leave their type or their number of components unsaid, but can't be there twice.
+- Times are read and compared as Float64s, with no tolerance. So 0.1 agrees with 0.10000000000000001, but not with 0.100000001, even in a Float32. A `TimeValue` is held to the rules for other arrays: it's refused if it's there twice, doesn't fit its type or is an integer beyond 2^53. It may leave its type unsaid, and its `NumberOfTuples` is ignored. So is a `FieldData` inside a `Piece`.
 - A field may hold NaN and infinity, which agree only with themselves.
 - What can't be held or measured exactly is refused: an integer beyond 2^53, a coordinate that's beyond 1e50 or isn't a number, and more than 2^32 - 1 points in all.
 - Two pieces have a seam if they share a point, a borrowed cell or a problem, even with no face in common.

@@ -2,7 +2,7 @@
 import io
 import xml.etree.ElementTree as ElementTree
 
-from stet import Contents, NotAGrid, RawArray, RawPiece
+from stet import Contents, NotAGrid, RawArray, RawGrid, RawPiece
 
 
 def raw_array(element):
@@ -17,18 +17,19 @@ def raw_array(element):
     )
 
 
-def raw_piece(element):
-    def arrays_in(section):
-        # VTK writes an array that isn't numeric as Array. It's passed on, so that it can't be lost unnoticed.
-        return [raw_array(child) for child in element.findall(f"{section}/*") if child.tag in ("DataArray", "Array")]
+def arrays_in(element, section):
+    # VTK writes an array that isn't numeric as Array. It's passed on, so that it can't be lost unnoticed.
+    return [raw_array(child) for child in element.findall(f"{section}/*") if child.tag in ("DataArray", "Array")]
 
+
+def raw_piece(element):
     return RawPiece(
         point_count=element.get("NumberOfPoints", ""),
         cell_count=element.get("NumberOfCells", ""),
-        points=arrays_in("Points"),
-        cells=arrays_in("Cells"),
-        point_data=arrays_in("PointData"),
-        cell_data=arrays_in("CellData"),
+        points=arrays_in(element, "Points"),
+        cells=arrays_in(element, "Cells"),
+        point_data=arrays_in(element, "PointData"),
+        cell_data=arrays_in(element, "CellData"),
     )
 
 
@@ -49,4 +50,4 @@ def parse(document):
     pieces = [raw_piece(element) for element in root.findall("UnstructuredGrid/Piece")]
     if not pieces:
         raise NotAGrid("it has no Piece element")
-    return Contents.grid(pieces)
+    return Contents.grid(RawGrid(field_data=arrays_in(root, "UnstructuredGrid/FieldData"), pieces=pieces))

@@ -16,8 +16,11 @@ pub data RawPiece {
   cell_data: List<RawArray>,
 }
 
+// An UnstructuredGrid element. Its FieldData is for all its pieces.
+pub data RawGrid { field_data: List<RawArray>, pieces: List<RawPiece> }
+
 pub type Contents =
-  | grid(pieces: List<RawPiece>)
+  | grid(grid: RawGrid)
   | index(sources: List<Text>)  // The Source of each Piece element, or empty where it's missing.
 
 pub data NotAGrid { reason: Text }

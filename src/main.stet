@@ -6,10 +6,10 @@ import cli
 import io
 import system
 import ./findings { Checks }
-import ./grid_xml { Contents, GridXml, NotAGrid, RawPiece }
+import ./grid_xml { Contents, GridXml, NotAGrid, RawGrid }
 import ./index { BadIndex }
 import ./outcome { Outcome }
-import ./piece { BadPiece, ReadOptions }
+import ./piece { BadPiece, ReadOptions, is_at_time }
 import ./pile { Pile }
 import ./values { Tolerances }
 import ./vtu
@@ -128,10 +128,10 @@ fn read_input(input: Input, out: Path) -> Contents {
   GridXml.parse(document) catch NotAGrid(e) { fail Failure.bad_input("{input.name}: {e.reason}") }
 }
 
-fn add_pieces(edit pile: Pile, file_name: Str, raw_pieces: [RawPiece], options: ReadOptions) {
+fn add_pieces(edit pile: Pile, file_name: Str, grid: RawGrid, options: ReadOptions) {
   // Each of the file's pieces is decoded and added, and a refusal is never passed over.
   claim before piece.decode(raw, how) {
-    how == options and raw_pieces.get(piece.decode.calls.size) == raw
+    how == options and grid.pieces.get(piece.decode.calls.size) == raw
   }
 
   claim before Pile.add(_, _, added) {
@@ -140,15 +140,30 @@ fn add_pieces(edit pile: Pile, file_name: Str, raw_pieces: [RawPiece], options: 
 
   claim if succeeds { piece.decode never failed and Pile.add never failed }
   claim if succeeds {
-    piece.decode.calls.size == raw_pieces.size and Pile.add.calls.size == raw_pieces.size
+    piece.decode.calls.size == grid.pieces.size and Pile.add.calls.size == grid.pieces.size
   }
 
-  for position, raw in raw_pieces {
-    name = if raw_pieces.size == 1 { "{file_name}" } else { "{file_name}#{position}" }
+  claim if succeeds {
+    pile.keeps_time_of(old pile) and is_at_time(grid.field_data, pile.time())
+  }
+
+  {
+    if piece.decode_time(grid.field_data) is some(time) { pile.add_time(file_name, time) }
+  } catch BadPiece(e) {
+    fail Failure.bad_input("{file_name}: {e.reason}")
+  }
+
+  for position, raw in grid.pieces {
+    name = if grid.pieces.size == 1 { "{file_name}" } else { "{file_name}#{position}" }
     pile.add(name, piece.decode(raw, options)) catch BadPiece(e) {
       fail Failure.bad_input("{name}: {e.reason}")
     }
   }
+}
+
+// An index goes with any time, and so does a grid that has none.
+spec fn goes_with(contents: Contents, time: F64?) -> Bool {
+  if contents is :grid(grid) { is_at_time(grid.field_data, time) }
 }
 
 fn add_listed(edit pile: Pile, index_name: Str, sources: [Text], out: Path, options: ReadOptions) {
@@ -176,14 +191,19 @@ fn add_listed(edit pile: Pile, index_name: Str, sources: [Text], out: Path, opti
     read_input.calls.size == sources.size and add_pieces.calls.size == sources.size
   }
 
+  claim if succeeds {
+    pile.keeps_time_of(old pile)
+      and every GridXml.parse returned contents { goes_with(contents, pile.time()) }
+  }
+
   names = index.listed_names(index_name, sources) catch BadIndex(e) {
     fail Failure.bad_input("{index_name}: {e.reason}")
   }
 
   for name in names {
-    :grid(raw_pieces) = read_input(Input.listed(name), out)
+    :grid(grid) = read_input(Input.listed(name), out)
       else fail Failure.bad_input("{index_name}: it lists {name}, which is another index")
-    add_pieces(edit pile, name, raw_pieces, options)
+    add_pieces(edit pile, name, grid, options)
   }
 }
 
@@ -194,8 +214,7 @@ fn add_file(edit pile: Pile, file: cli.File, out: Path, options: Options) {
   claim if succeeds {
     any read_input(input, _) returned contents {
       input.path == file.path() and match contents {
-        :grid(raw_pieces) =>
-          options.out is not none and add_pieces(raw_pieces: raw_pieces) returned _
+        :grid(grid) => options.out is not none and add_pieces(grid: grid) returned _
         :index(sources) => add_listed(index_name: file.text(), sources: sources) returned _
       }
     }
@@ -209,9 +228,14 @@ fn add_file(edit pile: Pile, file: cli.File, out: Path, options: Options) {
   claim add_listed.calls.size <= 1
   claim if add_listed never called { read_input.calls.size <= 1 and add_pieces.calls.size <= 1 }
 
+  claim if succeeds {
+    pile.keeps_time_of(old pile)
+      and every GridXml.parse returned contents { goes_with(contents, pile.time()) }
+  }
+
   match read_input(Input.named(file), out) {
     :grid(_) if options.out is none => fail Failure.bad_input(out_is_needed)
-    :grid(raw_pieces) => add_pieces(edit pile, file.text(), raw_pieces, options.reading())
+    :grid(grid) => add_pieces(edit pile, file.text(), grid, options.reading())
     :index(sources) => add_listed(edit pile, file.text(), sources, out, options.reading())
   }
 }
@@ -227,6 +251,11 @@ fn read_pile(options: Options, out: Path) -> Pile {
     every file in options.pieces {
       add_file(file: file) returned _ and io.is_same_file(file.path(), out) returned false
     }
+  }
+
+  // Files with different times are never joined.
+  claim if succeeds {
+    every GridXml.parse returned contents { goes_with(contents, result.time()) }
   }
 
   // This comes first, so that a piece isn't blamed when it's compared with the output.
@@ -274,6 +303,10 @@ fn run(options: Options) -> u8 {
   }
 
   claim before vtu.write(mesh, _) { last outcome.of returned done and identical(mesh, done.mesh) }
+  claim before vtu.write(mesh, _) {
+    every GridXml.parse returned contents { goes_with(contents, mesh.time) }
+  }
+
   claim if succeeds { io.save_with returned _ and vtu.write returned _ }
   claim if succeeds {
     last outcome.of returned done and io.printed() == done.report.bytes and result == done.exit_code

@@ -2,7 +2,7 @@
 import ./grid_xml { RawArray, RawPiece }
 import ./mesh {
   Cell, Field, Mesh, NumberType, Point, cell_of, fits, have_different_names, have_rows, index_mark,
-  is_in_range, piece_mark, problems_mark, tetrahedron_type,
+  is_in_range, piece_mark, problems_mark, tetrahedron_type, time_name,
 }
 
 // What one processor wrote. A borrowed cell or point is a copy of one that a neighbor owns.
@@ -27,6 +27,9 @@ pub data ReadOptions {
   ghost_field: Text? = none,  // A cell field that's nonzero in borrowed cells, in place of VTK's.
   id_field: Text? = none,     // A point field that holds the solver's ids.
 }
+
+// The moment that a file was saved at, and how the file spells it.
+pub data Time { value: F64, text: Text }
 
 pub data BadPiece { reason: Text }
 
@@ -107,6 +110,19 @@ pub fn decode(raw: RawPiece, options: ReadOptions) -> Piece {
   }
 }
 
+pub fn decode_time(field_data: [RawArray]) -> Time? {
+  claim if succeeds { (result is not none) == has_time(field_data) }
+  claim if succeeds and result is some(time) { is_at_time(field_data, time.value) }
+
+  if not field_data.any(array => array.name == time_name) { return none }
+  array = array_named(field_data, time_name)
+  check_width(array, 1)
+  number_type = layout_type(array)
+  values = finite_numbers(array, number_type, 1)
+  check_range(array, number_type, values)
+  Time { value: values[0], text: array.text.trim() }
+}
+
 fn count_in(attribute: Str, text: Str) -> Int {
   some(count) = text.trim().parse_digits(10)
     else fail BadPiece { reason: "{attribute} isn't a count" }
@@ -114,6 +130,10 @@ fn count_in(attribute: Str, text: Str) -> Int {
 }
 
 fn array_named(section: [RawArray], name: Str) -> read RawArray {
+  claim if succeeds {
+    every array in section { array.name != name or array == result }
+  }
+
   if section.count(array => array.name == name) > 1 {
     fail BadPiece { reason: "it has two arrays named {name}" }
   }
@@ -139,7 +159,7 @@ fn integers_named(section: [RawArray], name: Str, count: Int) -> List<Int> {
   whole
 }
 
-// The arrays that lay the mesh out are never copied, so they may leave their type unsaid.
+// The time and the arrays that lay the mesh out don't keep their type, so they may leave it unsaid.
 fn layout_type(array: RawArray) -> NumberType {
   if array.number_type.is_empty() { return :float64 }
   declared_type(array) else fail problem(array, "isn't numeric")
@@ -205,12 +225,7 @@ fn decode_points(section: [RawArray], count: Int) -> List<Point> {
   [array] = section else fail BadPiece { reason: "Points has to hold one array" }
   check_width(array, 3)
   number_type = layout_type(array)
-  xyz = if number_type.is_integer {
-    exact_integers(array, 3 * count)
-  } else {
-    numbers(array, 3 * count, word => word.to_float())
-  }
-
+  xyz = finite_numbers(array, number_type, 3 * count)
   if xyz.find_where(x => not (x.abs() <= max_coordinate)) is some(at) {
     fail BadPiece { reason: "point {at / 3} has a coordinate beyond {max_coordinate}" }
   }
@@ -312,6 +327,14 @@ fn check_range(array: RawArray, number_type: NumberType, values: [F64]) {
   }
 }
 
+fn finite_numbers(array: RawArray, number_type: NumberType, count: Int) -> List<F64> {
+  if number_type.is_integer {
+    exact_integers(array, count)
+  } else {
+    numbers(array, count, word => word.to_float())
+  }
+}
+
 fn exact_integers(array: RawArray, count: Int) -> List<F64> {
   whole = integers(array, count)
   check_exact(array, whole)
@@ -345,7 +368,8 @@ fn numbers<T>(array: RawArray, count: Int, parse: fn([u8]) -> T?) -> List<T> {
   }
 
   if values.size != count {
-    fail problem(array, "should have {count} numbers, but has {values.size}")
+    noun = if count == 1 { "number" } else { "numbers" }
+    fail problem(array, "should have {count} {noun}, but has {values.size}")
   }
 
   values
@@ -370,6 +394,24 @@ fn problem(array: RawArray, what: Str) -> BadPiece {
 spec fn integer_at(section: [RawArray], name: Str, position: Int) -> Int? {
   array = try section.first_where(each => each.name == name)
   (try array.text.bytes.word_list().get(position)).to_int()
+}
+
+pub spec fn has_time(field_data: [RawArray]) -> Bool {
+  any array in field_data { array.name == "TimeValue" }
+}
+
+// Whether any TimeValue that's there is just one number in ASCII, which equals this time.
+pub spec fn is_at_time(field_data: [RawArray], time: F64?) -> Bool {
+  every array in field_data {
+    if array.name == "TimeValue" {
+      words = array.text.bytes.word_list()
+      array.format == "ascii"
+        and words.size == 1
+        and time is some(value)
+        and value.is_finite()
+        and (words[0].to_float() == value or (words[0].to_int() is some(n) and F64(n) == value))
+    }
+  }
 }
 
 spec fn is_marked_as_borrowed(section: [RawArray], options: ReadOptions, cell: Int) -> Bool {

@@ -187,6 +187,6 @@ pub fn document(piece: Piece) -> List<u8> {
 }
 
 pub fn pieces_in(text: [u8]) -> List<RawPiece> {
-  :grid(pieces) = GridXml.parse(text) else panic("it's a grid")
-  pieces
+  :grid(grid) = GridXml.parse(text) else panic("it's a grid")
+  grid.pieces
 }
