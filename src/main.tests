@@ -572,7 +572,14 @@ test "a plate inside the flow is a thin wall, and comes after the obstacles" wit
 
       """
     write_file("tank.vtu", document(tank()))
-    expect run_command("tank.vtu -o whole.vtu {by_ids} --obstacles 2") == CommandResult { stdout }
+    expect run_command("tank.vtu -o whole.vtu {by_ids} --obstacles 1") == CommandResult { stdout }
+
+    // The plate doesn't count as a second one.
+    one_short = stdout
+      .replace("No problems.", "Problems: 1 wrong obstacle count.")
+      .replace("\nobstacle at", "\nwrong obstacle count: 2 expected, 1 found\nobstacle at")
+    expect run_command("tank.vtu -o whole.vtu {by_ids} --obstacles 2")
+      == CommandResult { exit_code: 1, stdout: one_short }
   })
 }
 
@@ -669,6 +676,28 @@ test "an overlap that's open to the outside still looks like the domain's shape"
     var sides = left_and_right(boxes(4, 2, 2))
     move_point(edit sides[0], at(2.0, 1.0, 2.0), at(3.5, 1.0, 2.0))
     expect run_on_sides(sides).stdout.lines()[1] == "No problems."
+  })
+}
+
+test "a body that a lost box opens to the outside is a wrong obstacle count" with scenarios {
+  with_tool(() => {
+    stdout = """
+      Stitched 2 pieces into 204 cells and 80 points.
+      Problems: 1 wrong obstacle count.
+
+      piece      cells kept  borrowed  repeated
+      left.vtu           96         0         0
+      right.vtu         108         0         0
+
+      seam                 faces  area  points  gap closed  borrowed  problems
+      left.vtu  right.vtu     14     7      16           0         0  none
+
+      wrong obstacle count: 1 expected, 0 found
+
+      """
+    sides = left_and_right(boxes(4, 3, 3, [at(1.0, 1.0, 1.0), at(1.0, 1.0, 2.0)]))
+    expect run_on_sides(sides, "--obstacles 1") == CommandResult { exit_code: 1, stdout }
+    expect cell_marks_in("whole.vtu").is_empty()
   })
 }
 
