@@ -92,6 +92,10 @@ pub fn inspect(pile: Pile, stitched: Stitched, matching: Faces, checks: Checks) 
   found
 }
 
+pub spec fn obstacles_in(found: [Finding]) -> Int {
+  found.count(finding => finding.kind == :obstacle)
+}
+
 spec fn reports_overshared(found: [Finding], mesh: Mesh, face: Face) -> Bool {
   any finding in found {
     finding.kind == :overshared_face and identical(finding.at, face_center(mesh, face))

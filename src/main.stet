@@ -59,6 +59,7 @@ fn Options.checks(self) -> Checks {
   }
 
   claim every given in @field_tolerances { result.tolerances.by_field.has(given.0) }
+  claim result.obstacles == @obstacles
 
   by_field = Map.of(@field_tolerances, ((name, amount)) => (name, F64(amount)))
   Checks {

@@ -107,6 +107,11 @@ pub fn of(pile: Pile, distance: F64?, checks: Checks) -> Outcome {
     }
   }
 
+  // A run that lists fewer obstacles than were given never exits with 0.
+  spec listed = findings.inspect(pile, plain, faces.match_faces(plain.mesh.cells), checks)
+  claim result.exit_code == 1 or findings.obstacles_in(listed) >= checks.obstacles
+  claim every finding in listed { has_line(result.report, finding.kind.label, finding.at) }
+
   stitched = stitch.stitch(pile, distance)
   matching = faces.match_faces(stitched.mesh.cells)
   found = findings.inspect(pile, stitched, matching, checks)
