@@ -8,7 +8,7 @@ None.
 2. A face that's shared by more than two cells is always reported.
 3. Unified points whose values disagree beyond the tolerance are flagged. Every value that's written is one that a piece held, and never an average.
 4. Unifying points never moves one further than allowed, and never collapses a cell.
-5. A sound mesh that was cut cleanly comes back whole, with nothing reported but its enclosed spaces, its thin walls and the walls that unifying closed. In bordered pieces, or with ids, it has no crack, however sharp its walls, unless they come within 1/1000 of their cells' size of touching. A thin wall's sides are never on a crack. Only without ids, where a piece isn't bordered, may a sharp wall be taken for a crack.
+5. A sound mesh that was cut cleanly comes back whole, with nothing reported but its enclosed spaces, its thin walls, the walls that unifying closed and a wrong obstacle count. In bordered pieces, or with ids, it has no crack, however sharp its walls, unless they come within 1/1000 of their cells' size of touching. A thin wall's sides are never on a crack. Only without ids, where a piece isn't bordered, may a sharp wall be taken for a crack.
 6. A damaged piece or index is refused by name, with nothing written, and no input is ever overwritten. An index and the files that it lists are inputs, even if one of them is where the mesh would be saved without `-o`.
 7. Every closed face is reported in a closed wall, and both its cells are marked. Walls change nothing in the saved mesh but its marks.
 8. With ids, points that have different ids never become one, and an id whose corners end up as several points is always reported.
@@ -18,6 +18,7 @@ None.
 12. If a listed file is lost, the run is refused and nothing is written.
 13. An enclosed overlap or hole is reported, even if it touches the outside along edges or at corners.
 14. Files with different times are never joined, and nothing is written then.
+15. A run that lists fewer obstacles than `--obstacles` gives never exits with 0.
 
 ## Other rules
 README.md defines *bare*, *bordered*, *closed*, *split point* and *thin wall*. "With ids" means with `--point-ids`.

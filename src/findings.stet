@@ -16,24 +16,25 @@ import ./vtu
 import ./walls
 
 // A kind's position here is also its bit in the saved mesh's marks, so add new ones after the last
-// problem. Obstacles and thin walls mark nothing.
-pub table Kind      | label: Str {
-  crack             | "crack"
-  hole              | "hole"
-  overlap           | "overlap"
-  detached_part     | "detached part"
-  overshared_face   | "overshared face"
-  folded_face       | "folded face"
-  missing_cell      | "missing cell"
-  repeated_cell     | "repeated cell"
-  inverted_cell     | "inverted cell"
-  flat_cell         | "flat cell"
-  disagreeing_point | "disagreeing point"
-  disagreeing_cell  | "disagreeing cell"
-  closed_wall       | "closed wall"
-  split_point       | "split point"
-  obstacle          | "obstacle"
-  thin_wall         | "thin wall"
+// problem that marks anything. The last three mark nothing.
+pub table Kind         | label: Str {
+  crack                | "crack"
+  hole                 | "hole"
+  overlap              | "overlap"
+  detached_part        | "detached part"
+  overshared_face      | "overshared face"
+  folded_face          | "folded face"
+  missing_cell         | "missing cell"
+  repeated_cell        | "repeated cell"
+  inverted_cell        | "inverted cell"
+  flat_cell            | "flat cell"
+  disagreeing_point    | "disagreeing point"
+  disagreeing_cell     | "disagreeing cell"
+  closed_wall          | "closed wall"
+  split_point          | "split point"
+  wrong_obstacle_count | "wrong obstacle count"
+  obstacle             | "obstacle"
+  thin_wall            | "thin wall"
 }
 
 // Obstacles and thin walls are listed only so that the user can see that they're the ones they
@@ -46,7 +47,7 @@ pub fn problems(found: [Finding]) -> List<Kind> {
 
 pub data Finding {
   kind: Kind,
-  at: Point,
+  at: Point?,  // A problem of the whole mesh has no place.
   detail: Text,
   seams: List<PiecePair> = [],  // The seams that it counts against.
   cells: List<Size> = [],       // The cells and points to mark, as positions in the pile.
@@ -65,6 +66,9 @@ pub fn inspect(pile: Pile, stitched: Stitched, matching: Faces, checks: Checks) 
   claim reports_repeats(result, pile, stitched.cell_originals)
   claim reports_walls(result, pile, stitched, matching.matched)
   claim reports_splits(result, pile, stitched.point_originals)
+  claim if obstacles_in(result) < checks.obstacles {
+    any finding in result { finding.kind == :wrong_obstacle_count }
+  }
 
   split_points = splits.find(pile, stitched.point_originals)
   vouched = splits.vouched_faces(pile, stitched, matching.open, split_points)
@@ -88,7 +92,11 @@ pub fn inspect(pile: Pile, stitched: Stitched, matching: Faces, checks: Checks) 
   found.append(wall_findings(pile, stitched, matching))
   found.append(split_points.map(split => split_finding(pile, split)))
   found.append(thin.map(wall => thin_wall_finding(pile, stitched, matching.open, wall)))
+  check_obstacle_count(edit found, checks.obstacles)
+  prove reports_splits(found, pile, stitched.point_originals)
+  spec unsorted = found
   found.sort_by_int(finding => Int(finding.kind))
+  prove obstacles_in(found) == obstacles_in(unsorted)
   found
 }
 
@@ -98,7 +106,7 @@ pub spec fn obstacles_in(found: [Finding]) -> Int {
 
 spec fn reports_overshared(found: [Finding], mesh: Mesh, face: Face) -> Bool {
   any finding in found {
-    finding.kind == :overshared_face and identical(finding.at, face_center(mesh, face))
+    finding.kind == :overshared_face and identical(finding.at, some(face_center(mesh, face)))
   }
 }
 
@@ -116,7 +124,7 @@ pub spec fn reports_point_values(
           and rows_disagree(pile.mesh.point_fields, a, b, tolerances) {
         any finding in found {
           finding.kind == :disagreeing_point
-            and identical(finding.at, pile.mesh.points[originals[a]])
+            and identical(finding.at, some(pile.mesh.points[originals[a]]))
             and finding.points.has(a)
             and finding.points.has(b)
             and finding.points.has(originals[a])
@@ -166,7 +174,9 @@ spec fn reports_walls(
   every pair in matched {
     if walls.is_closed(pile, stitched, pair) {
       any finding in found {
-        finding.kind == :closed_wall and marks_both(finding, stitched, pair)
+        finding.kind == :closed_wall
+          and finding.at is not none
+          and marks_both(finding, stitched, pair)
       }
     }
   }
@@ -185,7 +195,8 @@ spec fn reports_splits(found: [Finding], pile: Pile, originals: [Size]) -> Bool 
         any finding in found {
           finding.kind == :split_point
             and finding.points.has(a)
-            and is_place_of(finding.at, pile, pile.point_ids[a])
+            and finding.at is some(at)
+            and is_place_of(at, pile, pile.point_ids[a])
         }
       }
     }
@@ -243,6 +254,17 @@ fn with_obstacles(take enclosed: List<Finding>, count: Size) -> List<Finding> {
   }
 
   enclosed
+}
+
+fn check_obstacle_count(edit found: List<Finding>, expected: Size) {
+  claim if obstacles_in(found) < expected {
+    any finding in found { finding.kind == :wrong_obstacle_count }
+  }
+
+  listed = found.count(finding => finding.kind == :obstacle)
+  if listed >= expected { return }
+  detail = "{expected.with_commas()} expected, {listed.with_commas()} found"
+  found.push(Finding { kind: :wrong_obstacle_count, at: none, detail })
 }
 
 // The pieces that meet on the wall of a hole.
@@ -377,7 +399,8 @@ fn wall_findings(pile: Pile, stitched: Stitched, matching: Faces) -> List<Findin
 }
 
 fn wall_finding(pile: Pile, stitched: Stitched, wall: [MatchedFace]) -> Finding {
-  claim result.kind == :closed_wall and every pair in wall { marks_both(result, stitched, pair) }
+  claim result.kind == :closed_wall and result.at is not none
+  claim every pair in wall { marks_both(result, stitched, pair) }
 
   sides = wall.map(pair => [stitched.cell_sources[pair.first], stitched.cell_sources[pair.second]])
   names = sides[0].map(cell => pile.cell_name(cell))
@@ -403,6 +426,9 @@ fn thin_wall_finding(pile: Pile, stitched: Stitched, open: [OpenFace], wall: [Si
 }
 
 fn split_finding(pile: Pile, split: SplitPoint) -> Finding {
+  claim result.kind == :split_point and result.points == split.corners
+  claim result.at is some(at) and identical(at, pile.mesh.points[split.corners[0]])
+
   first = split.corners[0]
   at = pile.mesh.points[first]
   furthest = split.apart.max_by(point => (pile.mesh.points[point] - at).length())

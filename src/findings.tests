@@ -12,7 +12,9 @@ fn inspected(pieces: [Piece], obstacles: Size = 0) -> List<Finding> {
 }
 
 fn lines(pieces: [Piece]) -> List<Text> {
-  inspected(pieces).map(finding => "{finding.kind.label} at {place(finding.at)}: {finding.detail}")
+  inspected(pieces).map(finding => {
+    "{finding.kind.label} at {place(finding.at else panic("it has a place"))}: {finding.detail}"
+  })
 }
 
 test "nothing is found in a block, however it's cut" (seed: u16, borrows: Bool, is_noisy: Bool) {
@@ -150,7 +152,24 @@ test "each field that disagrees is given, and no other" {
 
 test "an overlap is never taken for an obstacle" {
   expect inspected(halves_with_stray_point(-1.2), obstacles: 9).map(found => found.kind)
-    == [:overlap]
+    == [:overlap, :wrong_obstacle_count]
+}
+
+test "too few obstacles are one problem, which comes after the others" {
+  (bodies, given) = (each(0..3), each(0..5))
+  var whole = samples.numbered(block(5, 3, 3))
+  whole.point_ids[1] = 0
+  pieces = cut(whole, 1, false, cell => Int([21, 23][..bodies].has(cell / 6)))
+  found = inspected(pieces, obstacles: given)
+  expect found.map(finding => finding.kind)
+    == List.filled(max(bodies - given, 0), Kind.hole)
+      + [Kind.split_point]
+      + List.filled(Int(bodies < given), Kind.wrong_obstacle_count)
+      + List.filled(min(bodies, given), Kind.obstacle)
+  if bodies < given {
+    detail = "{given} expected, {bodies} found"
+    expect found[1] == Finding { kind: :wrong_obstacle_count, at: none, detail }
+  }
 }
 
 test "two flat cells don't fold the face between them" {

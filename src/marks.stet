@@ -21,8 +21,8 @@ pub fn marked_mesh(pile: Pile, stitched: Stitched, found: [Finding]) -> Mesh {
     }
   }
 
-  var point_problems = List.filled(pile.mesh.points.size, u16(0))
-  var cell_problems = List.filled(pile.mesh.cells.size, u16(0))
+  var point_problems = List.filled(pile.mesh.points.size, u32(0))
+  var cell_problems = List.filled(pile.mesh.cells.size, u32(0))
   for done, finding in found {
     invariant every point, bits in point_problems {
       every kind: Kind {
@@ -85,13 +85,13 @@ pub spec fn shows_origin(fields: [Field], row: Int, origin: Origin) -> Bool {
 pub spec fn shows(fields: [Field], row: Int, kind: Kind) -> Bool {
   mark_at(fields, 2, "stitch_problems", row) is some(value)
     and value.to_int() is some(n)
-    and u16.of(n) is some(bits)
+    and u32.of(n) is some(bits)
     and has_bit(bits, kind)
 }
 
-spec fn has_bit(bits: u16, kind: Kind) -> Bool { ((bits >> Int(kind)) & 1) == 1 }
+spec fn has_bit(bits: u32, kind: Kind) -> Bool { ((bits >> Int(kind)) & 1) == 1 }
 
-fn mark(edit problems: [u16], rows: [Size], kind: Kind) {
+fn mark(edit problems: [u32], rows: [Size], kind: Kind) {
   claim every row, bits in problems {
     every other: Kind {
       has_bit(bits, other)
@@ -102,15 +102,15 @@ fn mark(edit problems: [u16], rows: [Size], kind: Kind) {
   for row in rows { problems[row] = with_bit(problems[row], kind) }
 }
 
-fn with_bit(bits: u16, kind: Kind) -> u16 {
+fn with_bit(bits: u32, kind: Kind) -> u32 {
   claim every other: Kind {
     has_bit(result, other) == (has_bit(bits, other) or other == kind)
   }
 
-  bits | u16(1 << Int(kind))
+  bits | u32(1 << Int(kind))
 }
 
-fn mark_fields(sources: [Size], problems: [u16], origin_of: fn(Size) -> Origin) -> List<Field> {
+fn mark_fields(sources: [Size], problems: [u32], origin_of: fn(Size) -> Origin) -> List<Field> {
   [
     mark_field(piece_mark, sources, source => origin_of(source).piece),
     mark_field(index_mark, sources, source => origin_of(source).index),

@@ -5,7 +5,7 @@ import ./findings { Checks, face_center }
 import ./marks
 import ./mesh { Mesh, Point }
 import ./pile { Pile }
-import ./report { has_line }
+import ./report { has_line, has_line_for }
 import ./seams
 import ./splits
 import ./stitch
@@ -110,7 +110,7 @@ pub fn of(pile: Pile, distance: F64?, checks: Checks) -> Outcome {
   // A run that lists fewer obstacles than were given never exits with 0.
   spec listed = findings.inspect(pile, plain, faces.match_faces(plain.mesh.cells), checks)
   claim result.exit_code == 1 or findings.obstacles_in(listed) >= checks.obstacles
-  claim every finding in listed { has_line(result.report, finding.kind.label, finding.at) }
+  claim every finding in listed { has_line_for(result.report, finding) }
 
   stitched = stitch.stitch(pile, distance)
   matching = faces.match_faces(stitched.mesh.cells)
