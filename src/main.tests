@@ -711,6 +711,26 @@ test "a piece with no ids is refused by name, even if they wouldn't be kept" wit
   })
 }
 
+test "a mesh saved from Int32 and Int64 ids can be joined by them again" with scenarios {
+  with_tool(() => {
+    stdout = """
+      Stitched 1 piece into 18 cells and 16 points.
+      No problems.
+
+      piece    cells kept  borrowed  repeated
+      abc.vtu          18         0         0
+
+      """
+    cubes = cut(numbered(block(3, 1, 1)), 3, false, cell => cell / 6).map(cube => document(cube))
+    write_file("a.vtu", cubes[0].replace(`"Int64" Name="Global`, `"Int32" Name="Global`))
+    write_file("b.vtu", cubes[1])
+    write_file("c.vtu", cubes[2])
+    expect run_command("a.vtu b.vtu c.vtu -o abc.vtu {by_ids}").exit_code == 0
+    expect run_command("abc.vtu -o again.vtu {by_ids}") == CommandResult { stdout }
+    expect mesh_in("abc.vtu").point_fields[1].number_type == :int64
+  })
+}
+
 test "one file can hold several pieces" with scenarios {
   with_tool(() => {
     first = text_of("a.vtu").cut_text("</UnstructuredGrid>").0
