@@ -1,6 +1,6 @@
 // All the pieces laid end to end, before anything is unified or dropped. The rest of the program
 // names a piece's point or cell by its position here.
-import ./mesh { Field, Mesh, cell_of, have_different_names, have_rows, time_name }
+import ./mesh { Field, Mesh, NumberType, cell_of, have_different_names, have_rows, time_name }
 import ./piece { BadPiece, Piece, Time }
 
 pub type Pile {
@@ -171,12 +171,17 @@ spec fn are_joined(fields: [Field], earlier: [Field], added: [Field]) -> Bool {
 
 spec fn is_joined(field: Field, first: Field, second: Field) -> Bool {
   field.name == first.name == second.name
-    and field.number_type
-      == (if first.number_type == second.number_type { first.number_type } else { :float64 })
+    and is_joint_type(field.number_type, first.number_type, second.number_type)
     and field.components.size == first.components.size == second.components.size
     and every k, values in field.components {
       identical(values, first.components[k] + second.components[k])
     }
+}
+
+// Integers stay integers, and nothing else becomes one.
+spec fn is_joint_type(joint: NumberType, first: NumberType, second: NumberType) -> Bool {
+  joint.is_integer == (first.is_integer and second.is_integer)
+    and if first == second { joint == first } else { joint is :int64 | :float64 }
 }
 
 fn append_mesh(edit mesh: Mesh, added: Mesh) {

@@ -21,6 +21,29 @@ test "fields are matched by name, and widened if their types differ" {
     == [scalar("p", [1.0, 0.5]), scalar("k", [2.0, 3.0])]
 }
 
+test "a field is saved in a type that reads back, whichever three its pieces had" {
+  types = [each(NumberType.all), each(NumberType.all), each(NumberType.all)]
+  pieces = types.map(number_type => {
+    furthest = if number_type.lowest < 0.0 { number_type.lowest } else { number_type.highest }
+    var one = upper()
+    one.mesh.cell_fields = [Field { ..scalar("n", [furthest.clamp(-9e15, 9e15)]), number_type }]
+    one
+  })
+
+  mesh = pile_of(pieces).mesh
+  expect mesh.cell_fields[0].number_type.vtk_name
+    == if types.all(other => other == types[0]) {
+      types[0].vtk_name
+    } else if types.all(other => other.vtk_name.contains("Int")) {
+      "Int64"
+    } else {
+      "Float64"
+    }
+
+  saved = samples.document(Piece { ..empty(), mesh, is_borrowed_cell: [false; 3] })
+  expect piece.decode(samples.pieces_in(saved)[0], piece.ReadOptions {}).mesh == mesh
+}
+
 fn refusal(pieces: [Piece]) -> Text {
   _ = pile_of(pieces) catch e { return e.reason }
   "accepted"
