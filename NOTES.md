@@ -32,7 +32,7 @@ README.md defines *bare*, *bordered*, *closed*, *split point* and *thin wall*. "
 - A corner is never moved more than 0.45 of its distance from the opposite face of any cell, unless that cell is flat. Copies that are unified are all held to the least limit among them. A move can still turn a sliver flat or inside out, which is then reported.
 - A point that may move less than 1e-150 is unified only with its exact copies, since such a distance can't be measured.
 - Points that no kept cell uses are dropped. Those that no cell at all uses aren't compared either.
-- Cells are written in the order that their pieces were named. Coordinates are written as Float64, and so is a field whose type differs between pieces.
+- Cells are written in the order that their pieces were named. Coordinates are written as Float64, and so is a field whose type differs between pieces, unless they're all integer types. Then it's written as Int64.
 - Only the lowest bit of `vtkGhostType` means borrowed. A piece with no ghost field owns all its cells. Ghost fields, an earlier run's `stitch_` marks and all `FieldData` but the time aren't copied.
 - A piece with no cells adds nothing but its name, and its file's time. Every piece that has cells must have the same fields, among those that are kept. At least one piece must own a cell.
 - A file may hold several pieces, which are named FILE#0, FILE#1 and so on. Binary data, an array that doesn't say `format="ascii"` and any other shape of cell are refused.

@@ -263,7 +263,12 @@ fn append_field(edit field: Field, other: Field) {
   proved require field.name == other.name and field.components.size == other.components.size
   claim is_joined(field, old field, other)
 
-  if other.number_type != field.number_type { field.number_type = :float64 }
+  // No integer beyond 2^53 is read, so either of these holds them all.
+  if other.number_type != field.number_type {
+    are_integers = field.number_type.is_integer and other.number_type.is_integer
+    field.number_type = if are_integers { :int64 } else { :float64 }
+  }
+
   for k, values in other.components { field.components[k].extend(values) }
 }
 
