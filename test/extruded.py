@@ -1,15 +1,15 @@
 #!/usr/bin/env python3
-"""Times the built program, $PROGRAM, on the mesh of a two-dimensional flow, which is one long cell thick.
+"""Times the built program, $PROGRAM, on meshes of long, thin cells, such as a two-dimensional flow's.
 
-It's a narrow channel, and its cells are in no order. A search that compares all its faces takes minutes.
+Their cells are in no order. A search that compares all their faces takes minutes.
 """
 import itertools
+import math
 import os
 import random
 import subprocess
 
-LENGTH, WIDTH = 16_000, 2
-SPAN = 2 * LENGTH
+X, Y, Z = (1, 0, 0), (0, 1, 0), (0, 0, 1)
 
 
 def array(name, values, width=1):
@@ -17,26 +17,59 @@ def array(name, values, width=1):
     return f'<DataArray Name="{name}" NumberOfComponents="{width}" format="ascii">{text}</DataArray>'
 
 
-cells = []
-for x, y in itertools.product(range(LENGTH), range(WIDTH)):
+def cells_of(box):
     for kind, axes in enumerate(itertools.permutations(range(3))):
-        corners = [(x, y, 0)]
+        corners = [box]
         for axis in axes:
             corners.append(tuple(n + (k == axis) for k, n in enumerate(corners[-1])))
         if kind in (1, 2, 5):
             corners[1], corners[2] = corners[2], corners[1]
-        cells.append(corners)
-random.Random(0).shuffle(cells)
+        yield corners
 
-numbers = {}
-connectivity = [numbers.setdefault(node, len(numbers)) for corners in cells for node in corners]
-with open("channel.vtu", "w") as file:
-    file.write(f"""<VTKFile type="UnstructuredGrid"><UnstructuredGrid>
+
+def turned(point, axis, degrees):
+    (x, y, z), (a, b, c) = point, axis
+    cos, sin = math.cos(math.radians(degrees)), math.sin(math.radians(degrees))
+    along = (a * x + b * y + c * z) * (1 - cos)
+    return (
+        x * cos + (b * z - c * y) * sin + a * along,
+        y * cos + (c * x - a * z) * sin + b * along,
+        z * cos + (a * y - b * x) * sin + c * along,
+    )
+
+
+def write_pieces(counts, piece_of, position):
+    """Cuts a block of that many boxes into pieces. `position` is given a piece and one of its nodes."""
+    pieces = {}
+    for box in itertools.product(*map(range, counts)):
+        pieces.setdefault(piece_of(*box), []).extend(cells_of(box))
+
+    for piece, cells in pieces.items():
+        random.Random(0).shuffle(cells)
+        numbers = {}
+        connectivity = [numbers.setdefault(node, len(numbers)) for corners in cells for node in corners]
+        with open(f"{piece}.vtu", "w") as file:
+            file.write(f"""<VTKFile type="UnstructuredGrid"><UnstructuredGrid>
 <Piece NumberOfPoints="{len(numbers)}" NumberOfCells="{len(cells)}">
-<Points>{array("Points", (n for x, y, z in numbers for n in (x, y, z * SPAN)), 3)}</Points>
+<Points>{array("Points", (n for node in numbers for n in position(piece, *node)), 3)}</Points>
 <Cells>{array("connectivity", connectivity)}{array("offsets", range(4, len(connectivity) + 1, 4))}
 {array("types", [10] * len(cells))}</Cells>
 </Piece></UnstructuredGrid></VTKFile>""")
+    return [f"{piece}.vtu" for piece in pieces]
 
-run = subprocess.run([os.environ["PROGRAM"], "channel.vtu", "-o", "all.vtu"], capture_output=True, text=True, timeout=30)
-assert run.returncode == 0 and "into 192,000 cells" in run.stdout, run.stderr + run.stdout[:3000]
+
+def check_sound(names, cell_count):
+    run = subprocess.run([os.environ["PROGRAM"], *names, "-o", "all.vtu"], capture_output=True, text=True, timeout=30)
+    assert run.returncode == 0 and f"into {cell_count:,} cells" in run.stdout, run.stderr + run.stdout[:3000]
+
+
+# A narrow channel that's one long cell thick, in one piece or in four.
+for degrees, length in [(0, 16_000), (45, 16_000), (45, 4_000)]:
+    names = write_pieces(
+        (16_000, 2, 1), lambda x, y, z: x // length, lambda _, x, y, z: turned((x, y, z * 32_000), Y, degrees)
+    )
+    check_sound(names, 192_000)
+
+# A shear layer.
+names = write_pieces((10, 10_000, 1), lambda x, y, z: y // 2_500, lambda _, x, y, z: turned((x, y / 10_000, z), Z, 45))
+check_sound(names, 600_000)
