@@ -42,7 +42,7 @@ README.md defines *bare*, *bordered*, *closed*, *split point* and *thin wall*. "
 - What can't be held or measured exactly is refused: an integer beyond 2^53, a coordinate that's beyond 1e50 or isn't a number, and more than 2^32 - 1 points in all.
 - Two pieces have a seam if they share a point, a borrowed cell or a problem, even with no face in common.
 - The size of the cells beside a crack is the shortest edge of its two faces, or the height of their cells if that's less.
-- A crack's faces have to be within about 45 degrees of facing each other. Its width is measured from the middle of a face. Pieces that run into each other are a crack too, where the middle of a face is inside another cell, down to a quarter of the cells beside them, whatever `--crack-width` is.
+- A crack's faces have to be within about 45 degrees of facing each other. Its width is measured from the middle of a face, to the nearest face that it's over, or the earliest cell's if several are as near. Pieces that run into each other are a crack too, where the middle of a face is inside another cell, down to a quarter of the cells beside them, whatever `--crack-width` is.
 - Where pieces aren't bordered, a fault that's open to the outside and wider than a crack is missed. Without ids, a trailing edge of under 45 degrees with a piece on each side is also a crack there, and a baffle along a seam is closed unreported.
 - A bordered piece is taken to borrow across all its seams. Where two bordered pieces meet and neither borrowed the other's cells, the seam is a closed wall.
 - Two bare faces of bordered pieces are judged as any other pair if either's middle is within rule 5's 1/1000 of the other, or has run into it. A face that's one side of a wall doesn't look past the other side for a crack.

@@ -1,54 +1,82 @@
 import random
 
-test "the tree finds just the cubes that a search of them all does" (seed: u16, count: u8) {
+fn drawn_point(edit rng: random.Rng) -> Point {
+  Point { x: rng.float() - 0.5, y: rng.float() - 0.5, z: rng.float() - 0.5 }
+}
+
+test "the tree finds just the points that a search of them all does" (seed: u16, count: u8) {
   var rng = random.new(seed)
 
-  // Whole numbers in a small range make many cubes coincide, or only just touch.
-  cubes = List.filled_by(Int(count) + 1, _ => {
-    center = Point { x: F64(rng.below(9)), y: F64(rng.below(9)), z: F64(rng.below(9)) }
-    (center, F64(rng.below(3)))
+  // Whole numbers in a small range make many points coincide, or only just touch the cube.
+  points = List.filled_by(Int(count) + 1, _ => {
+    Point { x: F64(rng.below(9)), y: F64(rng.below(9)), z: F64(rng.below(9)) }
   })
 
-  (center, radius) = cubes[count]
+  (center, radius) = (points[count], F64(rng.below(5)))
   var expected = List<Size>(), found = List<Size>()
-  for position, (other, reach) in cubes[..count] {
-    if (other - center).max_abs_component() <= radius + reach { expected.push(position) }
+  for position, other in points[..count] {
+    if (other - center).max_abs_component() <= radius { expected.push(position) }
   }
 
-  tree = BoundsTree.new(count, i => Bounds.around(cubes[i].0, cubes[i].1))
-  tree.each_touching(Bounds.around(center, radius), position => found.push(position))
+  tree = PointTree.new(count, i => points[i])
+  tree.each_in(Bounds.around(center, radius), position => found.push(position))
   expect found.sorted() == expected
 }
 
-// How many boxes a search of this region has to look at.
-fn BoundsTree.work(self, region: Bounds) -> Int {
-  @nodes.sum(node => {
-    is_leaf = node.end - node.start <= leaf_size
-    if is_leaf and node.bounds.touches(region) { node.end - node.start } else { 0 }
-  })
+// Three directions at right angles: the axes in some order, or any others.
+fn drawn_axes(edit rng: random.Rng) -> [Point; 3] {
+  turn = rng.below(6)
+  if turn < 3 { return arrays.map([0, 1, 2], k => axes[(k + turn) % 3]) }
+  first = drawn_point(edit rng).normalize_or_zero()
+  second = first.cross(drawn_point(edit rng)).normalize_or_zero()
+  [first, second, first.cross(second)]
 }
 
-// The boxes stand side by side in a row or a sheet, so each has few neighbors. Some may be flat
-// lids on the ends of the others, and they may be staggered along their length.
-test "a search looks at few boxes, whatever their shape and order" (seed: u16) {
+// The shape may be flat or thin, and far from the origin. Many of the middles are on its surface.
+test "a search misses no middle that's in its shape, and visits none twice" (seed: u16) {
+  var rng = random.new(seed)
+  [u, v, w] = arrays.map(drawn_axes(edit rng), axis => axis * [0.0, 1e-6, 1.0, 1e4][rng.below(4)])
+  home = drawn_point(edit rng) * [0.0, 1e9][rng.below(2)]
+  corners = List.filled_by(3 + rng.below(2), _ => {
+    home + u * rng.float() + v * rng.float() + w * rng.float()
+  })
+
+  sweep = drawn_point(edit rng) * [0.0, 1e-3, 1e5][rng.below(3)]
+  faces = List.filled_by(200, i => {
+    var point = corners[rng.below(corners.size)]
+    for corner in corners { point += (corner - point) * [0.0, rng.float()][rng.below(2)] }
+    point += sweep * [-1.0, 1.0, rng.float()][rng.below(3)]
+    if i >= 100 { point += drawn_point(edit rng) * 10.0 }
+    [point + u, point - u + v, point - v]
+  })
+
+  var found = List<Size>()
+  PointTree.of_middles(faces).each_near(corners, sweep, position => found.push(position))
+  expect Set.of(found).size == found.size and found.count(position => position < 100) == 100
+}
+
+// The faces stand side by side in a row or a sheet, at any angle, so each has few neighbors. Some
+// may be flat lids on the ends of the others, and they may be staggered along their length.
+test "a search looks at few faces, whatever their shape, slant and order" (seed: u16) {
   var rng = random.new(seed)
   count = 8192
   width = [1, 4, 90][rng.below(3)]
   length = [0.0, 1.0, 1e3, 1e6][rng.below(4)]
   (stagger, lid_percent) = [(0.0, 0), (0.2, 0), (0.0, 50), (0.0, 99)][rng.below(4)]
-  turn = rng.below(3)
-  turned = List.filled_by(3, axis => (axis + turn) % 3)
-  var boxes = List.filled_by(count, i => {
-    (x, y) = (F64(i / width), F64(i % width))
+  [u, v, w] = drawn_axes(edit rng)
+  var faces = List.filled_by(count, i => {
     is_lid = rng.below(100) < lid_percent
     z = length * if is_lid { F64(rng.below(2)) } else { stagger * rng.float() }
-    Bounds.of([[x, y, z], [x + 1.0, y + 1.0, if is_lid { z } else { z + length }]].map(xyz => {
-      Point { x: xyz[turned[0]], y: xyz[turned[1]], z: xyz[turned[2]] }
-    }))
+    corner = u * F64(i / width) + v * F64(i % width) + w * z
+    [corner, corner + [u, v][rng.below(2)], corner + u + v + w * if is_lid { 0.0 } else { length }]
   })
 
-  rng.shuffle(edit boxes)
-  tree = BoundsTree.new(count, i => boxes[i])
-  work = boxes[..32].sum(box => tree.work(Bounds.around((box.low + box.high) / 2.0, 0.0)))
+  rng.shuffle(edit faces)
+  tree = PointTree.of_middles(faces)
+  var work = 0
+  for face in faces[..32] {
+    tree.each_leaf_near(Shape(face, grain_of(face)[2] * 0.25), items => { work += items.size })
+  }
+
   expect work / 32 <= count / 32
 }

@@ -3,7 +3,7 @@
 // unless the pieces' ids or borrowed cells show that the two are the sides of a wall.
 import graph { UnionFind }
 import ./borders { CellFace }
-import ./bounds { Bounds, BoundsTree }
+import ./bounds { PointTree }
 import ./faces { OpenFace }
 import ./geometry { center_of, corners_of }
 import ./mesh { Mesh, Point }
@@ -46,18 +46,20 @@ pub fn find(
   mesh = stitched.mesh
   pieces = open.map(face => pile.cell_origin(stitched.cell_sources[face.cell]).piece)
   plates = open.map(face => plate_of(mesh, face))
-  tree = BoundsTree.new(plates.size, i => Bounds.of(plates[i].corners))
+  tree = PointTree.of_middles(plates.map(plate => plate.corners))
   var facings = List<Facing>()
-  for near, plate in plates {
-    radius = max(usual_width * plate.scale, width else 0.0)
-    tree.each_touching(Bounds.around(center_of(plate.corners), radius), far => {
-      if pieces[far] != pieces[near] and plate.height_over(plates[far], width) is some(height) {
-        is_behind = height < -edge_slack * plate.scale
-        is_clear = height > min_wall_width * min(plate.scale, plates[far].scale)
+  for far, plate in plates {
+    reach = max(usual_width * plate.scale, width else 0.0)
+    tree.each_near(plate.corners, plate.normal * reach, near => {
+      if pieces[near] != pieces[far] and plates[near].height_over(plate, width) is some(height) {
+        is_behind = height < -edge_slack * plates[near].scale
+        is_clear = height > min_wall_width * min(plates[near].scale, plate.scale)
         facings.push(Facing { near, far, gap: height.abs(), is_behind, is_clear })
       }
     })
   }
+
+  facings.sort_by_int(facing => facing.near)
 
   // Faces that are back to back are either an overlap, or just the two sides of a thin part.
   behind = Set.of(facings.filter(facing => facing.is_behind).map(facing => facing.near))
@@ -105,11 +107,12 @@ fn buried_faces(mesh: Mesh, open: [OpenFace], suspects: [Size]) -> Set<Size> {
   var buried = Set<Size>()
   if suspects.is_empty() { return buried }
 
-  middles = suspects.map(face => center_of(corners_of(mesh, open[face].face)))
-  tree = BoundsTree.new(middles.size, i => Bounds.around(middles[i], 0.0))
+  triangles = suspects.map(face => corners_of(mesh, open[face].face))
+  middles = triangles.map(triangle => center_of(triangle))
+  tree = PointTree.of_middles(triangles)
   for position, cell in mesh.cells {
     corners = corners_of(mesh, cell)
-    tree.each_touching(Bounds.of(corners), i => {
+    tree.each_near(corners, Point.zero(), i => {
       if open[suspects[i]].cell != position and geometry.is_in_cell(middles[i], corners) {
         _ = buried.add(suspects[i])
       }

@@ -1,7 +1,7 @@
 // Finds the walls of no thickness that the ids have kept open. Each side of such a wall has its own
 // points, so its faces are open, and lie against the other side's.
 import graph { UnionFind }
-import ./bounds { Bounds, BoundsTree }
+import ./bounds { Bounds, PointTree }
 import ./cracks { Plate, min_wall_width, plate_of }
 import ./faces { OpenFace }
 import ./mesh { Mesh }
@@ -20,11 +20,11 @@ pub fn find(mesh: Mesh, open: [OpenFace], vouched: Set<Size>) -> List<List<Sides
   // A box's center doesn't depend on the order of the corners, as the rounding of a middle does.
   plates = suspects.map(face => plate_of(mesh, open[face]))
   centers = plates.map(plate => Bounds.of(plate.corners).center())
-  tree = BoundsTree.new(centers.size, i => Bounds.around(centers[i], 0.0))
+  tree = PointTree.new(centers.size, i => centers[i])
   var pairs = List<Sides>()
   for i, plate in plates {
     // Half of this would do, but for rounding.
-    tree.each_touching(Bounds.around(centers[i], 2.0 * min_wall_width * plate.scale), j => {
+    tree.each_in(Bounds.around(centers[i], 2.0 * min_wall_width * plate.scale), j => {
       if open[suspects[i]].cell < open[suspects[j]].cell and are_sides(plate, plates[j]) {
         pairs.push([suspects[i], suspects[j]])
       }

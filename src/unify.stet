@@ -1,5 +1,5 @@
 // Decides which of the pieces' points are the same point.
-import ./bounds { Bounds, BoundsTree }
+import ./bounds { Bounds, PointTree }
 import ./copies { are_originals }
 import ./geometry { corners_of, distance_to_triangle }
 import ./mesh { Cell, Mesh, Point, is_in_range }
@@ -302,7 +302,7 @@ fn gather(points: [Point], ids: [Size], sites: [Size], reaches: [F64]) -> List<S
   proved require ids.size == points.size
   claim are_led(result, points, ids, sites, reaches)
 
-  tree = BoundsTree.new(sites.size, i => Bounds.around(points[sites[i]], 0.0))
+  tree = PointTree.new(sites.size, i => points[sites[i]])
   var leaders = List<Size>.filled_by(points.size, point => point)
   var is_settled = List.filled(points.size, false), near = List<Size>()
   for leader in sites {
@@ -315,7 +315,7 @@ fn gather(points: [Point], ids: [Size], sites: [Size], reaches: [F64]) -> List<S
     // A copy's own piece may lack the cell that limits it, so the least reach holds for them all.
     var reach = reaches[leader]
     near.clear()
-    tree.each_touching(Bounds.around(points[leader], reaches[leader]), i => {
+    tree.each_in(Bounds.around(points[leader], reaches[leader]), i => {
       invariant identical(reach, reaches[leader]) or not reach.is_nan()
       invariant every site in near {
         site < reaches.size and reach <= reaches[site] and ids[site] == ids[leader]
