@@ -18,20 +18,18 @@ pub data Wing { face: Size, tip: u32 }
 // from -pi to pi, and ends that much further on as its cells take up.
 type Fan { entrance: Size, exit: Size, start: F64, end: F64 }
 
-// The way through a cell, from one of its faces at an edge to the other, which has this tip.
-type Step { tip: u32, is_forward: Bool }
-
-// For each edge and tip, the steps from that face.
-type Steps = Map<(Edge, u32), List<Step>>
+// The way through a cell, between the tips of its two faces at an edge, and the angle that it
+// turns.
+type Step { from: u32, to: u32, turn: F64 }
 
 // The sets are of open faces. This joins each two that border the same space.
 pub fn join_across(edit sets: UnionFind, mesh: Mesh, wings_at: Map<Edge, List<Wing>>) {
   if wings_at.is_empty() { return }
 
-  steps = steps_around(mesh, wings_at)
+  steps_at = steps_around(mesh, wings_at)
   for edge, wings in wings_at {
     var fans = List<Fan>()
-    for ends in wings_by_fan(mesh, edge, wings, steps) {
+    for ends in wings_by_fan(wings, steps_at[edge]) {
       ((first, from), (last, to)) = (ends[0], ends[ends.size - 1])
       start = bearing(mesh, edge, first.tip)
       fans.push(Fan { entrance: first.face, exit: last.face, start, end: start + (to - from) })
@@ -86,9 +84,10 @@ fn empty_wedges(fans: [Fan]) -> List<(Size, Size)> {
   wedges
 }
 
-fn steps_around(mesh: Mesh, wings_at: Map<Edge, List<Wing>>) -> Steps {
-  var is_end = List.filled(mesh.points.size, false), steps = Steps()
+fn steps_around(mesh: Mesh, wings_at: Map<Edge, List<Wing>>) -> Map<Edge, List<Step>> {
+  var is_end = List.filled(mesh.points.size, false), steps_at = Map<Edge, List<Step>>()
   for (low, high), _ in wings_at {
+    steps_at[(low, high)] = []
     is_end[low] = true
     is_end[high] = true
   }
@@ -110,21 +109,24 @@ fn steps_around(mesh: Mesh, wings_at: Map<Edge, List<Wing>>) -> Steps {
       [b, d, c, a],
       [c, d, a, b],
     ] {
-      [from, to, first, second] = order
-      edge = (min(from, to), max(from, to))
-      if not wings_at.has(edge) { continue }
+      [one_end, other_end, from, to] = order
+      edge = (min(one_end, other_end), max(one_end, other_end))
+      edit steps = steps_at.get(edge) else continue
+      apart = (bearing(mesh, edge, to) - bearing(mesh, edge, from)).abs()
+      angle = if apart > pi { tau - apart } else { apart }
       [p, q, r, s] = corners_of(mesh, order)
-      is_forward = (from < to) == (geometry.side_of(p, q, r, s) != :behind)
-      steps.get_or_insert((edge, first), []).push(Step { tip: second, is_forward })
-      steps.get_or_insert((edge, second), []).push(Step { tip: first, is_forward: not is_forward })
+      is_forward = (one_end < other_end) == (geometry.side_of(p, q, r, s) != :behind)
+      turn = if is_forward { angle } else { -angle }
+      steps.extend([Step { from, to, turn }, Step { from: to, to: from, turn: -turn }])
     }
   }
 
-  steps
+  steps_at
 }
 
 // Each fan's open faces, in order of how far you turn to reach them through its cells.
-fn wings_by_fan(mesh: Mesh, edge: Edge, wings: [Wing], steps: Steps) -> List<List<(Wing, F64)>> {
+fn wings_by_fan(wings: [Wing], steps: [Step]) -> List<List<(Wing, F64)>> {
+  steps_from = steps.group_by(step => step.from)
   var reached = Map<u32, (Size, F64)>(), fans = List<List<(Wing, F64)>>()
   for wing in wings {
     if reached.get(wing.tip) is some((fan, turned)) {
@@ -136,11 +138,7 @@ fn wings_by_fan(mesh: Mesh, edge: Edge, wings: [Wing], steps: Steps) -> List<Lis
     while pending.pop() is some((tip, turned)) {
       if reached.has(tip) { continue }
       reached[tip] = (fans.size, turned)
-      for step in steps.get((edge, tip)) else continue {
-        apart = (bearing(mesh, edge, step.tip) - bearing(mesh, edge, tip)).abs()
-        angle = if apart > pi { tau - apart } else { apart }
-        pending.push((step.tip, if step.is_forward { turned + angle } else { turned - angle }))
-      }
+      for step in steps_from.get(tip) else continue { pending.push((step.to, turned + step.turn)) }
     }
 
     fans.push([(wing, 0.0)])
