@@ -3,11 +3,14 @@
 
 Their cells are in no order. A search that compares all their faces takes minutes.
 """
+import gc
 import itertools
 import math
 import os
 import random
 import subprocess
+
+gc.disable()  # It would spend longer on the cells than the program does.
 
 Y, Z = (0, 1, 0), (0, 0, 1)
 
@@ -27,6 +30,9 @@ def cells_of(box):
         yield corners
 
 
+BOX = list(cells_of((0, 0, 0)))
+
+
 def turned(point, axis, degrees):
     (x, y, z), (a, b, c) = point, axis
     cos, sin = math.cos(math.radians(degrees)), math.sin(math.radians(degrees))
@@ -41,8 +47,8 @@ def turned(point, axis, degrees):
 def write_pieces(counts, piece_of, position):
     """Cuts a block of that many boxes into pieces. `position` is given a piece and one of its nodes."""
     pieces = {}
-    for box in itertools.product(*map(range, counts)):
-        pieces.setdefault(piece_of(*box), []).extend(cells_of(box))
+    for x, y, z in itertools.product(*map(range, counts)):
+        pieces.setdefault(piece_of(x, y, z), []).extend([(x + a, y + b, z + c) for a, b, c in cell] for cell in BOX)
 
     for piece, cells in pieces.items():
         random.Random(0).shuffle(cells)
