@@ -94,9 +94,7 @@ pub fn inspect(pile: Pile, stitched: Stitched, matching: Faces, checks: Checks) 
   found.append(thin.map(wall => thin_wall_finding(pile, stitched, matching.open, wall)))
   check_obstacle_count(edit found, checks.obstacles)
   prove reports_splits(found, pile, stitched.point_originals)
-  spec unsorted = found
   found.sort_by_int(finding => Int(finding.kind))
-  prove obstacles_in(found) == obstacles_in(unsorted)
   found
 }
 

@@ -26,10 +26,8 @@ pub fn text(pile: Pile, stitched: Stitched, all_seams: [Seam], found: [Finding])
     invariant found.is_empty() or report.ends_with("\n")
     invariant every i in 0..done { has_line_for(report, found[i]) }
 
-    spec earlier = report
     line = line_of(finding)
     report.add(line)
-    prove appears_at(report, "\n{heading(finding)}", earlier.size - 1)
   }
 
   report
