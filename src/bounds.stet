@@ -215,7 +215,7 @@ pub fn PointTree.each_near(self, corners: [Point], sweep: Point, visit: fn(Size)
   @each_leaf_near(shape, items => visit_inside(items, shape.box, visit))
 }
 
-// If a shape fills this share of its box, nothing closer is worth the time that it takes to test.
+// If a shape fills this share of its box, the box can stand for it, which is quicker to test.
 const min_box_fill = 0.05
 
 fn PointTree.each_leaf_near(self, shape: Shape, visit: fn([Item])) {
@@ -225,7 +225,7 @@ fn PointTree.each_leaf_near(self, shape: Shape, visit: fn([Item])) {
   [a, b, c] = arrays.map(grain_of(shape.corners), direction => shape.slab(direction))
   size = shape.box.high - shape.box.low
   if a.thickness() * b.thickness() * c.thickness() > min_box_fill * size.x * size.y * size.z {
-    @each_leaf(node => node.bounds.touches(shape.box), visit)
+    @each_leaf(node => node.bounds.touches(shape.box) and node.slab.touches(shape.box), visit)
     return
   }
 

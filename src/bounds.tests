@@ -57,7 +57,7 @@ test "a search misses no middle that's in its shape, and visits none twice" (see
 
 // The faces stand side by side in a row or a sheet, at any angle, so each has few neighbors. Some
 // may be flat lids on the ends of the others, and they may be staggered along their length.
-test "a search looks at few faces, whatever their shape, slant and order" (seed: u16) {
+fn check_work(seed: u16) {
   var rng = random.new(seed)
   count = 8192
   width = [1, 4, 90][rng.below(3)]
@@ -79,4 +79,12 @@ test "a search looks at few faces, whatever their shape, slant and order" (seed:
   }
 
   expect work / 32 <= count / 32
+}
+
+test "a search looks at few faces, whatever their shape, slant and order" (seed: u16) {
+  check_work(seed)
+}
+
+test "it does so for a small face among long ones, and in a staggered row" {
+  check_work(each(6, 55_985))
 }
