@@ -1,5 +1,7 @@
 # Reviews
 
+Both bugs below have since been fixed, and so have gaps 9 and 16. So has the first half of gap 10: a lost cell can still be listed in place of a body that isn't enclosed.
+
 ## 2027-01-07, at 5803ef9
 One bug, of speed. I saw no lost cell, changed value or overwritten input.
 
