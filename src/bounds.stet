@@ -3,7 +3,6 @@
 //
 // The tree holds points, and not faces or cells, since the box around a long one that's on a slant
 // holds thousands of its neighbors. To search among those, give the shape to `each_near`.
-import arrays
 import sorted
 import ./geometry { center_of }
 import ./mesh { Point }
@@ -222,7 +221,8 @@ fn PointTree.each_leaf_near(self, shape: Shape, visit: fn([Item])) {
   if not (@nodes.first() is some(root) and root.bounds.touches(shape.box)) { return }
 
   // These make a box that's turned to fit the shape.
-  [a, b, c] = arrays.map(grain_of(shape.corners), direction => shape.slab(direction))
+  [along, across, through] = grain_of(shape.corners)
+  (a, b, c) = (shape.slab(along), shape.slab(across), shape.slab(through))
   size = shape.box.high - shape.box.low
   if a.thickness() * b.thickness() * c.thickness() > min_box_fill * size.x * size.y * size.z {
     @each_leaf(node => node.bounds.touches(shape.box) and node.slab.touches(shape.box), visit)

@@ -26,7 +26,10 @@ test "the tree finds just the points that a search of them all does" (seed: u16,
 // Three directions at right angles: the axes in some order, or any others.
 fn drawn_axes(edit rng: random.Rng) -> [Point; 3] {
   turn = rng.below(6)
-  if turn < 3 { return arrays.map([0, 1, 2], k => axes[(k + turn) % 3]) }
+  if turn < 3 {
+    return [axes[turn], axes[(turn + 1) % 3], axes[(turn + 2) % 3]]
+  }
+
   first = drawn_point(edit rng).normalize_or_zero()
   second = first.cross(drawn_point(edit rng)).normalize_or_zero()
   [first, second, first.cross(second)]
@@ -35,7 +38,9 @@ fn drawn_axes(edit rng: random.Rng) -> [Point; 3] {
 // The shape may be flat or thin, and far from the origin. Many of the middles are on its surface.
 test "a search misses no middle that's in its shape, and visits none twice" (seed: u16) {
   var rng = random.new(seed)
-  [u, v, w] = arrays.map(drawn_axes(edit rng), axis => axis * [0.0, 1e-6, 1.0, 1e4][rng.below(4)])
+  var edges = drawn_axes(edit rng)
+  for edit edge in edges { edge = edge * [0.0, 1e-6, 1.0, 1e4][rng.below(4)] }
+  [u, v, w] = edges
   home = drawn_point(edit rng) * [0.0, 1e9][rng.below(2)]
   corners = List.filled_by(3 + rng.below(2), _ => {
     home + u * rng.float() + v * rng.float() + w * rng.float()
