@@ -1,7 +1,7 @@
 # Notes
 
 ## Open questions about the spec
-None.
+- Should a `TimeValue` that's an integer beyond 2^53, such as a clock in nanoseconds, be accepted? It's one finite number, but Float64 can't hold it, so two different times could pass as one. It's refused, like any other such integer.
 
 ## Rules that must always hold
 1. Every owned cell appears exactly once, with its original values. No borrowed cell appears.
