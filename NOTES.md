@@ -1,24 +1,17 @@
 # Notes
 
-## Open questions about the spec
-- Should a `TimeValue` that's an integer beyond 2^53, such as a clock in nanoseconds, be accepted? It's one finite number, but Float64 can't hold it, so two different times could pass as one. It's refused, like any other such integer.
-
 ## Rules that must always hold
 1. Every owned cell appears exactly once, with its original values. No borrowed cell appears.
 2. A face that's shared by more than two cells is always reported.
 3. Unified points whose values disagree beyond the tolerance are flagged. Every value that's written is one that a piece held, and never an average.
-4. Unifying points never moves one further than allowed, and never collapses a cell.
-5. A sound mesh that was cut cleanly comes back whole, with nothing reported but its enclosed spaces, its thin walls, the walls that unifying closed and a wrong obstacle count. In bordered pieces, or with ids, it has no crack, however sharp its walls, unless they come within 1/1000 of their cells' size of touching. A thin wall's sides are never on a crack. Only without ids, where a piece isn't bordered, may a sharp wall be taken for a crack.
-6. A damaged piece or index is refused by name, with nothing written, and no input is ever overwritten. An index and the files that it lists are inputs, even if one of them is where the mesh would be saved without `-o`.
-7. Every closed face is reported in a closed wall, and both its cells are marked. Walls change nothing in the saved mesh but its marks.
-8. With ids, points that have different ids never become one, and an id whose corners end up as several points is always reported.
-9. With ids, a sound mesh that was cut cleanly comes back with the solver's own points and its baffles open, whether or not its pieces borrow cells.
-10. Without `--point-ids`, a field of ids is just a field, and there are no split points or thin walls.
-11. The report and the mesh from an index are those from naming its files in its order.
-12. If a listed file is lost, the run is refused and nothing is written.
-13. An enclosed overlap or hole is reported, even if it touches the outside along edges or at corners.
-14. Files with different times are never joined, and nothing is written then.
-15. A run that lists fewer obstacles than `--obstacles` gives never exits with 0.
+4. Unifying points never moves one further than allowed, and never collapses a cell. With ids, points that have different ids never become one, and an id whose corners end up as several points is always reported.
+5. A sound mesh that was cut cleanly comes back whole. With ids, it has the solver's own points and its baffles open, whether or not its pieces borrow cells. Nothing is reported but its enclosed spaces, its thin walls, the walls that unifying closed and a wrong obstacle count. In bordered pieces, or with ids, it has no crack, however sharp its walls, unless they come within 1/1000 of their cells' size of touching. A thin wall's sides are never on a crack. Only without ids, where a piece isn't bordered, may a sharp wall be taken for a crack.
+6. A piece or an index that's damaged or lost is refused by name, and files with different times are never joined. Nothing is written then.
+7. No input is ever overwritten. An index and the files that it lists are inputs, even if one of them is where the mesh would be saved without `-o`.
+8. Every closed face is reported in a closed wall, and both its cells are marked. Walls change nothing in the saved mesh but its marks.
+9. The report and the mesh from an index are those from naming its files in its order.
+10. An enclosed overlap or hole is reported, even if it touches the outside along edges or at corners.
+11. A run that lists fewer obstacles than `--obstacles` gives never exits with 0.
 
 ## Other rules
 README.md defines *bare*, *bordered*, *closed*, *split point* and *thin wall*. "With ids" means with `--point-ids`.
@@ -37,7 +30,7 @@ README.md defines *bare*, *bordered*, *closed*, *split point* and *thin wall*. "
 - A piece with no cells adds nothing but its name, and its file's time. Every piece that has cells must have the same fields, among those that are kept. At least one piece must own a cell.
 - A file may hold several pieces, which are named FILE#0, FILE#1 and so on. Binary data, an array that doesn't say `format="ascii"` and any other shape of cell are refused.
 - An array has to be what it declares: each number fits its type, points have three components, and the cells' arrays and ghost marks have one. Those arrays may leave their type or their number of components unsaid, but can't be there twice.
-- Times are read and compared as Float64s, with no tolerance. So 0.1 agrees with 0.10000000000000001, but not with 0.100000001, even in a Float32. A `TimeValue` is held to the rules for other arrays: it's refused if it's there twice, doesn't fit its type or is an integer beyond 2^53. It may leave its type unsaid, and its `NumberOfTuples` is ignored. So is a `FieldData` inside a `Piece`.
+- Times are read and compared as Float64s, with no tolerance. So 0.1 agrees with 0.10000000000000001, but not with 0.100000001, even in a Float32. A `TimeValue` is held to the rules for other arrays: it's refused if it's there twice, doesn't fit its type or is an integer beyond 2^53, such as a clock in nanoseconds, since two such times could pass as one. It may leave its type unsaid, and its `NumberOfTuples` is ignored. So is a `FieldData` inside a `Piece`.
 - A field may hold NaN and infinity, which agree only with themselves.
 - What can't be held or measured exactly is refused: an integer beyond 2^53, a coordinate that's beyond 1e50 or isn't a number, and more than 2^32 - 1 points in all.
 - Two pieces have a seam if they share a point, a borrowed cell or a problem, even with no face in common.
