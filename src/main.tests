@@ -7,7 +7,7 @@ import ./mesh { Cell, Mesh, Point, cell_of }
 import ./piece { Piece }
 import ./samples {
   at, block, cut, document, loose_piece_of, lower, numbered, piece_of, pieces_in, scalar, slit,
-  trailing_edge, upper, with_borrowed, with_ids,
+  trailing_edge, upper, with_borrowed, with_ids, without_cubes,
 }
 
 // The machine starts with a.vtu and b.vtu, which are the halves of a block of two cubes.
@@ -152,10 +152,13 @@ test "an obstacle is listed, but isn't a problem, and doesn't hide a smaller hol
   })
 }
 
-fn run_on_halves(halves: [Piece], options: Str = "") -> CommandResult {
-  write_file("upper.vtu", document(halves[0]))
-  write_file("lower.vtu", document(halves[1]))
-  run_command("upper.vtu lower.vtu -o whole.vtu {options}")
+const upper_and_lower: List<Text> = ["upper.vtu", "lower.vtu"]
+const left_and_right: List<Text> = ["left.vtu", "right.vtu"]
+
+// Saves the pieces under these names, and joins them into whole.vtu.
+fn run_on(names: [Text], pieces: [Piece], options: Str = "") -> CommandResult {
+  for position, name in names { write_file(name, document(pieces[position])) }
+  run_command("{names.join(" ")} -o whole.vtu {options}")
 }
 
 test "a trailing edge between bordered pieces isn't a crack" with scenarios {
@@ -172,7 +175,7 @@ test "a trailing edge between bordered pieces isn't a crack" with scenarios {
       upper.vtu  lower.vtu      1   0.5       3           0         4  none
 
       """
-    expect run_on_halves(trailing_edge(at(-1.0, 0.05, 0.5), at(-1.0, -0.05, 0.5), true))
+    expect run_on(upper_and_lower, trailing_edge(at(-1.0, 0.05, 0.5), at(-1.0, -0.05, 0.5), true))
       == CommandResult { stdout }
   })
 }
@@ -193,7 +196,7 @@ test "a trailing edge is a crack if the pieces borrow no cells" with scenarios {
       crack at (-0.333333333, 0.0166666667, 0.5): upper.vtu cell 0 and lower.vtu cell 1 are 0.03329 apart, and it has 2 open faces from (-1, -0.05, 0) to (0, 0.05, 1)
 
       """
-    expect run_on_halves(trailing_edge(at(-1.0, 0.05, 0.5), at(-1.0, -0.05, 0.5), false))
+    expect run_on(upper_and_lower, trailing_edge(at(-1.0, 0.05, 0.5), at(-1.0, -0.05, 0.5), false))
       == CommandResult { exit_code: 1, stdout }
   })
 }
@@ -219,7 +222,7 @@ test "a crack next to a trailing edge has only its own faces" with scenarios {
       """
     var halves = trailing_edge(at(-1.0, 0.05, 0.5), at(-1.0, -0.05, 0.5), true)
     halves[1].mesh.points[4].y = -0.03
-    expect run_on_halves(halves) == CommandResult { exit_code: 1, stdout }
+    expect run_on(upper_and_lower, halves) == CommandResult { exit_code: 1, stdout }
   })
 }
 
@@ -239,7 +242,7 @@ test "a wall whose sides touch, but don't line up, is a crack" with scenarios {
       crack at (-0.333333333, 0, 0.5): upper.vtu cell 0 and lower.vtu cell 1 are 0 apart, and it has 2 open faces from (-1, 0, 0) to (0, 0, 1)
 
       """
-    expect run_on_halves(trailing_edge(at(-1.0, 0.0, 0.5), at(-0.9, 0.0, 0.5), true))
+    expect run_on(upper_and_lower, trailing_edge(at(-1.0, 0.0, 0.5), at(-0.9, 0.0, 0.5), true))
       == CommandResult { exit_code: 1, stdout }
   })
 }
@@ -318,7 +321,7 @@ test "a baffle along a seam is a closed wall, and its values still have to agree
       ]
     }
 
-    expect run_on_halves(halves) == CommandResult { exit_code: 1, stdout }
+    expect run_on(upper_and_lower, halves) == CommandResult { exit_code: 1, stdout }
   })
 }
 
@@ -336,7 +339,7 @@ test "a baffle along a seam is closed unreported if the pieces borrow no cells" 
       upper.vtu  lower.vtu      2     1       4           0         0  none
 
       """
-    expect run_on_halves(trailing_edge(at(-1.0, 0.0, 0.5), at(-1.0, 0.0, 0.5), false))
+    expect run_on(upper_and_lower, trailing_edge(at(-1.0, 0.0, 0.5), at(-1.0, 0.0, 0.5), false))
       == CommandResult { stdout }
   })
 }
@@ -389,14 +392,15 @@ test "copies with one id are unified and compared, though the ids aren't kept" w
       disagreeing point at (1, 0, 0): pressure is 101.5 in upper.vtu point 1 (kept), 101.75 in lower.vtu point 1
 
       """
-    expect run_on_halves(halves_with_sunk_point(), "{by_ids} --field pressure")
+    expect run_on(upper_and_lower, halves_with_sunk_point(), "{by_ids} --field pressure")
       == CommandResult { exit_code: 1, stdout }
     expect mesh_in("whole.vtu").point_fields.map(field => field.name) == ["pressure"]
 
-    expect run_on_halves(halves_with_sunk_point(), by_ids) == CommandResult { exit_code: 1, stdout }
+    expect run_on(upper_and_lower, halves_with_sunk_point(), by_ids)
+      == CommandResult { exit_code: 1, stdout }
     expect mesh_in("whole.vtu").point_fields[1].components == [[10.0, 11.0, 12.0, 40.0, 7.0]]
 
-    expect run_on_halves(halves_with_sunk_point()).stdout
+    expect run_on(upper_and_lower, halves_with_sunk_point()).stdout
       .contains("Problems: 1 crack, 1 detached part, 2 missing cells.")
   })
 }
@@ -421,7 +425,7 @@ test "copies that --distance keeps apart are a split point" with scenarios {
       split point at (1, 0, 0): id 11 is upper.vtu point 1, but lower.vtu point 1 is 0.01 away
 
       """
-    expect run_on_halves(halves_with_sunk_point(), "{by_ids} --distance 0.001")
+    expect run_on(upper_and_lower, halves_with_sunk_point(), "{by_ids} --distance 0.001")
       == CommandResult { exit_code: 1, stdout }
   })
 }
@@ -475,7 +479,7 @@ test "with ids, a trailing edge is no crack, unless its sides touch and don't li
 
       """
     clear = trailing_edge(at(-1.0, 0.05, 0.5), at(-1.0, -0.05, 0.5), false)
-    expect run_on_halves(clear.map(half => numbered(half)), by_ids)
+    expect run_on(upper_and_lower, clear.map(half => numbered(half)), by_ids)
       == CommandResult { stdout: sound }
 
     cracked = """
@@ -493,7 +497,7 @@ test "with ids, a trailing edge is no crack, unless its sides touch and don't li
 
       """
     touching = trailing_edge(at(-1.0, 0.0, 0.5), at(-0.9, 0.0, 0.5), false)
-    expect run_on_halves(touching.map(half => numbered(half)), by_ids)
+    expect run_on(upper_and_lower, touching.map(half => numbered(half)), by_ids)
       == CommandResult { exit_code: 1, stdout: cracked }
   })
 }
@@ -534,27 +538,21 @@ test "with ids, a baffle along a seam stays open, and each side keeps its pressu
   })
 }
 
-// A block with its cells in the order that the owner's files have them.
-fn boxes(width: Size, depth: Size, height: Size, left_out: [Point] = []) -> Piece {
-  (row, layer) = (width + 1, (width + 1) * (depth + 1))
-  points = block(width, depth, height).mesh.points
-  var cells = List<Cell>()
-  for n in 0..width * depth * height {
-    first = n / (depth * height) + row * (n / height % depth) + layer * (n % height)
-    if left_out.has(points[first]) { continue }
-    for (a, b) in [(1, row), (1, layer), (row, 1), (row, layer), (layer, 1), (layer, row)] {
-      var cell = cell_of(k => first + [0, a, a + b, 1 + row + layer][k])
-      if [(1, layer), (row, 1), (layer, row)].has((a, b)) { cell.swap(0, 1) }
-      cells.push(cell)
-    }
-  }
+// The owner's files count a block's cubes along z first, and have each cube's cells in another
+// order. A report names cells by their numbers, so the owner's cases need that order.
+fn in_owners_order(whole: Piece) -> Piece {
+  Mesh { points, cells, .. } = whole.mesh
+  order = List.filled_by(cells.size, cell => cell).sorted_by(cell => {
+    cube = points[cells[cell][0]]
+    (cube.x, cube.y, cube.z, [0, 2, 3, 5, 4, 1][cell % 6])
+  })
 
-  piece_of(points, cells)
+  piece_of(points, order.map(cell => cells[cell]))
 }
 
 // Four cubes each way, with one left out. There's a plate at x = 1, whose middle point is doubled.
 fn tank() -> Piece {
-  whole = boxes(4, 4, 4, [at(2.0, 1.0, 1.0)])
+  whole = in_owners_order(without_cubes(block(4, 4, 4), [at(2.0, 1.0, 1.0)]))
   numbered(slit(whole, point => point == at(1.0, 2.0, 2.0), cell => cell >= 96))
 }
 
@@ -584,15 +582,9 @@ test "a plate inside the flow is a thin wall, and comes after the obstacles" wit
 }
 
 // Cuts a block at x = 2, with nothing borrowed.
-fn left_and_right(whole: Piece) -> List<Piece> {
+fn sides_of(whole: Piece) -> List<Piece> {
   Mesh { points, cells, .. } = whole.mesh
   cut(whole, 2, false, cell => Int(cells[cell].any(corner => points[corner].x > 2.0)))
-}
-
-fn run_on_sides(sides: [Piece], options: Str = "") -> CommandResult {
-  write_file("left.vtu", document(sides[0]))
-  write_file("right.vtu", document(sides[1]))
-  run_command("left.vtu right.vtu -o whole.vtu {options}")
 }
 
 fn move_point(edit piece: Piece, from: Point, to: Point) {
@@ -621,9 +613,9 @@ test "an overlap is found though it touches the outside along its rim" with scen
       overlap at (2.25, 1, 1): it has a volume of 1.5 beside left.vtu cell 24, and 12 open faces from (2, 0, 0) to (3.5, 2, 2)
 
       """
-    var sides = left_and_right(boxes(4, 2, 2))
+    var sides = sides_of(in_owners_order(block(4, 2, 2)))
     move_point(edit sides[0], at(2.0, 1.0, 1.0), at(3.5, 1.0, 1.0))
-    expect run_on_sides(sides) == CommandResult { exit_code: 1, stdout }
+    expect run_on(left_and_right, sides) == CommandResult { exit_code: 1, stdout }
     expect cell_marks_in("whole.vtu") == [4; 12]
   })
 }
@@ -644,13 +636,13 @@ test "so is one in thin layers, with just one edge on the outside" with scenario
       overlap at (0.00175, 3, 2): it has a volume of 0.0015 beside left.vtu cell 150, and 12 open faces from (0.0005, 2, 1) to (0.002, 4, 3)
 
       """
-    var sides = left_and_right(boxes(4, 4, 4))
+    var sides = sides_of(in_owners_order(block(4, 4, 4)))
     move_point(edit sides[1], at(2.0, 3.0, 2.0), at(0.5, 3.0, 2.0))
     for edit side in sides {
       for edit point in side.mesh.points { point.x /= 1000.0 }
     }
 
-    expect run_on_sides(sides) == CommandResult { exit_code: 1, stdout }
+    expect run_on(left_and_right, sides) == CommandResult { exit_code: 1, stdout }
   })
 }
 
@@ -663,19 +655,19 @@ test "so is a lost cell beside it, which is part of it if they share a face" wit
         "1 hole, 1 overlap",
       ),
     )
-    whole = boxes(4, 4, 4).mesh
+    whole = in_owners_order(block(4, 4, 4)).mesh
     kept = whole.cells.filter(cell => not cell.all(corner => corners.has(whole.points[corner])))
-    var sides = left_and_right(piece_of(whole.points, kept))
+    var sides = sides_of(piece_of(whole.points, kept))
     move_point(edit sides[0], at(2.0, 1.0, 2.0), at(3.5, 1.0, 2.0))
-    expect run_on_sides(sides).stdout.lines()[1] == "Problems: {problems}."
+    expect run_on(left_and_right, sides).stdout.lines()[1] == "Problems: {problems}."
   })
 }
 
 test "an overlap that's open to the outside still looks like the domain's shape" with scenarios {
   with_tool(() => {
-    var sides = left_and_right(boxes(4, 2, 2))
+    var sides = sides_of(in_owners_order(block(4, 2, 2)))
     move_point(edit sides[0], at(2.0, 1.0, 2.0), at(3.5, 1.0, 2.0))
-    expect run_on_sides(sides).stdout.lines()[1] == "No problems."
+    expect run_on(left_and_right, sides).stdout.lines()[1] == "No problems."
   })
 }
 
@@ -695,8 +687,8 @@ test "a body that a lost box opens to the outside is a wrong obstacle count" wit
       wrong obstacle count: 1 expected, 0 found
 
       """
-    sides = left_and_right(boxes(4, 3, 3, [at(1.0, 1.0, 1.0), at(1.0, 1.0, 2.0)]))
-    expect run_on_sides(sides, "--obstacles 1") == CommandResult { exit_code: 1, stdout }
+    sides = sides_of(without_cubes(block(4, 3, 3), [at(1.0, 1.0, 1.0), at(1.0, 1.0, 2.0)]))
+    expect run_on(left_and_right, sides, "--obstacles 1") == CommandResult { exit_code: 1, stdout }
     expect cell_marks_in("whole.vtu").is_empty()
   })
 }
@@ -705,7 +697,7 @@ test "a piece with no ids is refused by name, even if they wouldn't be kept" wit
   with_tool(() => {
     var halves = trailing_edge(at(-1.0, 0.05, 0.5), at(-1.0, -0.05, 0.5), false)
     halves[0].point_ids = [0, 1, 2, 3, 4, 5, 6]
-    expect run_on_halves(halves, "{by_ids} --field velocity")
+    expect run_on(upper_and_lower, halves, "{by_ids} --field velocity")
       == refused("lower.vtu: it lacks the point field GlobalNodeId, which should hold its ids")
     expect read_file("whole.vtu") is none
   })

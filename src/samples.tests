@@ -106,6 +106,12 @@ pub fn block(width: Size, depth: Size, height: Size) -> Piece {
   piece_of(points, cells)
 }
 
+// Leaves out the cubes of a block that have their lowest corners at these places.
+pub fn without_cubes(whole: Piece, places: [Point]) -> Piece {
+  Mesh { points, cells, .. } = whole.mesh
+  piece_of(points, cells.filter(cell => not places.has(points[cell[0]])))
+}
+
 // Adds a point inside an edge, a face or a cell, as a weighted mean of its corners. Each cell that
 // has those corners is split around it.
 pub fn split(whole: Piece, corners: [u32], weights: [F64]) -> Piece {
