@@ -44,6 +44,16 @@ pub fn loose_piece_of(points: [Point], cells: [Cell]) -> Piece {
   )
 }
 
+pub fn numbers_in(text: Str) -> List<Int> {
+  text.words().map(word => word.to_int() else panic("it's a number"))
+}
+
+// A piece from the text of its points and of its corners, as a file has them.
+pub fn spelled_piece(coordinates: Str, corners: Str) -> Piece {
+  points = numbers_in(coordinates).chunks(3).map(p => at(F64(p[0]), F64(p[1]), F64(p[2])))
+  piece_of(points, numbers_in(corners).chunks(4).map(cell => cell_of(k => cell[k])))
+}
+
 // The same piece, with its cells from this one on marked as borrowed.
 pub fn with_borrowed(take piece: Piece, first: Size) -> Piece {
   piece.is_borrowed_cell[first..].fill(true)
