@@ -34,6 +34,10 @@ test "a mesh that can't be saved exits with 3" with scenarios {
   with_tool(() => {
     expect run_command("a.vtu b.vtu -o nowhere/all.vtu")
       == CommandResult { exit_code: 3, stderr: "stitch: nowhere/all.vtu: no such file or folder\n" }
+
+    write_file("a.vtu", document(upper()))
+    stderr = "stitch: nowhere/whole.vtu: no such file or folder\n"
+    expect run_command("a.vtu -o nowhere/whole.vtu") == CommandResult { exit_code: 3, stderr }
   })
 }
 

@@ -56,6 +56,31 @@ test "an obstacle is listed, but isn't a problem, and doesn't hide a smaller hol
   })
 }
 
+test "a hole is listed before an obstacle, and only the hole counts against a seam" with scenarios {
+  with_tool(() => {
+    stdout = """
+      Stitched 2 pieces into 263 cells and 96 points.
+      Problems: 1 hole.
+
+      piece      cells kept  borrowed  repeated
+      left.vtu          107         0         0
+      right.vtu         156         0         0
+
+      seam                 faces  area  points  gap closed  borrowed  problems
+      left.vtu  right.vtu     17   8.5      16           0         0  1 hole
+
+      hole at (1.75, 1.5, 1.25): it has a volume of 0.1667 beside left.vtu cell 76, and 4 open faces from (1, 1, 1) to (2, 2, 2)
+      obstacle at (3.5, 1.5, 1.5): it has a volume of 1 beside right.vtu cell 24, and 12 open faces from (3, 1, 1) to (4, 2, 2)
+
+      """
+    whole = without_cubes(in_owners_order(block(5, 3, 3)), [at(3.0, 1.0, 1.0)])
+    var cells = copy whole.mesh.cells
+    _ = cells.remove(78)
+    expect run_on(left_and_right, sides_of(piece_of(whole.mesh.points, cells)), "--obstacles 1")
+      == CommandResult { exit_code: 1, stdout }
+  })
+}
+
 test "a plate inside the flow is a thin wall, and comes after the obstacles" with scenarios {
   with_tool(() => {
     stdout = """

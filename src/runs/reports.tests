@@ -1,7 +1,7 @@
 // The report and the saved mesh of a plain run.
 import server/scenarios { CommandResult, run_command, write_file }
 import ../main { mesh_in, text_of, with_tool }
-import ../samples { block, document, pieces_in, upper }
+import ../samples { block, document, pieces_in, spelled_piece, upper }
 
 test "two halves make the whole" with scenarios {
   with_tool(() => {
@@ -69,5 +69,31 @@ test "one file can hold several pieces" with scenarios {
 
     write_file("both.vtu", first + second.replace("pressure", "p"))
     expect run_command("both.vtu -o all.vtu").stderr.starts_with("stitch: both.vtu#1: it lacks")
+  })
+}
+
+test "a file's pieces are numbered, even an empty one, and each has the ghost field read"
+    with scenarios {
+  with_tool(() => {
+    stdout = """
+      Stitched 3 pieces into 2 cells and 5 points.
+      No problems.
+
+      piece      cells kept  borrowed  repeated
+      all.vtu#0           1         1         0
+      all.vtu#1           0         0         0
+      all.vtu#2           1         1         0
+
+      seam                  faces  area  points  gap closed  borrowed  problems
+      all.vtu#0  all.vtu#2      1   0.5       3           0         2  none
+
+      """
+    whole = spelled_piece("0 0 0  1 0 0  0 1 0  0 0 1  0 0 -1", "0 1 2 3  0 2 1 4")
+    file = document(whole).utf8_lossy().replace("vtkGhostType", "halo")
+    first = file.replace("\n0\n0\n", "\n0\n2\n").cut_text("</UnstructuredGrid>").0
+    last = file.replace("\n0\n0\n", "\n2\n0\n").cut_text("<UnstructuredGrid>").1
+      else panic("it's a grid")
+    write_file("all.vtu", first + `<Piece NumberOfPoints="0" NumberOfCells="0"/>` + last)
+    expect run_command("all.vtu -o whole.vtu --ghost-field halo") == CommandResult { stdout }
   })
 }

@@ -2,7 +2,7 @@
 import random
 import server/scenarios { read_file, run_command, write_file }
 import ../main { by_ids, index_of, refused, text_of, with_tool }
-import ../samples { block, cut, document, numbered }
+import ../samples { block, cut, document, numbered, upper }
 
 fn time_array(number: Str, number_type: Str = "Float64") -> Text {
   "<DataArray type=\"{number_type}\" Name=\"TimeValue\" NumberOfTuples=\"1\" format=\"ascii\">"
@@ -135,5 +135,14 @@ test "files are joined just if their times agree, and the mesh has that time" (s
       saved = text_of("all.vtu").cut_text(`"TimeValue"`).1.map(rest => rest.lines()[1].to_float())
       expect saved == timed.first().map(first => spelled_times[first.1][0].0.to_float())
     }
+  })
+}
+
+test "a time that's an integer beyond 2^53 is refused, even in a lone file" with scenarios {
+  with_tool(() => {
+    clock = time_array("9007199254740993", "Int64")
+    write_file("clock.vtu", with_field_data(document(upper()), clock))
+    reason = "the array TimeValue holds 9007199254740993, which is too large to keep exactly"
+    expect run_command("clock.vtu -o whole.vtu") == refused("clock.vtu: {reason}")
   })
 }
