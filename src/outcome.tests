@@ -1,19 +1,18 @@
 import random
-import ./samples { at, block, cut, pile_of, split }
-import ./values { Tolerances }
+import ./results { cell_marks, outcome_of, point_marks }
+import ./samples { at, block, cut, split }
 
 // The claims say when a run has to exit with 1, and would all hold if it always did.
 test "a clean cut exits with 0, and has no marks" (seed: u16, borrows: Bool) {
   var rng = random.new(seed)
   count = 1 + rng.below(5)
-  pile = pile_of(cut(block(2, 2, 2), count, borrows, _ => rng.below(count)))
-  Outcome { mesh, report, exit_code } =
-    of(pile, none, Checks { tolerances: Tolerances { usual: 0.0 } })
+  pieces = cut(block(2, 2, 2), count, borrows, _ => rng.below(count))
+  Outcome { mesh, report, exit_code } = outcome_of(pieces, tolerance: 0.0)
   expect exit_code == 0
   expect report.lines()[..2]
     == ["Stitched {count.with_noun("piece")} into 48 cells and 27 points.", "No problems."]
-  expect mesh.point_fields[3].components[0] == [0.0; 27]
-  expect mesh.cell_fields[3].components[0] == [0.0; 48]
+  expect point_marks(mesh) == [0.0; 27]
+  expect cell_marks(mesh) == [0.0; 48]
 }
 
 // Each cell at some of the faces gets a point that's just off the face, or just off one of its
@@ -49,7 +48,7 @@ test "a clean cut comes back whole, however thin its cells" (
   }
 
   distance = [none, some(1e-3), some(99.0)][rng.below(3)]
-  done = of(pile_of(pieces), distance, Checks { tolerances: Tolerances { usual: 0.0 } })
+  done = outcome_of(pieces, distance, tolerance: 0.0)
   expect done.mesh.points.size == whole.mesh.points.size
   expect done.mesh.cell_fields[0].components[0].sorted()
     == whole.mesh.cell_fields[0].components[0].sorted()

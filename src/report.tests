@@ -1,14 +1,8 @@
 // These run everything between reading the pieces and printing the report.
 import random
-import ./findings { Checks }
-import ./outcome
 import ./piece { Piece }
-import ./samples { at, lower, piece_of, pile_of, upper }
-import ./values { Tolerances }
-
-fn report_on(pieces: [Piece]) -> Text {
-  outcome.of(pile_of(pieces), none, Checks { tolerances: Tolerances { usual: 0.5 } }).report
-}
+import ./results { outcome_of }
+import ./samples { at, lower, piece_of, upper }
 
 fn count_lines(report: Str, start: Str) -> Int {
   report.lines().count(line => line.starts_with(start))
@@ -45,7 +39,7 @@ test "the report on any jumble of cells matches a simple model" (seed: u32) {
     }
   }
 
-  report = report_on(pieces)
+  report = outcome_of(pieces, tolerance: 0.5).report
   expect report.contains(" into {owned.size.with_noun("cell")} and ")
   expect count_lines(report, "overshared face at ") == overshared
   expect count_lines(report, "disagreeing point at ") == held.count(seen => seen.size > 1)
@@ -55,5 +49,5 @@ test "a field's name can't forge a line" {
   var pieces = [upper(), lower()]
   pieces[1].mesh.point_fields[0].components[0][0] = 9.0
   for edit piece in pieces { piece.mesh.point_fields[0].name = "U\nNo problems." }
-  expect count_lines(report_on(pieces), "No problems.") == 0
+  expect count_lines(outcome_of(pieces).report, "No problems.") == 0
 }

@@ -89,9 +89,11 @@ pub fn trailing_edge(upper_tip: Point, lower_tip: Point, borrows: Bool) -> List<
 }
 
 // The pieces are named a, b, c and so on.
+pub fn letter_of(piece: Int) -> Text { "{Char(u8(97 + piece))}" }
+
 pub fn pile_of(pieces: [Piece]) -> Pile {
   var pile = Pile.new()
-  for index, piece in pieces { pile.add("{Char(u8(97 + index))}", piece) }
+  for index, piece in pieces { pile.add(letter_of(index), piece) }
   pile
 }
 
@@ -160,6 +162,13 @@ pub fn slit(whole: Piece, is_on_wall: fn(Point) -> Bool, is_beyond: fn(Size) -> 
   }
 
   piece_of(points, cells)
+}
+
+// Three cubes each way, without the middle one. Point 1 has a copy for the cubes after the first,
+// which makes a wall.
+pub fn hollow_block_with_wall() -> Piece {
+  hollow = without_cubes(block(3, 3, 3), [at(1.0, 1.0, 1.0)])
+  slit(hollow, point => point == at(1.0, 0.0, 0.0), cell => cell >= 6)
 }
 
 // Cuts a piece up as a solver would. A cell's owner is a number below `count`, or else the cell is

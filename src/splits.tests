@@ -1,18 +1,11 @@
 // These go by the report and the marks, and by README.md's words for what a split point is.
 import random
-import ./findings { Checks, measure, place }
+import ./findings { measure, place }
 import ./mesh { Point }
-import ./outcome { Outcome }
 import ./piece { Piece }
-import ./samples { at, block, cut, lower, piece_of, pile_of, slit, upper, with_ids }
-import ./values { Tolerances }
-
-fn outcome_of(pieces: [Piece], distance: F64? = none) -> Outcome {
-  outcome.of(pile_of(pieces), distance, Checks { tolerances: Tolerances { usual: 1e-6 } })
-}
-
-fn split_lines(done: Outcome) -> List<Text> {
-  done.report.lines().filter(line => line.starts_with("split point at ")).map(line => "{line}")
+import ./results { check_seam_row, lines_for, outcome_of, point_marks, values_of }
+import ./samples {
+  at, block, cut, hollow_block_with_wall, letter_of, lower, piece_of, upper, with_ids,
 }
 
 test "a point that no cell uses splits nothing" {
@@ -26,17 +19,13 @@ test "each point of a split one keeps its own values, and is marked" {
   sunk.mesh.point_fields[0].components[0][1] = 9.0
   done = outcome_of([with_ids(upper(), [0, 1, 2, 3]), sunk], 0.001)
   expect done.mesh.point_fields[0].components[0] == [0.0, 0.0, 1.0, 0.0, 9.0, 0.0]
-  expect done.mesh.point_fields[3].components[0] == [0.0, 8192.0, 0.0, 0.0, 8192.0, 0.0]
+  expect point_marks(done.mesh) == [0.0, 8192.0, 0.0, 0.0, 8192.0, 0.0]
   expect not done.report.contains("disagreeing")
 }
 
 test "a split point comes after the closed walls, and before the obstacles" {
-  var hollow = block(3, 3, 3)
-  hollow.mesh.cells.remove_range(78, 84)
-  whole = slit(hollow, point => point == at(1.0, 0.0, 0.0), cell => cell >= 6)
   ids = List<Size>.filled_by(65, point => if point == 64 { 1 } else { point % 63 })
-  checks = Checks { tolerances: Tolerances { usual: 1e-6 }, obstacles: 1 }
-  lines = outcome.of(pile_of([with_ids(whole, ids)]), none, checks).report.lines()
+  lines = outcome_of([with_ids(hollow_block_with_wall(), ids)], obstacles: 1).report.lines()
   expect lines[1] == "Problems: 1 closed wall, 1 split point."
   expect lines.last_items(3).map(line => "{line.cut_text(" at ").0}").join(", ")
     == "closed wall, split point, obstacle"
@@ -62,8 +51,7 @@ fn corners_in(pieces: [Piece]) -> List<Corner> {
   corners
 }
 
-fn name_of(piece: Int) -> Text { "{Char(u8(97 + piece))}" }
-fn Corner.name(self) -> Text { "{name_of(@piece)} point {@index}" }
+fn Corner.name(self) -> Text { "{letter_of(@piece)} point {@index}" }
 
 test "every split id is reported, marked and counted against its seams, and no other" (seed: u16) {
   var rng = random.new(seed)
@@ -97,25 +85,17 @@ test "every split id is reported, marked and counted against its seams, and no o
   }
 
   done = outcome_of(pieces)
-  expect split_lines(done) == lines
+  expect lines_for(done, "split point") == lines
   expect lines.is_empty() or done.exit_code == 1
 
-  [_, from_piece, from_index, problems] =
-    done.mesh.point_fields.map(f => f.components[0]) else panic("there are three marks")
-  for row, bits in problems {
+  from_piece = values_of(done.mesh.point_fields, "stitch_piece")
+  from_index = values_of(done.mesh.point_fields, "stitch_index")
+  for row, bits in point_marks(done.mesh) {
     id = pieces[from_piece[row].to_int() else -1].point_ids[from_index[row].to_int() else -1]
     expect (bits >= 8192.0) == split_ids.has(id)
   }
 
   for (a, b) in [(0, 1), (0, 2), (1, 2)] {
-    tally = seams.count(seam => seam == (a, b))
-    row = done.report.lines().first_where(
-      line => line.words().list().first_items(2).join(" ") == "{name_of(a)} {name_of(b)}"
-    ) else ""
-    expect if tally == 0 {
-      not row.contains("split point")
-    } else {
-      row.ends_with(" {tally.with_noun("split point")}")
-    }
+    check_seam_row(done, a, b, "split point", seams.count(seam => seam == (a, b)))
   }
 }

@@ -1,24 +1,13 @@
 // These go by the report, and by README.md's words for what a thin wall is.
 import random
-import ./findings { Checks, place }
+import ./findings { place }
 import ./holes
 import ./mesh { Point }
-import ./outcome { Outcome }
 import ./piece { Piece }
+import ./results { cell_marks, kinds_in, lines_for, outcome_of, point_marks }
 import ./samples {
-  at, block, cut, lower, numbered, piece_of, pile_of, scalar, slit, tent, trailing_edge, upper,
+  at, block, cut, letter_of, lower, numbered, piece_of, scalar, slit, tent, trailing_edge, upper,
   with_ids,
-}
-import ./values { Tolerances }
-
-fn outcome_of(pieces: [Piece], obstacles: Size = 0) -> Outcome {
-  outcome.of(pile_of(pieces), none, Checks { tolerances: Tolerances { usual: 1.0 }, obstacles })
-}
-
-// The kind of each thing that's listed.
-fn kinds_in(done: Outcome) -> Text {
-  lines = done.report.lines().filter(line => line.contains(" at ("))
-  lines.map(line => "{line.cut_text(" at ").0}").join(", ")
 }
 
 // The upper side's tip is at (-1, 0, 0.5), and the cells' size is 1.
@@ -30,8 +19,8 @@ test "a thin wall is listed, but is no problem, marks nothing and counts against
   done = outcome_of(baffle_with_tip(at(-1.0, 0.0, 0.5), each(false, true)))
   expect done.exit_code == 0 and done.report.lines()[1] == "No problems."
   expect kinds_in(done) == "thin wall" and done.report.contains("  none\n")
-  expect done.mesh.point_fields[3].components[0] == [0.0; 7]
-  expect done.mesh.cell_fields[3].components[0] == [0.0; 4]
+  expect point_marks(done.mesh) == [0.0; 7]
+  expect cell_marks(done.mesh) == [0.0; 4]
 }
 
 test "its sides match corner for corner, within 1/1000 of their cells" {
@@ -159,7 +148,7 @@ fn kept_cells(pieces: [Piece]) -> List<KeptCell> {
     for index, cell in given.mesh.cells {
       if given.is_borrowed_cell[index] { continue }
       kept.push(KeptCell {
-        name: "{Char(u8(97 + piece))} cell {index}",
+        name: "{letter_of(piece)} cell {index}",
         places: cell.map(n => given.mesh.points[n]),
         ids: cell.map(n => given.point_ids[n]),
       })
@@ -211,8 +200,7 @@ test "the thin walls are those that trying every pair of cells gives" (seed: u16
   var rng = random.new(seed)
   count = 1 + rng.below(4)
   pieces = cut(drawn_baffles(edit rng), count, borrows, _ => rng.below(count))
-  lines = outcome_of(pieces).report.lines().filter(line => line.starts_with("thin wall at "))
-  expect lines.map(line => "{line}") == model_lines(kept_cells(pieces))
+  expect lines_for(outcome_of(pieces), "thin wall") == model_lines(kept_cells(pieces))
 }
 
 // The cells lean, and may be thin layers. Each piece's rounding is up to 1/50 of their thickness.

@@ -1,38 +1,27 @@
 // These go by the report and the marks, and by README.md's words for what a closed wall is.
 import random
-import ./findings { Checks, place }
+import ./findings { place }
 import ./mesh { Cell, Point }
-import ./outcome { Outcome }
 import ./piece { Piece }
-import ./samples { at, block, cut, loose_piece_of, piece_of, pile_of, slit, trailing_edge }
-import ./values { Tolerances }
-
-fn outcome_of(pieces: [Piece]) -> Outcome {
-  outcome.of(pile_of(pieces), none, Checks { tolerances: Tolerances { usual: 1e-6 } })
-}
-
-fn wall_lines(done: Outcome) -> List<Text> {
-  done.report.lines().filter(line => line.starts_with("closed wall at ")).map(line => "{line}")
+import ./results { cell_marks, check_seam_row, lines_for, outcome_of }
+import ./samples {
+  at, block, cut, hollow_block_with_wall, letter_of, loose_piece_of, piece_of, slit, trailing_edge,
 }
 
 test "a closed wall comes after the cells that disagree, and before the obstacles" {
-  var hollow = block(3, 3, 3)
-  hollow.mesh.cells.remove_range(78, 84)
-  whole = slit(hollow, point => point == at(1.0, 0.0, 0.0), cell => cell >= 6)
-  var pieces = cut(whole, 2, true, cell => cell / 102)
+  var pieces = cut(hollow_block_with_wall(), 2, true, cell => cell / 102)
   pieces[1].mesh.cell_fields[0].components[0][0] += 1.0
-  checks = Checks { tolerances: Tolerances { usual: 1e-6 }, obstacles: 1 }
-  lines = outcome.of(pile_of(pieces), none, checks).report.lines()
+  lines = outcome_of(pieces, obstacles: 1).report.lines()
   expect lines[1] == "Problems: 1 disagreeing cell, 1 closed wall."
   expect lines.last_items(3).map(line => "{line.cut_text(" at ").0}").join(", ")
     == "disagreeing cell, closed wall, obstacle"
 }
 
-test "a thin wall is closed if --distance unifies its sides" {
-  pile = pile_of(trailing_edge(at(-1.0, 0.05, 0.5), at(-1.0, -0.05, 0.5), true))
-  done = outcome.of(pile, 0.2, Checks { tolerances: Tolerances { usual: 1.0 } })
+test "a trailing edge is a closed wall if --distance unifies its sides" {
+  halves = trailing_edge(at(-1.0, 0.05, 0.5), at(-1.0, -0.05, 0.5), true)
+  done = outcome_of(halves, distance: 0.2, tolerance: 1.0)
   expect done.report.lines()[1] == "Problems: 1 closed wall."
-  expect done.mesh.cell_fields[3].components[0] == [4096.0, 0.0, 0.0, 4096.0]
+  expect cell_marks(done.mesh) == [4096.0, 0.0, 0.0, 4096.0]
 }
 
 // The model tries every pair. It knows a unified point by its place, and a cell by its piece and
@@ -115,11 +104,9 @@ fn model_walls(take closed: List<ClosedFace>) -> List<List<ClosedFace>> {
   walls
 }
 
-fn name_of(piece: Int) -> Text { "{Char(u8(97 + piece))}" }
-
 fn model_line(wall: [ClosedFace], kept: [KeptCell]) -> Text {
   first = wall[0]
-  names = first.cells.map(i => "{name_of(kept[i].piece)} cell {kept[i].index}")
+  names = first.cells.map(i => "{letter_of(kept[i].piece)} cell {kept[i].index}")
   var low = first.places[0], high = first.places[0]
   for point in wall.flat_map(face => face.places) {
     low = low.min(point)
@@ -181,20 +168,13 @@ test "every closed face is reported, marked and counted against its seam, and no
   walls = model_walls(closed)
 
   done = outcome_of(pieces)
-  expect wall_lines(done) == walls.map(wall => model_line(wall, kept))
+  expect lines_for(done, "closed wall") == walls.map(wall => model_line(wall, kept))
   expect walls.is_empty() or done.exit_code == 1
-  expect done.mesh.cell_fields[3].components[0].map(bits => bits >= 4096.0)
+  expect cell_marks(done.mesh).map(bits => bits >= 4096.0)
     == List.filled_by(kept.size, cell => closed.any(face => face.cells.has(cell)))
 
   for (a, b) in [(0, 1), (0, 2), (1, 2)] {
     count = walls.count(wall => wall.any(face => face.cells.map(i => kept[i].piece) == [a, b]))
-    row = done.report.lines().first_where(
-      line => line.words().list().first_items(2).join(" ") == "{name_of(a)} {name_of(b)}"
-    ) else ""
-    expect if count == 0 {
-      not row.contains("closed wall")
-    } else {
-      row.ends_with(" {count.with_noun("closed wall")}")
-    }
+    check_seam_row(done, a, b, "closed wall", count)
   }
 }
