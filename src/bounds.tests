@@ -90,6 +90,6 @@ test "a search looks at few faces, whatever their shape, slant and order" (seed:
   check_work(seed)
 }
 
-test "it does so for a small face among long ones, and in a staggered row" {
+test "a search looks at few faces for a small face among long ones, and in a staggered row" {
   check_work(each(6, 55_985))
 }

@@ -43,7 +43,7 @@ test "faces that touch but are cut along different diagonals are a crack" {
   expect cracks_in([block(1, 1, 1), turned]) == [(4, 0.0)]
 }
 
-test "so is a coarse face against fine ones" {
+test "a coarse face against fine ones is a crack" {
   fine = moved(block(1, 4, 4), point => point / 4.0 + at(1.0, 0.0, 0.0))
   expect cracks_in([block(1, 1, 1), fine]) == [(34, 0.0)]
 }
@@ -60,17 +60,17 @@ test "the two sides of a thin slab aren't a crack, however wide one may be" {
   expect cracks_in(cut(slab, 3, false, cell => cell % 3), each(none, 5.0)).is_empty()
 }
 
-test "nor is an inside corner, or a thin wall within one piece" {
+test "an inside corner isn't a crack, and nor is a narrow slot within one piece" {
   expect cracks_in(cut(block(2, 2, 1), 3, false, cell => cell / 6), 5.0).is_empty()
 
-  slit = moved(
+  slotted = moved(
     block(3, 1, 1),
     point => at(if point.x >= 2.0 { point.x - 0.99 } else { point.x }, point.y, point.z),
   )
-  expect cracks_in(cut(slit, 1, false, cell => cell / 6 % 2)).is_empty()
+  expect cracks_in(cut(slotted, 1, false, cell => cell / 6 % 2)).is_empty()
 }
 
-test "nor is a sharp edge of the mesh, with a piece on each side" {
+test "a sharp edge of the mesh isn't a crack, though it has a piece on each side" {
   edge = [at(0.0, -1.0, 0.0), at(0.0, 1.0, 0.0)]
   wedge = piece_of(edge + [at(4.0, 0.0, 0.0), at(1.0, 0.0, 0.1), at(1.0, 0.0, -0.1)], [
     [0, 2, 1, 3],
@@ -137,7 +137,7 @@ test "a wall's sides are a crack if they're within 1/1000 of their cells, or run
   expect cracks_in(edge_open_by(0.0026), 0.0005).is_empty()
 }
 
-test "the thinner of the two cells sets that 1/1000" {
+test "the thinner of two cells sets how near a wall's sides may come" {
   var halves = edge_open_by(0.0026)
   for edit half in halves { half.mesh.points[5].y = -0.1 }
   expect cracks_in(halves).is_empty()

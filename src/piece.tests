@@ -131,7 +131,7 @@ test "an integer has to fit the type that its array declares" {
   expect is_accepted(name, "{high}") and not is_accepted(name, "{high + 1}")
 }
 
-test "and so does a long integer or a float" {
+test "a long integer or a float has to fit the type that its array declares" {
   expect is_accepted("Int64", "-9007199254740992") and is_accepted("UInt64", "9007199254740992")
   expect not is_accepted("UInt64", "-1")
   for sign in ["", "-"] {
@@ -142,7 +142,7 @@ test "and so does a long integer or a float" {
   }
 }
 
-test "the points, the cells and the ghost marks have to be what they declare too" {
+test "the points, the cells and the ghost marks have to be what they declare" {
   expect refusal(`Components="3"`, `Components="2"`)
     == "an unnamed array should have 3 components, but declares 2"
   expect refusal("1.5", "1e39")
@@ -157,7 +157,7 @@ test "the points, the cells and the ghost marks have to be what they declare too
   }
 }
 
-test "they may leave their type and their width unsaid" {
+test "the points, the cells and the ghost marks may leave their type and their width unsaid" {
   for attribute in [`type="Float32"`, `NumberOfComponents="3"`, `type="Int64"`, `type="UInt8"`] {
     expect refusal(attribute, "") == "accepted"
   }

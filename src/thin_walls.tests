@@ -23,14 +23,14 @@ test "a thin wall is listed, but is no problem, marks nothing and counts against
   expect cell_marks(done.mesh) == [0.0; 4]
 }
 
-test "its sides match corner for corner, within 1/1000 of their cells" {
+test "a thin wall's sides match corner for corner, within 1/1000 of their cells" {
   direction = each(at(0.0, -1.0, 0.0), at(0.0, 1.0, 0.0), at(0.6, 0.0, 0.8))
   tip = at(-1.0, 0.0, 0.5)
   expect kinds_in(outcome_of(baffle_with_tip(tip + direction * 0.00099))) == "thin wall"
   expect kinds_in(outcome_of(baffle_with_tip(tip + direction * 0.00101))) == "crack"
 }
 
-test "the thinner of the two cells sets that 1/1000" {
+test "the thinner of two cells sets how well a thin wall's sides have to match" {
   (slip, kind) = each((0.00009, "thin wall"), (0.00011, "crack"))
   var halves = baffle_with_tip(at(-1.0 - slip, 0.0, 0.5))
   (thin, apex) = each((0, 3), (1, 5))
@@ -38,7 +38,7 @@ test "the thinner of the two cells sets that 1/1000" {
   expect kinds_in(outcome_of(halves)) == kind
 }
 
-test "a pair has the earlier cell's middle, and the box holds both sides" {
+test "a thin wall is at the earlier cell's face, and its box holds both sides" {
   expect outcome_of(baffle_with_tip(at(-1.0006, -0.0003, 0.5))).report.ends_with(
     "\nthin wall at (-0.333333333, 0, 0.5): a cell 0 and b cell 1 are on its two sides, "
       + "and it has 1 face from (-1.0006, -0.0003, 0) to (0, 0, 1)\n"
@@ -51,7 +51,7 @@ test "faces aren't sides if either has a split corner" {
   expect kinds_in(outcome_of(halves)) == "crack, split point"
 }
 
-test "nor if their cells are on the same side, or one is flat" {
+test "faces aren't sides if their cells are on the same side, or one is flat" {
   first = with_ids(upper(), [0, 1, 2, 3])
   expect kinds_in(outcome_of([first, with_ids(tent(at(0.0, 0.0, 2.0)), [4, 5, 6, 7])]))
     == "detached part"
@@ -87,17 +87,17 @@ fn block_with_plate(bulge: F64) -> Piece {
   numbered(whole)
 }
 
-test "the space between its sides is no hole, overlap or obstacle" {
+test "the space between a thin wall's sides is no hole, overlap or obstacle" {
   whole = block_with_plate(each(0.0, 0.0005, -0.0005))
   expect kinds_in(outcome_of([whole], obstacles: each(0, 1))) == "thin wall"
 }
 
-test "but it is if they don't match" {
+test "the space between a plate's sides is a hole or an overlap if they don't match" {
   expect kinds_in(outcome_of([block_with_plate(0.01)])) == "hole"
   expect kinds_in(outcome_of([block_with_plate(-0.01)])) == "overlap"
 }
 
-test "a cell that's lost from beside such a wall leaves a hole" {
+test "a cell that's lost from beside a thin wall leaves a hole" {
   pieces = cut(block_with_plate(0.0), 1, false, cell => Int(cell == 129))
   expect kinds_in(outcome_of(pieces)) == "hole, thin wall"
 }

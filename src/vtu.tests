@@ -24,12 +24,12 @@ test "any value reads back bit for bit" (bits: u64, value: F64) {
   expect survives(scalar("p", [F64.from_bits(bits)])) and survives(scalar("p", [value]))
 }
 
-test "so do the extremes" {
+test "the extreme values read back bit for bit" {
   value = each(0.0, 5e-324, F64.max_value(), F64.infinity(), F64.nan()).copysign(each(1.0, -1.0))
   expect survives(scalar("p", [value]))
 }
 
-test "and the largest integers" {
+test "the largest integers read back exactly" {
   expect survives(Field { ..scalar("id", [F64(each(1, -1) * (1 << 53))]), number_type: :int64 })
 }
 
