@@ -10,26 +10,11 @@ import os
 import random
 import subprocess
 
+from meshes import array, cells_of
+
 gc.disable()  # It would spend longer on the cells than the program does.
 
 Y, Z = (0, 1, 0), (0, 0, 1)
-
-
-def array(name, values, width=1):
-    text = " ".join(map(str, values))
-    return f'<DataArray Name="{name}" NumberOfComponents="{width}" format="ascii">{text}</DataArray>'
-
-
-def cells_of(box):
-    for kind, axes in enumerate(itertools.permutations(range(3))):
-        corners = [box]
-        for axis in axes:
-            corners.append(tuple(n + (k == axis) for k, n in enumerate(corners[-1])))
-        if kind in (1, 2, 5):
-            corners[1], corners[2] = corners[2], corners[1]
-        yield corners
-
-
 BOX = list(cells_of((0, 0, 0)))
 
 
@@ -57,9 +42,9 @@ def write_pieces(counts, piece_of, position):
         with open(f"{piece}.vtu", "w") as file:
             file.write(f"""<VTKFile type="UnstructuredGrid"><UnstructuredGrid>
 <Piece NumberOfPoints="{len(numbers)}" NumberOfCells="{len(cells)}">
-<Points>{array("Points", (n for node in numbers for n in position(piece, *node)), 3)}</Points>
-<Cells>{array("connectivity", connectivity)}{array("offsets", range(4, len(connectivity) + 1, 4))}
-{array("types", [10] * len(cells))}</Cells>
+<Points>{array("Points", None, (n for node in numbers for n in position(piece, *node)), 3)}</Points>
+<Cells>{array("connectivity", None, connectivity)}{array("offsets", None, range(4, len(connectivity) + 1, 4))}
+{array("types", None, [10] * len(cells))}</Cells>
 </Piece></UnstructuredGrid></VTKFile>""")
     return [f"{piece}.vtu" for piece in pieces]
 

@@ -13,21 +13,17 @@ import sys
 import time
 import xml.etree.ElementTree as ElementTree
 
+from meshes import array, cells_of
+
 SIZE = int(sys.argv[1]) if len(sys.argv) > 1 else 36
 HALF = SIZE // 2
 STRAY = (HALF, HALF // 2, HALF + HALF // 2)  # A point on the seam between the pieces 0,0,1 and 1,0,1.
 STALE = (HALF, HALF // 2, HALF // 2)  # One between 0,0,0 and 1,0,0.
 
 
-def cells_of(cube):
-    """The six cells around a cube's diagonal, each with a number that no other cell has."""
-    for kind, axes in enumerate(itertools.permutations(range(3))):
-        corners = [cube]
-        for axis in axes:
-            corners.append(tuple(n + (k == axis) for k, n in enumerate(corners[-1])))
-        if kind in (1, 2, 5):
-            corners[1], corners[2] = corners[2], corners[1]
-        yield ((cube[0] * SIZE + cube[1]) * SIZE + cube[2]) * 6 + kind, corners
+def numbered_cells(cube):
+    """A cube's cells, each with a number that no other cell has."""
+    return enumerate(cells_of(cube), start=((cube[0] * SIZE + cube[1]) * SIZE + cube[2]) * 6)
 
 
 def position(node):
@@ -48,17 +44,12 @@ def id_of(node, cube):
     return 1000 * number + (is_on_baffle(node) and cube[0] >= HALF)
 
 
-def array(name, kind, values, width=1):
-    text = " ".join(map(str, values))
-    return f'<DataArray type="{kind}" Name="{name}" NumberOfComponents="{width}" format="ascii">{text}</DataArray>'
-
-
 def write_piece(octant, is_damaged=False, has_ids=False):
     owned = [range(HALF, SIZE) if is_high else range(HALF) for is_high in octant]
     numbers, connectivity, pressures, ghosts = {}, [], [], []
     for cube in itertools.product(*(range(max(r.start - 1, 0), min(r.stop + 1, SIZE)) for r in owned)):
         is_borrowed = any(n not in r for n, r in zip(cube, owned))
-        for number, corners in cells_of(cube):
+        for number, corners in numbered_cells(cube):
             keys = [(*node, id_of(node, cube)) for node in corners] if has_ids else corners
             connectivity += [numbers.setdefault(key, len(numbers)) for key in keys]
             pressures.append(number / 3)
@@ -126,7 +117,7 @@ def check_mesh():
     assert len(set(nodes)) == len(nodes) == (SIZE + 1) ** 3
 
     cells = sorted(zip(rows("pressure", float, 1), rows("connectivity", int, 4), strict=True))
-    expected = (cell for cube in itertools.product(range(SIZE), repeat=3) for cell in cells_of(cube))
+    expected = (cell for cube in itertools.product(range(SIZE), repeat=3) for cell in numbered_cells(cube))
     for ((pressure,), corners), (number, expected_corners) in zip(cells, expected, strict=True):
         assert pressure == number / 3 and [nodes[corner] for corner in corners] == expected_corners
 
@@ -137,7 +128,7 @@ def check_ids():
     assert len(set(ids)) == len(ids) == (SIZE + 1) ** 3 + HALF * (SIZE + 1)
 
     cells = sorted(zip(rows("pressure", float, 1), rows("connectivity", int, 4), strict=True))
-    expected = ((cube, nodes) for cube in itertools.product(range(SIZE), repeat=3) for _, nodes in cells_of(cube))
+    expected = ((cube, nodes) for cube in itertools.product(range(SIZE), repeat=3) for nodes in cells_of(cube))
     for (_, corners), (cube, nodes) in zip(cells, expected, strict=True):
         assert [ids[corner] for corner in corners] == [id_of(node, cube) for node in nodes]
 
