@@ -1,6 +1,6 @@
 // Matches the faces of a mesh's cells with each other.
-import ./geometry { Side, corners_of }
-import ./mesh { Cell, Mesh, sorted_corners, times_in }
+import ./geometry { Side, center_of, corners_of }
+import ./mesh { Cell, Mesh, Point, sorted_corners, times_in }
 
 // Three different points, in rising order.
 pub type Face = [u32; 3]
@@ -140,6 +140,8 @@ pub fn faces_of(cell: Cell) -> List<Face> {
 pub fn apex(cell: Cell, face: Face) -> Int {
   Int(cell[0]) + cell[1] + cell[2] + cell[3] - face[0] - face[1] - face[2]
 }
+
+pub fn face_center(mesh: Mesh, face: Face) -> Point { center_of(corners_of(mesh, face)) }
 
 // Which side of one of its faces a cell is on.
 pub fn side_of_cell(mesh: Mesh, face: Face, cell: u32) -> Side {

@@ -1,9 +1,8 @@
 // Looks for all that's wrong with a stitched mesh, and puts each thing into words.
-import printf
-import ./bounds { Bounds }
 import ./copies { are_originals }
 import ./cracks { Crack }
-import ./faces { Face, Faces, MatchedFace, OpenFace }
+import ./faces { Face, Faces, MatchedFace, OpenFace, face_center }
+import ./figures { box_around, extent, measure }
 import ./geometry { center_of, corners_of }
 import ./holes { Shell }
 import ./mesh { Field, Mesh, Point }
@@ -274,12 +273,8 @@ fn seams_across(pile: Pile, stitched: Stitched, wall: [OpenFace]) -> List<PieceP
     }
   }
 
-  for _, cells in cells_at { seams.extend(seams_between(pile, cells)) }
+  for _, cells in cells_at { seams.extend(pile.seams_between(cells)) }
   seams.keys()
-}
-
-fn seams_between(pile: Pile, cells: [Size]) -> List<PiecePair> {
-  PiecePair.among(cells.map(cell => pile.cell_origin(cell).piece))
 }
 
 // Every part but the largest is detached.
@@ -293,17 +288,8 @@ fn part_findings(pile: Pile, stitched: Stitched, part_of: [Size]) -> List<Findin
   by_size.last_items(max(by_size.size - 1, 0)).map(cells => {
     detail = "{pile.cell_name(cells[0])} is in a part of {cells.size.with_noun("cell")}"
       + " that shares no face with the rest"
-    Finding { kind: :detached_part, at: cell_center(pile, cells[0]), detail, cells }
+    Finding { kind: :detached_part, at: pile.cell_center(cells[0]), detail, cells }
   })
-}
-
-fn extent(mesh: Mesh, wall: [Face], noun: Str) -> Text {
-  "{wall.size.with_noun(noun)} {box_around(mesh, wall)}"
-}
-
-fn box_around(mesh: Mesh, wall: [Face]) -> Text {
-  Bounds { low, high } = Bounds.of(wall.flat_map(face => corners_of(mesh, face)))
-  "from {place(low)} to {place(high)}"
 }
 
 fn ownership_findings(pile: Pile, stitched: Stitched) -> List<Finding> {
@@ -315,13 +301,13 @@ fn ownership_findings(pile: Pile, stitched: Stitched) -> List<Finding> {
     if pile.is_borrowed_cell[cell] and original == cell {
       detail = "{pile.cell_name(cell)} is borrowed, but no piece owns it"
       points = pile.mesh.cells[cell].map(corner => stitched.point_originals[corner])
-      found.push(Finding { kind: :missing_cell, at: cell_center(pile, cell), detail, points })
+      found.push(Finding { kind: :missing_cell, at: pile.cell_center(cell), detail, points })
     } else if not pile.is_borrowed_cell[cell] and original != cell {
       detail = "{pile.cell_name(cell)} is also owned as {pile.cell_name(original)}, which is kept"
-      seams = seams_between(pile, [cell, original])
+      seams = pile.seams_between([cell, original])
       found.push(Finding {
         kind: :repeated_cell,
-        at: cell_center(pile, cell),
+        at: pile.cell_center(cell),
         detail,
         seams,
         cells: [original],
@@ -343,7 +329,7 @@ fn shape_findings(pile: Pile, stitched: Stitched) -> List<Finding> {
     }
 
     detail = "{pile.cell_name(source)} {problem}"
-    found.push(Finding { kind, at: cell_center(pile, source), detail, cells: [source] })
+    found.push(Finding { kind, at: pile.cell_center(source), detail, cells: [source] })
   }
 
   found
@@ -360,7 +346,7 @@ fn overshared_findings(pile: Pile, stitched: Stitched, matching: Faces) -> List<
       kind: :overshared_face,
       at: face_center(mesh, face),
       detail: "it's shared by {cells.size} cells: {cells.map(cell => pile.cell_name(cell)).join(", ")}",
-      seams: seams_between(pile, cells),
+      seams: pile.seams_between(cells),
       cells,
     })
   }
@@ -380,7 +366,7 @@ fn folded_findings(pile: Pile, stitched: Stitched, matching: Faces) -> List<Find
       kind: :folded_face,
       at: face_center(mesh, face),
       detail: "{pile.cell_name(cells[0])} and {pile.cell_name(cells[1])} are on the same side of it",
-      seams: seams_between(pile, cells),
+      seams: pile.seams_between(cells),
       cells,
     })
   }
@@ -407,7 +393,7 @@ fn wall_finding(pile: Pile, stitched: Stitched, wall: [MatchedFace]) -> Finding 
     at: face_center(stitched.mesh, wall[0].face),
     detail: "{names.join(" and ")} were joined across it, and it has "
       + extent(stitched.mesh, wall.map(pair => pair.face), "face"),
-    seams: Set.of(sides.flat_map(cells => seams_between(pile, cells))).keys(),
+    seams: Set.of(sides.flat_map(cells => pile.seams_between(cells))).keys(),
     cells: sides.map(cells => cells[0]) + sides.map(cells => cells[1]),
   }
 }
@@ -471,7 +457,7 @@ fn cell_value_findings(pile: Pile, stitched: Stitched, tolerances: Tolerances) -
     })
 
     seams = seams_in_dispute(fields, cells, tolerances, cell => pile.cell_origin(cell).piece)
-    Finding { kind: :disagreeing_cell, at: cell_center(pile, cells[0]), detail, seams, cells }
+    Finding { kind: :disagreeing_cell, at: pile.cell_center(cells[0]), detail, seams, cells }
   })
 }
 
@@ -510,18 +496,4 @@ fn describe_values(
   }
 
   parts.join("; ")
-}
-
-pub fn face_center(mesh: Mesh, face: Face) -> Point { center_of(corners_of(mesh, face)) }
-
-fn cell_center(pile: Pile, cell: Int) -> Point {
-  center_of(corners_of(pile.mesh, pile.mesh.cells[cell]))
-}
-
-// A length, an area or a volume, to four figures.
-pub fn measure(value: F64) -> Text { printf.format_double(value, 'g', 4) }
-
-// This has enough figures to find a small cell that's far from the origin.
-pub fn place(point: Point) -> Text {
-  "({[point.x, point.y, point.z].map(value => printf.format_double(value + 0.0, 'g', 9)).join(", ")})"
 }

@@ -1,4 +1,5 @@
 import random
+import ./figures { place }
 import ./piece { Piece }
 import ./samples { at, block, cut, lower, pile_of, scalar, tent, upper }
 

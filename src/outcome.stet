@@ -1,7 +1,7 @@
 // Works out all that a run gives back, from the pile. The spec's rules are claimed here, of the
 // mesh that's saved, the report that's printed and the exit code.
-import ./faces { Face, MatchedFace, cells_with }
-import ./findings { Checks, face_center }
+import ./faces { Face, MatchedFace, cells_with, face_center }
+import ./findings { Checks }
 import ./marks
 import ./mesh { Mesh, Point }
 import ./pile { Pile }

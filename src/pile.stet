@@ -1,6 +1,9 @@
 // All the pieces laid end to end, before anything is unified or dropped. The rest of the program
 // names a piece's point or cell by its position here.
-import ./mesh { Field, Mesh, NumberType, cell_of, have_different_names, have_rows, time_name }
+import ./geometry { center_of, corners_of }
+import ./mesh {
+  Field, Mesh, NumberType, Point, cell_of, have_different_names, have_rows, time_name,
+}
 import ./piece { BadPiece, Piece, Time }
 
 pub type Pile {
@@ -290,6 +293,15 @@ pub fn Pile.cell_name(self, cell: Int) -> Text {
 pub fn Pile.point_name(self, point: Int) -> Text {
   Origin { piece, index } = @point_origin(point)
   "{@names[piece]} point {index}"
+}
+
+pub fn Pile.cell_center(self, cell: Int) -> Point {
+  center_of(corners_of(@mesh, @mesh.cells[cell]))
+}
+
+// The seams between the pieces that have these cells.
+pub fn Pile.seams_between(self, cells: [Size]) -> List<PiecePair> {
+  PiecePair.among(cells.map(cell => @cell_origin(cell).piece))
 }
 
 // For each point, whether it's a corner of a cell that its piece owns.

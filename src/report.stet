@@ -1,7 +1,8 @@
 // The report: a summary, the pieces, the seams, and then every problem, however many there are.
 import printf
 import unicode
-import ./findings { Finding, Kind, measure, place }
+import ./figures { measure, place }
+import ./findings { Finding, Kind }
 import ./mesh { Point }
 import ./pile { Pile }
 import ./seams { Seam }

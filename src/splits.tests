@@ -1,6 +1,6 @@
 // These go by the report and the marks, and by README.md's words for what a split point is.
 import random
-import ./findings { measure, place }
+import ./figures { measure, place }
 import ./mesh { Point }
 import ./piece { Piece }
 import ./results { check_seam_row, lines_for, outcome_of, point_marks, values_of }

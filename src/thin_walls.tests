@@ -1,6 +1,6 @@
 // These go by the report, and by README.md's words for what a thin wall is.
 import random
-import ./findings { place }
+import ./figures { place }
 import ./holes
 import ./mesh { Point }
 import ./piece { Piece }

@@ -1,6 +1,6 @@
 // These go by the report and the marks, and by README.md's words for what a closed wall is.
 import random
-import ./findings { place }
+import ./figures { place }
 import ./mesh { Cell, Point }
 import ./piece { Piece }
 import ./results { cell_marks, check_seam_row, lines_for, outcome_of }
