@@ -14,34 +14,38 @@ import ./values { Tolerances, rows_disagree }
 import ./vtu
 import ./walls
 
-// A kind's position here is also its bit in the saved mesh's marks, so add new ones after the last
-// problem that marks anything. The last three mark nothing.
-pub table Kind         | label: Str {
-  crack                | "crack"
-  hole                 | "hole"
-  overlap              | "overlap"
-  detached_part        | "detached part"
-  overshared_face      | "overshared face"
-  folded_face          | "folded face"
-  missing_cell         | "missing cell"
-  repeated_cell        | "repeated cell"
-  inverted_cell        | "inverted cell"
-  flat_cell            | "flat cell"
-  disagreeing_point    | "disagreeing point"
-  disagreeing_cell     | "disagreeing cell"
-  closed_wall          | "closed wall"
-  split_point          | "split point"
-  wrong_obstacle_count | "wrong obstacle count"
-  obstacle             | "obstacle"
-  thin_wall            | "thin wall"
+// The report lists the kinds in the order of these rows, and nothing else goes by that order.
+//
+// A kind's mark is its bit in the saved mesh's stitch_problems, or 0 if it marks nothing. Those
+// that aren't problems are listed only so that the user can see that they're the ones they meant.
+pub table Kind         | label: Str             | mark: Marks | is_problem: Bool {
+  crack                | "crack"                | 1           | true
+  hole                 | "hole"                 | 2           | true
+  overlap              | "overlap"              | 4           | true
+  detached_part        | "detached part"        | 8           | true
+  overshared_face      | "overshared face"      | 16          | true
+  folded_face          | "folded face"          | 32          | true
+  missing_cell         | "missing cell"         | 64          | true
+  repeated_cell        | "repeated cell"        | 128         | true
+  inverted_cell        | "inverted cell"        | 256         | true
+  flat_cell            | "flat cell"            | 512         | true
+  disagreeing_point    | "disagreeing point"    | 1024        | true
+  disagreeing_cell     | "disagreeing cell"     | 2048        | true
+  closed_wall          | "closed wall"          | 4096        | true
+  split_point          | "split point"          | 8192        | true
+  wrong_obstacle_count | "wrong obstacle count" | 0           | true
+  obstacle             | "obstacle"             | 0           | false
+  thin_wall            | "thin wall"            | 0           | false
 }
 
-// Obstacles and thin walls are listed only so that the user can see that they're the ones they
-// meant.
+// The sum of some different kinds' marks.
+pub type Marks = u32 where it < 16_384
+
+// The kind of each finding that's a problem.
 pub fn problems(found: [Finding]) -> List<Kind> {
   claim result.is_empty() == every finding in found { finding.kind is :obstacle | :thin_wall }
 
-  found.map(finding => finding.kind).filter(kind => kind != :obstacle and kind != :thin_wall)
+  found.map(finding => finding.kind).filter(kind => kind.is_problem)
 }
 
 pub data Finding {

@@ -1,6 +1,6 @@
 // Adds fields to the mesh that say where each point and cell came from and what's wrong with it,
 // so that a viewer can show the problems.
-import ./findings { Finding, Kind }
+import ./findings { Finding, Kind, Marks }
 import ./mesh { Field, Mesh, index_mark, piece_mark, problems_mark }
 import ./pile { Origin, Pile }
 import ./stitch { Stitched }
@@ -9,32 +9,37 @@ pub fn marked_mesh(pile: Pile, stitched: Stitched, found: [Finding]) -> Mesh {
   claim only_adds_marks(result, stitched.mesh)
   claim every i, source in stitched.point_sources {
     shows_origin(result.point_fields, i, pile.point_origin(source)) and every kind: Kind {
-      shows(result.point_fields, i, kind)
-        == any finding in found { finding.kind == kind and finding.points.has(source) }
+      shows(result.point_fields, i, kind) == any finding in found {
+        gives_mark(finding.kind, kind) and finding.points.has(source)
+      }
     }
   }
 
   claim every i, source in stitched.cell_sources {
     shows_origin(result.cell_fields, i, pile.cell_origin(source)) and every kind: Kind {
       shows(result.cell_fields, i, kind)
-        == any finding in found { finding.kind == kind and finding.cells.has(source) }
+        == any finding in found { gives_mark(finding.kind, kind) and finding.cells.has(source) }
     }
   }
 
-  var point_problems = List.filled(pile.mesh.points.size, u32(0))
-  var cell_problems = List.filled(pile.mesh.cells.size, u32(0))
+  claim every i, _ in stitched.point_sources { has_no_other_bit(result.point_fields, i) }
+  claim every i, _ in stitched.cell_sources { has_no_other_bit(result.cell_fields, i) }
+
+  var point_problems = List.filled(pile.mesh.points.size, Marks(0))
+  var cell_problems = List.filled(pile.mesh.cells.size, Marks(0))
   for done, finding in found {
     invariant every point, bits in point_problems {
       every kind: Kind {
-        has_bit(bits, kind)
-          == any i in 0..done { found[i].kind == kind and found[i].points.has(point) }
+        has_bit(bits, kind) == any i in 0..done {
+          gives_mark(found[i].kind, kind) and found[i].points.has(point)
+        }
       }
     }
 
     invariant every cell, bits in cell_problems {
       every kind: Kind {
         has_bit(bits, kind)
-          == any i in 0..done { found[i].kind == kind and found[i].cells.has(cell) }
+          == any i in 0..done { gives_mark(found[i].kind, kind) and found[i].cells.has(cell) }
       }
     }
 
@@ -89,28 +94,38 @@ pub spec fn shows(fields: [Field], row: Int, kind: Kind) -> Bool {
     and has_bit(bits, kind)
 }
 
-spec fn has_bit(bits: u32, kind: Kind) -> Bool { ((bits >> Int(kind)) & 1) == 1 }
+// Whether it has only the 14 bits that README.md lists.
+spec fn has_no_other_bit(fields: [Field], row: Int) -> Bool {
+  mark_at(fields, 2, "stitch_problems", row) is some(value)
+    and value.to_int() is some(n)
+    and 0 <= n < 1 << 14
+}
 
-fn mark(edit problems: [u32], rows: [Size], kind: Kind) {
+// Whether a finding of the first kind gives its cells and points the mark of the second.
+spec fn gives_mark(found: Kind, kind: Kind) -> Bool { found == kind and kind.mark != 0 }
+
+spec fn has_bit(bits: u32, kind: Kind) -> Bool { (bits & kind.mark) != 0 }
+
+fn mark(edit problems: [Marks], rows: [Size], kind: Kind) {
   claim every row, bits in problems {
     every other: Kind {
       has_bit(bits, other)
-        == (has_bit((old problems)[row], other) or (other == kind and rows.has(row)))
+        == (has_bit((old problems)[row], other) or (gives_mark(kind, other) and rows.has(row)))
     }
   }
 
   for row in rows { problems[row] = with_bit(problems[row], kind) }
 }
 
-fn with_bit(bits: u32, kind: Kind) -> u32 {
+fn with_bit(bits: Marks, kind: Kind) -> Marks {
   claim every other: Kind {
-    has_bit(result, other) == (has_bit(bits, other) or other == kind)
+    has_bit(result, other) == (has_bit(bits, other) or gives_mark(kind, other))
   }
 
-  bits | u32(1 << Int(kind))
+  bits | kind.mark
 }
 
-fn mark_fields(sources: [Size], problems: [u32], origin_of: fn(Size) -> Origin) -> List<Field> {
+fn mark_fields(sources: [Size], problems: [Marks], origin_of: fn(Size) -> Origin) -> List<Field> {
   [
     mark_field(piece_mark, sources, source => origin_of(source).piece),
     mark_field(index_mark, sources, source => origin_of(source).index),

@@ -51,7 +51,9 @@ test "the marks' type has room for any position in a piece" {
 }
 
 test "the bits are the ones in README.md" {
-  expect Kind.all[..14].map(kind => kind.label).join(", ")
+  marking = Kind.all.filter(kind => kind.mark != 0)
+  expect marking.map(kind => Int(kind.mark)) == List.filled_by(14, bit => 1 << bit)
+  expect marking.map(kind => kind.label).join(", ")
     == "crack, hole, overlap, detached part, overshared face, "
       + "folded face, missing cell, repeated cell, inverted cell, flat cell, disagreeing point, "
       + "disagreeing cell, closed wall, split point"
