@@ -1,12 +1,9 @@
 // What each piece says of its own walls. All of this goes by a piece's own point numbers, and no
 // two pieces have a number in common in the pile.
-import ./faces { Face, cells_with, has_face }
+import ./faces { CellFace, Face, cells_with, has_face }
 import ./mesh { Cell }
 import ./pile { Pile }
 import ./stitch { Stitched }
-
-// A cell of the stitched mesh, and one of its faces.
-pub data CellFace { cell: u32, face: Face }
 
 // Whether no other cell, owned or borrowed, has the three points that this face's cell had for it.
 pub spec fn is_bare(pile: Pile, stitched: Stitched, side: CellFace) -> Bool {

@@ -2,9 +2,9 @@
 // the mesh. It's on a crack if an open face of another piece looks back at it from close by,
 // unless the pieces' ids or borrowed cells show that the two are the sides of a wall.
 import graph { UnionFind }
-import ./borders { CellFace }
+import ./borders
 import ./bounds { PointTree }
-import ./faces { OpenFace }
+import ./faces { CellFace }
 import ./geometry { center_of, corners_of }
 import ./mesh { Mesh, Point }
 import ./pile { PiecePair, Pile }
@@ -38,13 +38,13 @@ pub data Plate { corners: [Point; 3], normal: Point, scale: F64 }
 pub fn find(
   pile: Pile,
   stitched: Stitched,
-  open: [OpenFace],
+  open: [CellFace],
   vouched: Set<Size>,
   thin_sides: Set<Size>,
   width: F64?,
 ) -> List<Crack> {
   mesh = stitched.mesh
-  pieces = open.map(face => pile.cell_origin(stitched.cell_sources[face.cell]).piece)
+  pieces = open.map(face => stitched.piece_of(pile, face.cell))
   plates = open.map(face => plate_of(mesh, face))
   tree = PointTree.of_middles(plates.map(plate => plate.corners))
   var facings = List<Facing>()
@@ -81,15 +81,14 @@ pub fn find(
 fn without_walls(
   pile: Pile,
   stitched: Stitched,
-  open: [OpenFace],
+  open: [CellFace],
   pieces: [Int],
   vouched: Set<Size>,
   facings: [Facing],
 ) -> List<Facing> {
   if facings.is_empty() { return [] }
 
-  sides = open.map(side => CellFace { cell: side.cell, face: side.face })
-  bare = borders.bare_among(pile, stitched, facings.flat_map(f => [sides[f.near], sides[f.far]]))
+  bare = borders.bare_among(pile, stitched, facings.flat_map(f => [open[f.near], open[f.far]]))
   is_bordered = borders.bordered_pieces(pile)
   close =
     Set.of(facings.filter(f => not f.is_clear).flat_map(f => [(f.near, f.far), (f.far, f.near)]))
@@ -97,13 +96,13 @@ fn without_walls(
     both = [facing.near, facing.far]
     is_wall = not close.has((facing.near, facing.far))
       and (both.all(face => vouched.has(face))
-        or both.all(face => is_bordered[pieces[face]] and bare.has(sides[face])))
+        or both.all(face => is_bordered[pieces[face]] and bare.has(open[face])))
     not is_wall
   })
 }
 
 // Those of the suspects whose middle is in a cell other than their own.
-fn buried_faces(mesh: Mesh, open: [OpenFace], suspects: [Size]) -> Set<Size> {
+fn buried_faces(mesh: Mesh, open: [CellFace], suspects: [Size]) -> Set<Size> {
   var buried = Set<Size>()
   if suspects.is_empty() { return buried }
 
@@ -122,7 +121,7 @@ fn buried_faces(mesh: Mesh, open: [OpenFace], suspects: [Size]) -> Set<Size> {
   buried
 }
 
-pub fn plate_of(mesh: Mesh, open: OpenFace) -> Plate {
+pub fn plate_of(mesh: Mesh, open: CellFace) -> Plate {
   corners = corners_of(mesh, open.outward(mesh))
   [a, b, c] = corners
   normal = (b - a).cross(c - a).normalize_or_zero()
@@ -151,7 +150,7 @@ fn Plate.is_under(self, point: Point) -> Bool {
 }
 
 // Facings between the same two pieces belong to one crack if their faces touch.
-fn join_up(facings: [Facing], open: [OpenFace], pieces: [Int]) -> List<Crack> {
+fn join_up(facings: [Facing], open: [CellFace], pieces: [Int]) -> List<Crack> {
   var sets = UnionFind.new(), first_at = Map<(PiecePair, u32), Size>()
   for position, facing in facings {
     pair = PiecePair.of(pieces[facing.near], pieces[facing.far])

@@ -5,12 +5,14 @@ import ./mesh { Cell, Mesh, Point, sorted_corners, times_in }
 // Three different points, in rising order.
 pub type Face = [u32; 3]
 
-pub data OpenFace { face: Face, cell: u32 }
+// A face, and one of the cells that have it.
+pub data CellFace { face: Face, cell: u32 }
+
 pub data MatchedFace { face: Face, first: u32, second: u32 }
 
 // Each face is in one of these, by whether it has one cell, two or more.
 pub data Faces {
-  open: List<OpenFace>,
+  open: List<CellFace>,
   matched: List<MatchedFace>,
   overshared: Map<Face, List<u32>>,
 }
@@ -85,7 +87,7 @@ pub fn match_faces(cells: [Cell]) -> Faces {
     }
   }
 
-  var open = List<OpenFace>(), matched = List<MatchedFace>()
+  var open = List<CellFace>(), matched = List<MatchedFace>()
   for face, Sharing { count, first, second } in sharings {
     invariant every other, sharing in sharings {
       _rest.has(other)
@@ -93,7 +95,7 @@ pub fn match_faces(cells: [Cell]) -> Faces {
         or matched.has(MatchedFace { face: other, first: sharing.first, second: sharing.second })
     }
 
-    if count == 1 { open.push(OpenFace { face, cell: first }) }
+    if count == 1 { open.push(CellFace { face, cell: first }) }
     if count == 2 { matched.push(MatchedFace { face, first, second }) }
   }
 
@@ -149,8 +151,8 @@ pub fn side_of_cell(mesh: Mesh, face: Face, cell: u32) -> Side {
   geometry.side_of(a, b, c, mesh.points[apex(mesh.cells[cell], face)])
 }
 
-// The corners of an open face, so that they go counterclockwise as seen from outside its cell.
-pub fn OpenFace.outward(self, mesh: Mesh) -> [u32; 3] {
+// The corners of the face, so that they go counterclockwise as seen from outside its cell.
+pub fn CellFace.outward(self, mesh: Mesh) -> [u32; 3] {
   [a, b, c] = @face
   if side_of_cell(mesh, @face, @cell) == :in_front { [a, c, b] } else { [a, b, c] }
 }

@@ -1,7 +1,7 @@
 // Looks for all that's wrong with a stitched mesh, and puts each thing into words.
 import ./copies { are_originals }
 import ./cracks { Crack }
-import ./faces { Face, Faces, MatchedFace, OpenFace, face_center }
+import ./faces { CellFace, Face, Faces, MatchedFace, face_center }
 import ./figures { box_around, extent, measure }
 import ./geometry { center_of, corners_of }
 import ./holes { Shell }
@@ -208,24 +208,24 @@ pub spec fn is_place_of(at: Point, pile: Pile, id: Size) -> Bool {
   any point, other in pile.point_ids { other == id and identical(at, pile.mesh.points[point]) }
 }
 
-fn crack_finding(pile: Pile, stitched: Stitched, open: [OpenFace], crack: Crack) -> Finding {
+fn crack_finding(pile: Pile, stitched: Stitched, open: [CellFace], crack: Crack) -> Finding {
   (near, far) = (open[crack.widest.near], open[crack.widest.far])
-  names = [near, far].map(side => pile.cell_name(stitched.cell_sources[side.cell]))
-  wall = crack.faces.map(position => open[position])
+  names = [near, far].map(side => stitched.cell_name(pile, side.cell))
+  sides = crack.faces.map(position => open[position])
   Finding {
     kind: :crack,
     at: face_center(stitched.mesh, near.face),
     detail: "{names.join(" and ")} are {measure(crack.widest.gap)} apart, and it has "
-      + extent(stitched.mesh, wall.map(side => side.face), "open face"),
+      + extent(stitched.mesh, sides.map(side => side.face), "open face"),
     seams: [crack.pieces],
-    cells: wall.map(side => stitched.cell_sources[side.cell]),
+    cells: sides.map(side => stitched.cell_sources[side.cell]),
   }
 }
 
 fn hole_findings(
   pile: Pile,
   stitched: Stitched,
-  open: [OpenFace],
+  open: [CellFace],
   shells: [Shell],
   all_cracks: [Crack],
 ) -> List<Finding> {
@@ -233,15 +233,15 @@ fn hole_findings(
 
   // A crack that's closed all around is a shell too, and needn't be reported twice.
   shells.filter(shell => not shell.faces.all(face => cracked.has(face))).map(shell => {
-    wall = shell.faces.map(position => open[position])
-    neighbor = pile.cell_name(stitched.cell_sources[wall[0].cell])
+    surface = shell.faces.map(position => open[position])
+    neighbor = stitched.cell_name(pile, surface[0].cell)
     Finding {
       kind: if shell.volume > 0.0 { :overlap } else { :hole },
-      at: center_of(wall.map(side => face_center(stitched.mesh, side.face))),
+      at: center_of(surface.map(side => face_center(stitched.mesh, side.face))),
       detail: "it has a volume of {measure(shell.volume.abs())} beside {neighbor}, and "
-        + extent(stitched.mesh, wall.map(side => side.face), "open face"),
-      seams: seams_across(pile, stitched, wall),
-      cells: wall.map(side => stitched.cell_sources[side.cell]),
+        + extent(stitched.mesh, surface.map(side => side.face), "open face"),
+      seams: seams_across(pile, stitched, surface),
+      cells: surface.map(side => stitched.cell_sources[side.cell]),
     }
   })
 }
@@ -268,10 +268,10 @@ fn check_obstacle_count(edit found: List<Finding>, expected: Size) {
   found.push(Finding { kind: :wrong_obstacle_count, at: none, detail })
 }
 
-// The pieces that meet on the wall of a hole.
-fn seams_across(pile: Pile, stitched: Stitched, wall: [OpenFace]) -> List<PiecePair> {
+// The pieces that meet on the surface of a hole.
+fn seams_across(pile: Pile, stitched: Stitched, surface: [CellFace]) -> List<PiecePair> {
   var cells_at = Map<u32, List<Size>>(), seams = Set<PiecePair>()
-  for side in wall {
+  for side in surface {
     for corner in side.face {
       cells_at.get_or_insert(corner, []).push(stitched.cell_sources[side.cell])
     }
@@ -402,8 +402,8 @@ fn wall_finding(pile: Pile, stitched: Stitched, wall: [MatchedFace]) -> Finding 
   }
 }
 
-fn thin_wall_finding(pile: Pile, stitched: Stitched, open: [OpenFace], wall: [Sides]) -> Finding {
-  names = wall[0].map(side => pile.cell_name(stitched.cell_sources[open[side].cell]))
+fn thin_wall_finding(pile: Pile, stitched: Stitched, open: [CellFace], wall: [Sides]) -> Finding {
+  names = wall[0].map(side => stitched.cell_name(pile, open[side].cell))
   both_sides = wall.flat_map(pair => pair.map(side => open[side].face))
   Finding {
     kind: :thin_wall,

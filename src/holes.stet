@@ -1,7 +1,7 @@
 // Finds the spaces that a mesh encloses. Its open faces join up into closed shells. Each connected
 // part of the mesh has one shell that's its outside, and any others are around holes.
 import graph { UnionFind }
-import ./faces { Faces, OpenFace }
+import ./faces { CellFace, Faces }
 import ./fans { Edge, Wing }
 import ./geometry { corners_of }
 import ./mesh { Mesh }
@@ -23,7 +23,7 @@ pub fn parts(cell_count: Size, matching: Faces) -> List<Size> {
 
 // Returns the shells that aren't the outside of the mesh, with the largest hole first. One with a
 // positive volume is where cells overlap.
-pub fn inner_shells(mesh: Mesh, open: [OpenFace], part_of: [Size]) -> List<Shell> {
+pub fn inner_shells(mesh: Mesh, open: [CellFace], part_of: [Size]) -> List<Shell> {
   all = shells(mesh, open)
   var outside_of = Map<Size, Size>()
   for position, shell in all {
@@ -42,7 +42,7 @@ pub fn inner_shells(mesh: Mesh, open: [OpenFace], part_of: [Size]) -> List<Shell
   inner.sorted_by(shell => shell.volume)
 }
 
-fn shells(mesh: Mesh, open: [OpenFace]) -> List<Shell> {
+fn shells(mesh: Mesh, open: [CellFace]) -> List<Shell> {
   outward = open.map(face => face.outward(mesh))
   var wings_at = Map<Edge, List<Wing>>()
   for face, [a, b, c] in outward {

@@ -27,7 +27,7 @@ test "a hollow is a hole, but a dent or a tunnel isn't" {
   expect hole_sizes(without(whole, cell => 12 <= cell / 6 <= 14)).is_empty()
 }
 
-test "a hole is found even if its wall comes before the outside" {
+test "a hole is found even if its surface comes before the outside" {
   var mesh = without(block(3, 3, 3).mesh, cell => cell == 80)
   mesh.cells.rotate_left(78)
   expect hole_sizes(mesh) == [1.0]
@@ -54,8 +54,8 @@ fn flooded_holes(whole: Mesh, side: F64, lost: [Cell]) -> Int {
       left.retain(other => not pool.has(other))
     }
 
-    leaks = pool.any(cell => [0, 1, 2].any(axis => [0.0, side].any(wall => {
-      cell.count(corner => whole.points[corner].component(axis) == wall) == 3
+    leaks = pool.any(cell => [0, 1, 2].any(axis => [0.0, side].any(plane => {
+      cell.count(corner => whole.points[corner].component(axis) == plane) == 3
     })))
 
     if not leaks { count += 1 }
@@ -83,8 +83,8 @@ fn with_stray(mesh: Mesh, from: Point, to: Point, is_moved: fn(Size) -> Bool) ->
 
 // Whether these points are all on one side of a block of 3 x 3 x 3.
 fn is_on_side(points: [Point]) -> Bool {
-  [0, 1, 2].any(axis => [0.0, 3.0].any(wall => {
-    points.all(point => (point.component(axis) - wall).abs() < 1e-9)
+  [0, 1, 2].any(axis => [0.0, 3.0].any(plane => {
+    points.all(point => (point.component(axis) - plane).abs() < 1e-9)
   }))
 }
 

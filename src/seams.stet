@@ -35,7 +35,7 @@ pub fn survey(pile: Pile, stitched: Stitched, matching: Faces, found: [Finding])
 }
 
 fn Survey.count_faces(edit self, pile: Pile, stitched: Stitched, matching: Faces) {
-  piece_of = stitched.cell_sources.map(source => pile.cell_origin(source).piece)
+  piece_of = stitched.cell_pieces(pile)
   for pair in matching.matched {
     if piece_of[pair.first] == piece_of[pair.second] { continue }
     [a, b, c] = corners_of(stitched.mesh, pair.face)

@@ -1,5 +1,5 @@
 // Finds the ids whose corners ended up as several points.
-import ./faces { OpenFace }
+import ./faces { CellFace }
 import ./pile { Pile }
 import ./stitch { Stitched }
 import ./unify { is_corner }
@@ -46,14 +46,14 @@ pub fn find(pile: Pile, originals: [Size]) -> List<SplitPoint> {
 pub fn vouched_faces(
   pile: Pile,
   stitched: Stitched,
-  open: [OpenFace],
+  open: [CellFace],
   split_points: [SplitPoint],
 ) -> Set<Size> {
   var vouched = Set<Size>()
   if not pile.has_ids() { return vouched }
 
   split_ids = Set.of(split_points.map(split => split.id))
-  for position, OpenFace { face, .. } in open {
+  for position, CellFace { face, .. } in open {
     if not face.any(corner => split_ids.has(pile.point_ids[stitched.point_sources[corner]])) {
       vouched.add(position)
     }

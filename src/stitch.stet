@@ -20,6 +20,20 @@ pub spec fn Stitched.has_no_cell_twice(self) -> Bool {
   }
 }
 
+// The piece that one of the mesh's cells came from.
+pub fn Stitched.piece_of(self, pile: Pile, cell: Size) -> Int {
+  pile.cell_origin(@cell_sources[cell]).piece
+}
+
+// The same for every cell, which is quicker than asking again at each of its faces.
+pub fn Stitched.cell_pieces(self, pile: Pile) -> List<Int> {
+  List.filled_by(@cell_sources.size, cell => @piece_of(pile, cell))
+}
+
+pub fn Stitched.cell_name(self, pile: Pile, cell: Size) -> Text {
+  pile.cell_name(@cell_sources[cell])
+}
+
 pub fn stitch(pile: Pile, distance: F64?) -> Stitched {
   spec cells_in = pile.mesh.cells
   spec kept = result.cell_sources

@@ -3,7 +3,7 @@
 import graph { UnionFind }
 import ./bounds { Bounds, PointTree }
 import ./cracks { Plate, min_wall_width, plate_of }
-import ./faces { OpenFace }
+import ./faces { CellFace }
 import ./mesh { Mesh }
 
 // Two positions in the open faces. The first is the earlier cell's.
@@ -11,7 +11,7 @@ pub type Sides = [Size; 2]
 
 // Each wall is a list of pairs, among the faces that the ids vouch for. Those are in the order of
 // their cells, and the walls are in the order of their first pairs.
-pub fn find(mesh: Mesh, open: [OpenFace], vouched: Set<Size>) -> List<List<Sides>> {
+pub fn find(mesh: Mesh, open: [CellFace], vouched: Set<Size>) -> List<List<Sides>> {
   // A flat cell is on neither side of its faces.
   suspects = vouched.keys().filter(face => {
     faces.side_of_cell(mesh, open[face].face, open[face].cell) != :level
@@ -42,7 +42,7 @@ fn are_sides(a: Plate, b: Plate) -> Bool {
 }
 
 // Pairs belong to one wall if they share a point, on either side.
-fn join_up(pairs: [Sides], open: [OpenFace]) -> List<List<Sides>> {
+fn join_up(pairs: [Sides], open: [CellFace]) -> List<List<Sides>> {
   var sets = UnionFind.new()
   for pair in pairs {
     for side in pair {

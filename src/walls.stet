@@ -1,13 +1,14 @@
 // Finds the walls of no thickness that unifying has closed. Each side of such a wall had its own
 // points, so its cells weren't neighbors until then.
 import graph { UnionFind }
-import ./borders { CellFace }
-import ./faces { MatchedFace }
+import ./borders
+import ./faces { CellFace, MatchedFace }
 import ./pile { Pile }
 import ./stitch { Stitched }
 
 // Whether exactly two kept cells share the face, it's bare for both, and they come from one piece
-// that's knit, or from two that are bordered.
+// that's knit, or from two that are bordered. This looks the pieces up for itself, so that it
+// would show a slip in the code's lookup.
 pub spec fn is_closed(pile: Pile, stitched: Stitched, pair: MatchedFace) -> Bool {
   faces.is_match(stitched.mesh.cells, pair)
     and borders.is_bare(pile, stitched, CellFace { cell: pair.first, face: pair.face })
@@ -50,7 +51,7 @@ fn closed_faces(pile: Pile, stitched: Stitched, matched: [MatchedFace]) -> List<
     if is_closed(pile, stitched, pair) { result.has(pair) }
   }
 
-  piece_of = stitched.cell_sources.map(source => pile.cell_origin(source).piece)
+  piece_of = stitched.cell_pieces(pile)
   (is_bordered, is_knit) = (borders.bordered_pieces(pile), borders.knit_pieces(pile))
   suspects = matched.filter(pair => {
     (a, b) = (piece_of[pair.first], piece_of[pair.second])
