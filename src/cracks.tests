@@ -1,20 +1,16 @@
 import random
 import ./piece { Piece }
+import ./results { findings_in }
 import ./samples {
-  at, block, cut, numbered, piece_of, pile_of, slit, split, trailing_edge, upper, with_borrowed,
+  at, block, cut, numbered, piece_of, slit, split, trailing_edge, upper, with_borrowed,
 }
-import ./splits
-import ./thin_walls
 
 // Each crack's number of faces, and its widest gap in thousandths.
 fn cracks_in(pieces: [Piece], width: F64? = none) -> List<(Int, F64)> {
-  pile = pile_of(pieces)
-  stitched = stitch.stitch(pile, none)
-  open = faces.match_faces(stitched.mesh.cells).open
-  vouched = splits.vouched_faces(pile, stitched, open, splits.find(pile, stitched.point_originals))
-  pairs = thin_walls.find(stitched.mesh, open, vouched).flat_map(wall => wall)
-  find(pile, stitched, open, vouched, Set.of(pairs.flat_map(pair => pair)), width)
-    .map(crack => (crack.faces.size, (crack.widest.gap * 1000.0).round()))
+  findings_in(pieces, width).filter(finding => finding.kind == :crack).map(crack => {
+    gap = crack.detail.cut_text(" apart").0.words().last()?.to_float() else panic("it has a gap")
+    (crack.cells.size, (gap * 1000.0).round())
+  })
 }
 
 fn moved(take piece: Piece, to: fn(Point) -> Point) -> Piece {

@@ -6,6 +6,7 @@ import ./figures { box_around, extent, measure }
 import ./geometry { center_of, corners_of }
 import ./holes { Shell }
 import ./mesh { Field, Mesh, Point }
+import ./open_faces
 import ./pile { PiecePair, Pile }
 import ./splits { SplitPoint }
 import ./stitch { Stitched }
@@ -74,13 +75,13 @@ pub fn inspect(pile: Pile, stitched: Stitched, matching: Faces, checks: Checks) 
   }
 
   split_points = splits.find(pile, stitched.point_originals)
-  vouched = splits.vouched_faces(pile, stitched, matching.open, split_points)
-  thin = thin_walls.find(stitched.mesh, matching.open, vouched)
-  thin_sides = Set.of(thin.flat_map(wall => wall.flat_map(pair => pair)))
-  all_cracks = cracks.find(pile, stitched, matching.open, vouched, thin_sides, checks.crack_width)
+  var open = open_faces.of(pile, stitched, matching.open, split_points)
+  thin = thin_walls.find(stitched.mesh, open)
+  thin_walls.mark_sides(edit open, thin)
+  all_cracks = cracks.find(pile, stitched, open, checks.crack_width)
   part_of = holes.parts(stitched.mesh.cells.size, matching)
   shells = holes.inner_shells(stitched.mesh, matching.open, part_of)
-    .filter(shell => not shell.faces.all(face => thin_sides.has(face)))
+    .filter(shell => not shell.faces.all(face => open[face].is_thin_side))
 
   var found = all_cracks.map(crack => crack_finding(pile, stitched, matching.open, crack))
   enclosed = hole_findings(pile, stitched, matching.open, shells, all_cracks)

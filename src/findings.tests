@@ -1,19 +1,11 @@
 import random
 import ./figures { place }
 import ./piece { Piece }
+import ./results { findings_in }
 import ./samples { at, block, cut, lower, pile_of, scalar, tent, upper }
 
-fn inspected(pieces: [Piece], obstacles: Size = 0) -> List<Finding> {
-  pile = pile_of(pieces)
-  stitched = stitch.stitch(pile, none)
-  inspect(pile, stitched, faces.match_faces(stitched.mesh.cells), Checks {
-    tolerances: Tolerances { usual: 1e-6 },
-    obstacles,
-  })
-}
-
 fn lines(pieces: [Piece]) -> List<Text> {
-  inspected(pieces).map(finding => {
+  findings_in(pieces).map(finding => {
     "{finding.kind.label} at {place(finding.at else panic("it has a place"))}: {finding.detail}"
   })
 }
@@ -68,7 +60,7 @@ test "two cells on the same side of a face are found, though neither is inverted
 test "a point that's pushed through its neighbors inverts cells and folds faces" {
   var tangled = block(2, 2, 2)
   tangled.mesh.points[13] = at(2.5, 1.25, 1.125)
-  kinds = inspected([tangled]).map(finding => finding.kind)
+  kinds = findings_in([tangled]).map(finding => finding.kind)
   expect Set.of(kinds) == Set.of([Kind.folded_face, Kind.inverted_cell])
 }
 
@@ -120,17 +112,18 @@ fn halves_with_stray_point(by: F64) -> List<Piece> {
 }
 
 test "a stray point is a crack, or a hole or an overlap if it's too far for that" {
-  expect inspected(halves_with_stray_point(each(0.01, -0.01))).map(found => found.kind) == [:crack]
-  expect inspected(halves_with_stray_point(0.9)).map(found => found.kind) == [:hole]
-  expect inspected(halves_with_stray_point(-1.2)).map(found => found.kind) == [:overlap]
+  expect findings_in(halves_with_stray_point(each(0.01, -0.01))).map(found => found.kind)
+    == [:crack]
+  expect findings_in(halves_with_stray_point(0.9)).map(found => found.kind) == [:hole]
+  expect findings_in(halves_with_stray_point(-1.2)).map(found => found.kind) == [:overlap]
 
   // Here the cells that were stretched are tall enough for part of it to count as a crack.
-  expect inspected(halves_with_stray_point(-0.9)).map(found => found.kind) == [:crack, :overlap]
+  expect findings_in(halves_with_stray_point(-0.9)).map(found => found.kind) == [:crack, :overlap]
 }
 
 test "a cell that one piece lists twice is kept twice, and overshares its neighbor's face" {
   twice = samples.piece_of(upper().mesh.points, [[0, 1, 2, 3], [0, 1, 2, 3]])
-  expect inspected([twice, lower()]).map(found => found.kind)
+  expect findings_in([twice, lower()]).map(found => found.kind)
     == [:overshared_face, :folded_face, :folded_face, :folded_face]
 }
 
@@ -152,7 +145,7 @@ test "each field that disagrees is given, and no other" {
 }
 
 test "an overlap is never taken for an obstacle" {
-  expect inspected(halves_with_stray_point(-1.2), obstacles: 9).map(found => found.kind)
+  expect findings_in(halves_with_stray_point(-1.2), obstacles: 9).map(found => found.kind)
     == [:overlap, :wrong_obstacle_count]
 }
 
@@ -161,7 +154,7 @@ test "too few obstacles are one problem, which comes after the others" {
   var whole = samples.numbered(block(5, 3, 3))
   whole.point_ids[1] = 0
   pieces = cut(whole, 1, false, cell => Int([21, 23][..bodies].has(cell / 6)))
-  found = inspected(pieces, obstacles: given)
+  found = findings_in(pieces, obstacles: given)
   expect found.map(finding => finding.kind)
     == List.filled(max(bodies - given, 0), Kind.hole)
       + [Kind.split_point]
@@ -175,7 +168,7 @@ test "too few obstacles are one problem, which comes after the others" {
 
 test "two flat cells don't fold the face between them" {
   points = tent(at(1.0, 1.0, 0.0)).mesh.points + [at(2.0, 3.0, 0.0)]
-  expect inspected([samples.piece_of(points, [[0, 1, 2, 3], [0, 1, 2, 4]])])
+  expect findings_in([samples.piece_of(points, [[0, 1, 2, 3], [0, 1, 2, 4]])])
       .map(found => found.kind)
     == [:flat_cell, :flat_cell]
 }
@@ -185,6 +178,6 @@ test "a piece may borrow a cell from itself, or one that has collapsed" {
   expect lines([Piece { ..own, is_borrowed_cell: [true, false] }]).is_empty()
 
   flat = tent(at(1.0, 0.0, 0.0))
-  expect inspected([flat, Piece { ..flat, is_borrowed_cell: [true] }]).map(found => found.kind)
+  expect findings_in([flat, Piece { ..flat, is_borrowed_cell: [true] }]).map(found => found.kind)
     == [:flat_cell]
 }

@@ -1,10 +1,27 @@
 // Runs pieces through all that's between reading and saving, and reads the results, for the tests.
-import ./findings { Checks }
+import ./faces
+import ./findings { Checks, Finding, inspect }
 import ./mesh { Field, Mesh }
 import ./outcome { Outcome }
 import ./piece { Piece }
 import ./samples { letter_of, pile_of }
+import ./stitch
 import ./values { Tolerances }
+
+fn checks_of(tolerance: F64 = 1e-6, crack_width: F64? = none, obstacles: Size = 0) -> Checks {
+  Checks { tolerances: Tolerances { usual: tolerance }, crack_width, obstacles }
+}
+
+pub fn findings_in(
+  pieces: [Piece],
+  crack_width: F64? = none,
+  obstacles: Size = 0,
+) -> List<Finding> {
+  pile = pile_of(pieces)
+  stitched = stitch.stitch(pile, none)
+  matching = faces.match_faces(stitched.mesh.cells)
+  inspect(pile, stitched, matching, checks_of(crack_width: crack_width, obstacles: obstacles))
+}
 
 pub fn outcome_of(
   pieces: [Piece],
@@ -12,8 +29,7 @@ pub fn outcome_of(
   tolerance: F64 = 1e-6,
   obstacles: Size = 0,
 ) -> Outcome {
-  checks = Checks { tolerances: Tolerances { usual: tolerance }, obstacles }
-  outcome.of(pile_of(pieces), distance, checks)
+  outcome.of(pile_of(pieces), distance, checks_of(tolerance, obstacles: obstacles))
 }
 
 // The report's line for each thing of this kind.

@@ -1,14 +1,11 @@
-import ./findings { Checks }
 import ./piece { Piece }
+import ./results { findings_in }
 import ./samples { at, block, cut, lower, pile_of, tent, upper }
-import ./values { Tolerances }
 
 fn seams_of(pieces: [Piece]) -> List<Seam> {
   pile = pile_of(pieces)
   stitched = stitch.stitch(pile, none)
-  matching = faces.match_faces(stitched.mesh.cells)
-  checks = Checks { tolerances: Tolerances { usual: 1e-6 } }
-  survey(pile, stitched, matching, findings.inspect(pile, stitched, matching, checks))
+  survey(pile, stitched, faces.match_faces(stitched.mesh.cells), findings_in(pieces))
 }
 
 fn problems(pieces: [Piece]) -> List<List<Kind>> { seams_of(pieces).map(seam => seam.problems) }

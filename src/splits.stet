@@ -1,7 +1,5 @@
 // Finds the ids whose corners ended up as several points.
-import ./faces { CellFace }
 import ./pile { Pile }
-import ./stitch { Stitched }
 import ./unify { is_corner }
 
 // The corners that have the id begin with the one that would be kept if all were unified. The rest
@@ -39,25 +37,4 @@ pub fn find(pile: Pile, originals: [Size]) -> List<SplitPoint> {
   })
 
   found.sorted_by(split => split.id)
-}
-
-// The positions of the open faces that the ids vouch for, which are those with no split corner.
-// Without ids there are none.
-pub fn vouched_faces(
-  pile: Pile,
-  stitched: Stitched,
-  open: [CellFace],
-  split_points: [SplitPoint],
-) -> Set<Size> {
-  var vouched = Set<Size>()
-  if not pile.has_ids() { return vouched }
-
-  split_ids = Set.of(split_points.map(split => split.id))
-  for position, CellFace { face, .. } in open {
-    if not face.any(corner => split_ids.has(pile.point_ids[stitched.point_sources[corner]])) {
-      vouched.add(position)
-    }
-  }
-
-  vouched
 }
