@@ -3,11 +3,12 @@ import ./copies { are_originals }
 import ./cracks { Crack }
 import ./faces { CellFace, Face, Faces, MatchedFace, face_center }
 import ./figures { box_around, extent, measure }
-import ./geometry { center_of, corners_of }
-import ./holes { Shell }
+import ./geometry { corners_of }
+import ./holes
 import ./mesh { Field, Mesh, Point }
 import ./open_faces
 import ./pile { PiecePair, Pile }
+import ./spaces { obstacles_in }
 import ./splits { SplitPoint }
 import ./stitch { Stitched }
 import ./thin_walls { Sides }
@@ -80,12 +81,10 @@ pub fn inspect(pile: Pile, stitched: Stitched, matching: Faces, checks: Checks) 
   thin_walls.mark_sides(edit open, thin)
   all_cracks = cracks.find(pile, stitched, open, checks.crack_width)
   part_of = holes.parts(stitched.mesh.cells.size, matching)
-  shells = holes.inner_shells(stitched.mesh, matching.open, part_of)
-    .filter(shell => not shell.faces.all(face => open[face].is_thin_side))
+  shells = spaces.among(holes.inner_shells(stitched.mesh, matching.open, part_of), open, all_cracks)
 
   var found = all_cracks.map(crack => crack_finding(pile, stitched, matching.open, crack))
-  enclosed = hole_findings(pile, stitched, matching.open, shells, all_cracks)
-  found.append(with_obstacles(enclosed, checks.obstacles))
+  found.append(spaces.inspect(pile, stitched, open, shells, checks.obstacles))
   found.append(part_findings(pile, stitched, part_of))
   found.append(ownership_findings(pile, stitched))
   found.append(shape_findings(pile, stitched))
@@ -96,14 +95,9 @@ pub fn inspect(pile: Pile, stitched: Stitched, matching: Faces, checks: Checks) 
   found.append(wall_findings(pile, stitched, matching))
   found.append(split_points.map(split => split_finding(pile, split)))
   found.append(thin.map(wall => thin_wall_finding(pile, stitched, matching.open, wall)))
-  check_obstacle_count(edit found, checks.obstacles)
   prove reports_splits(found, pile, stitched.point_originals)
   found.sort_by_int(finding => Int(finding.kind))
   found
-}
-
-pub spec fn obstacles_in(found: [Finding]) -> Int {
-  found.count(finding => finding.kind == :obstacle)
 }
 
 spec fn reports_overshared(found: [Finding], mesh: Mesh, face: Face) -> Bool {
@@ -221,65 +215,6 @@ fn crack_finding(pile: Pile, stitched: Stitched, open: [CellFace], crack: Crack)
     seams: [crack.pieces],
     cells: sides.map(side => stitched.cell_sources[side.cell]),
   }
-}
-
-fn hole_findings(
-  pile: Pile,
-  stitched: Stitched,
-  open: [CellFace],
-  shells: [Shell],
-  all_cracks: [Crack],
-) -> List<Finding> {
-  cracked = Set.of(all_cracks.flat_map(crack => crack.faces))
-
-  // A crack that's closed all around is a shell too, and needn't be reported twice.
-  shells.filter(shell => not shell.faces.all(face => cracked.has(face))).map(shell => {
-    surface = shell.faces.map(position => open[position])
-    neighbor = stitched.cell_name(pile, surface[0].cell)
-    Finding {
-      kind: if shell.volume > 0.0 { :overlap } else { :hole },
-      at: center_of(surface.map(side => face_center(stitched.mesh, side.face))),
-      detail: "it has a volume of {measure(shell.volume.abs())} beside {neighbor}, and "
-        + extent(stitched.mesh, surface.map(side => side.face), "open face"),
-      seams: seams_across(pile, stitched, surface),
-      cells: surface.map(side => stitched.cell_sources[side.cell]),
-    }
-  })
-}
-
-// Holes come largest first, and the largest are taken to be the solid bodies in the flow.
-fn with_obstacles(take enclosed: List<Finding>, count: Size) -> List<Finding> {
-  for position, edit finding in enclosed {
-    if position < count and finding.kind == :hole {
-      finding = Finding { kind: :obstacle, at: finding.at, detail: finding.detail }
-    }
-  }
-
-  enclosed
-}
-
-fn check_obstacle_count(edit found: List<Finding>, expected: Size) {
-  claim if obstacles_in(found) < expected {
-    any finding in found { finding.kind == :wrong_obstacle_count }
-  }
-
-  listed = found.count(finding => finding.kind == :obstacle)
-  if listed >= expected { return }
-  detail = "{expected.with_commas()} expected, {listed.with_commas()} found"
-  found.push(Finding { kind: :wrong_obstacle_count, at: none, detail })
-}
-
-// The pieces that meet on the surface of a hole.
-fn seams_across(pile: Pile, stitched: Stitched, surface: [CellFace]) -> List<PiecePair> {
-  var cells_at = Map<u32, List<Size>>(), seams = Set<PiecePair>()
-  for side in surface {
-    for corner in side.face {
-      cells_at.get_or_insert(corner, []).push(stitched.cell_sources[side.cell])
-    }
-  }
-
-  for _, cells in cells_at { seams.extend(pile.seams_between(cells)) }
-  seams.keys()
 }
 
 // Every part but the largest is detached.

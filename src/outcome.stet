@@ -7,6 +7,7 @@ import ./mesh { Mesh, Point }
 import ./pile { Pile }
 import ./report { has_line, has_line_for }
 import ./seams
+import ./spaces
 import ./splits
 import ./stitch
 import ./unify { is_corner }
@@ -109,7 +110,7 @@ pub fn of(pile: Pile, distance: F64?, checks: Checks) -> Outcome {
 
   // A run that lists fewer obstacles than were given never exits with 0.
   spec listed = findings.inspect(pile, plain, faces.match_faces(plain.mesh.cells), checks)
-  claim result.exit_code == 1 or findings.obstacles_in(listed) >= checks.obstacles
+  claim result.exit_code == 1 or spaces.obstacles_in(listed) >= checks.obstacles
   claim every finding in listed { has_line_for(result.report, finding) }
 
   stitched = stitch.stitch(pile, distance)
