@@ -4,6 +4,9 @@
 import graph { UnionFind }
 import ./borders
 import ./bounds { PointTree }
+import ./faces { face_center }
+import ./figures { extent, measure }
+import ./findings { Finding }
 import ./geometry { center_of, corners_of }
 import ./mesh { Mesh, Point }
 import ./open_faces { OpenFace }
@@ -148,4 +151,18 @@ fn join_up(facings: [Facing], open: [OpenFace]) -> List<Crack> {
   }
 
   cracks.values().map(crack => Crack { ..crack, faces: Set.of(crack.faces).keys() })
+}
+
+pub fn Crack.finding(self, pile: Pile, stitched: Stitched, open: [OpenFace]) -> Finding {
+  (near, far) = (open[@widest.near].side, open[@widest.far].side)
+  names = [near, far].map(side => stitched.cell_name(pile, side.cell))
+  sides = @faces.map(position => open[position].side)
+  Finding {
+    kind: :crack,
+    at: face_center(stitched.mesh, near.face),
+    detail: "{names.join(" and ")} are {measure(@widest.gap)} apart, and it has "
+      + extent(stitched.mesh, sides.map(side => side.face), "open face"),
+    seams: [@pieces],
+    cells: sides.map(side => stitched.cell_sources[side.cell]),
+  }
 }

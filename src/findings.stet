@@ -1,17 +1,17 @@
 // Looks for all that's wrong with a stitched mesh, and puts each thing into words.
 import ./copies { are_originals }
-import ./cracks { Crack }
-import ./faces { CellFace, Face, Faces, MatchedFace, face_center }
-import ./figures { box_around, extent, measure }
+import ./cracks
+import ./faces { Face, Faces, MatchedFace, face_center }
+import ./figures { measure }
 import ./geometry { corners_of }
 import ./holes
 import ./mesh { Field, Mesh, Point }
 import ./open_faces
 import ./pile { PiecePair, Pile }
 import ./spaces { obstacles_in }
-import ./splits { SplitPoint }
+import ./splits
 import ./stitch { Stitched }
-import ./thin_walls { Sides }
+import ./thin_walls
 import ./values { Tolerances, rows_disagree }
 import ./vtu
 import ./walls
@@ -69,8 +69,8 @@ pub fn inspect(pile: Pile, stitched: Stitched, matching: Faces, checks: Checks) 
   claim reports_point_values(result, pile, stitched.point_originals, checks.tolerances)
   claim reports_cell_values(result, pile, stitched.cell_originals, checks.tolerances)
   claim reports_repeats(result, pile, stitched.cell_originals)
-  claim reports_walls(result, pile, stitched, matching.matched)
-  claim reports_splits(result, pile, stitched.point_originals)
+  claim walls.reports_walls(result, pile, stitched, matching.matched)
+  claim splits.reports_splits(result, pile, stitched.point_originals)
   claim if obstacles_in(result) < checks.obstacles {
     any finding in result { finding.kind == :wrong_obstacle_count }
   }
@@ -83,7 +83,7 @@ pub fn inspect(pile: Pile, stitched: Stitched, matching: Faces, checks: Checks) 
   part_of = holes.parts(stitched.mesh.cells.size, matching)
   shells = spaces.among(holes.inner_shells(stitched.mesh, matching.open, part_of), open, all_cracks)
 
-  var found = all_cracks.map(crack => crack_finding(pile, stitched, matching.open, crack))
+  var found = all_cracks.map(crack => crack.finding(pile, stitched, open))
   found.append(spaces.inspect(pile, stitched, open, shells, checks.obstacles))
   found.append(part_findings(pile, stitched, part_of))
   found.append(ownership_findings(pile, stitched))
@@ -92,10 +92,10 @@ pub fn inspect(pile: Pile, stitched: Stitched, matching: Faces, checks: Checks) 
   found.append(folded_findings(pile, stitched, matching))
   found.append(point_value_findings(pile, stitched, checks.tolerances))
   found.append(cell_value_findings(pile, stitched, checks.tolerances))
-  found.append(wall_findings(pile, stitched, matching))
-  found.append(split_points.map(split => split_finding(pile, split)))
-  found.append(thin.map(wall => thin_wall_finding(pile, stitched, matching.open, wall)))
-  prove reports_splits(found, pile, stitched.point_originals)
+  found.append(walls.inspect(pile, stitched, matching))
+  found.append(split_points.map(split => split.finding(pile)))
+  found.append(thin.map(wall => thin_walls.finding(pile, stitched, open, wall)))
+  prove splits.reports_splits(found, pile, stitched.point_originals)
   found.sort_by_int(finding => Int(finding.kind))
   found
 }
@@ -157,63 +157,6 @@ pub spec fn reports_repeats(found: [Finding], pile: Pile, originals: [Size]) -> 
         finding.kind == :repeated_cell and finding.cells.has(original)
       }
     }
-  }
-}
-
-// Whether each closed face is in a finding, which marks both its cells.
-spec fn reports_walls(
-  found: [Finding],
-  pile: Pile,
-  stitched: Stitched,
-  matched: [MatchedFace],
-) -> Bool {
-  every pair in matched {
-    if walls.is_closed(pile, stitched, pair) {
-      any finding in found {
-        finding.kind == :closed_wall
-          and finding.at is not none
-          and marks_both(finding, stitched, pair)
-      }
-    }
-  }
-}
-
-spec fn marks_both(finding: Finding, stitched: Stitched, pair: MatchedFace) -> Bool {
-  finding.cells.has(stitched.cell_sources[pair.first])
-    and finding.cells.has(stitched.cell_sources[pair.second])
-}
-
-// Whether each corner of a split id is in a finding, at the place of a point that has that id.
-spec fn reports_splits(found: [Finding], pile: Pile, originals: [Size]) -> Bool {
-  every a in 0..originals.size {
-    every b in 0..originals.size {
-      if splits.are_split(pile, originals, a, b) {
-        any finding in found {
-          finding.kind == :split_point
-            and finding.points.has(a)
-            and finding.at is some(at)
-            and is_place_of(at, pile, pile.point_ids[a])
-        }
-      }
-    }
-  }
-}
-
-pub spec fn is_place_of(at: Point, pile: Pile, id: Size) -> Bool {
-  any point, other in pile.point_ids { other == id and identical(at, pile.mesh.points[point]) }
-}
-
-fn crack_finding(pile: Pile, stitched: Stitched, open: [CellFace], crack: Crack) -> Finding {
-  (near, far) = (open[crack.widest.near], open[crack.widest.far])
-  names = [near, far].map(side => stitched.cell_name(pile, side.cell))
-  sides = crack.faces.map(position => open[position])
-  Finding {
-    kind: :crack,
-    at: face_center(stitched.mesh, near.face),
-    detail: "{names.join(" and ")} are {measure(crack.widest.gap)} apart, and it has "
-      + extent(stitched.mesh, sides.map(side => side.face), "open face"),
-    seams: [crack.pieces],
-    cells: sides.map(side => stitched.cell_sources[side.cell]),
   }
 }
 
@@ -312,62 +255,6 @@ fn folded_findings(pile: Pile, stitched: Stitched, matching: Faces) -> List<Find
   }
 
   found
-}
-
-fn wall_findings(pile: Pile, stitched: Stitched, matching: Faces) -> List<Finding> {
-  proved require stitched.has_no_cell_twice()
-  claim reports_walls(result, pile, stitched, matching.matched)
-
-  walls.closed_walls(pile, stitched, matching.matched)
-    .map(wall => wall_finding(pile, stitched, wall))
-}
-
-fn wall_finding(pile: Pile, stitched: Stitched, wall: [MatchedFace]) -> Finding {
-  claim result.kind == :closed_wall and result.at is not none
-  claim every pair in wall { marks_both(result, stitched, pair) }
-
-  sides = wall.map(pair => [stitched.cell_sources[pair.first], stitched.cell_sources[pair.second]])
-  names = sides[0].map(cell => pile.cell_name(cell))
-  Finding {
-    kind: :closed_wall,
-    at: face_center(stitched.mesh, wall[0].face),
-    detail: "{names.join(" and ")} were joined across it, and it has "
-      + extent(stitched.mesh, wall.map(pair => pair.face), "face"),
-    seams: Set.of(sides.flat_map(cells => pile.seams_between(cells))).keys(),
-    cells: sides.map(cells => cells[0]) + sides.map(cells => cells[1]),
-  }
-}
-
-fn thin_wall_finding(pile: Pile, stitched: Stitched, open: [CellFace], wall: [Sides]) -> Finding {
-  names = wall[0].map(side => stitched.cell_name(pile, open[side].cell))
-  both_sides = wall.flat_map(pair => pair.map(side => open[side].face))
-  Finding {
-    kind: :thin_wall,
-    at: face_center(stitched.mesh, both_sides[0]),
-    detail: "{names.join(" and ")} are on its two sides, and it has "
-      + "{wall.size.with_noun("face")} {box_around(stitched.mesh, both_sides)}",
-  }
-}
-
-fn split_finding(pile: Pile, split: SplitPoint) -> Finding {
-  claim result.kind == :split_point and result.points == split.corners
-  claim result.at is some(at) and identical(at, pile.mesh.points[split.corners[0]])
-
-  first = split.corners[0]
-  at = pile.mesh.points[first]
-  furthest = split.apart.max_by(point => (pile.mesh.points[point] - at).length())
-    else panic("a split point has a copy that's apart")
-  gap = (pile.mesh.points[furthest] - at).length()
-  home = pile.point_origin(first).piece
-  others = Set.of(split.apart.map(point => pile.point_origin(point).piece)).keys()
-  Finding {
-    kind: :split_point,
-    at,
-    detail: "id {split.id} is {pile.point_name(first)}, "
-      + "but {pile.point_name(furthest)} is {measure(gap)} away",
-    seams: others.filter(piece => piece != home).map(piece => PiecePair.of(home, piece)),
-    points: split.corners,
-  }
 }
 
 fn point_value_findings(pile: Pile, stitched: Stitched, tolerances: Tolerances) -> List<Finding> {

@@ -77,7 +77,7 @@ pub fn of(pile: Pile, distance: F64?, checks: Checks) -> Outcome {
       if splits.are_split(pile, originals, a, b) {
         result.exit_code == 1
           and (any at: Point {
-            findings.is_place_of(at, pile, pile.point_ids[a])
+            splits.is_place_of(at, pile, pile.point_ids[a])
               and has_line(result.report, "split point", at)
           })
           and every i, source in plain.point_sources {

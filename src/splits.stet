@@ -1,5 +1,8 @@
 // Finds the ids whose corners ended up as several points.
-import ./pile { Pile }
+import ./figures { measure }
+import ./findings { Finding }
+import ./mesh { Point }
+import ./pile { PiecePair, Pile }
 import ./unify { is_corner }
 
 // The corners that have the id begin with the one that would be kept if all were unified. The rest
@@ -37,4 +40,45 @@ pub fn find(pile: Pile, originals: [Size]) -> List<SplitPoint> {
   })
 
   found.sorted_by(split => split.id)
+}
+
+pub fn SplitPoint.finding(self, pile: Pile) -> Finding {
+  claim result.kind == :split_point and result.points == @corners
+  claim result.at is some(at) and identical(at, pile.mesh.points[@corners[0]])
+
+  first = @corners[0]
+  at = pile.mesh.points[first]
+  furthest = @apart.max_by(point => (pile.mesh.points[point] - at).length())
+    else panic("a split point has a copy that's apart")
+  gap = (pile.mesh.points[furthest] - at).length()
+  home = pile.point_origin(first).piece
+  others = Set.of(@apart.map(point => pile.point_origin(point).piece)).keys()
+  Finding {
+    kind: :split_point,
+    at,
+    detail: "id {@id} is {pile.point_name(first)}, "
+      + "but {pile.point_name(furthest)} is {measure(gap)} away",
+    seams: others.filter(piece => piece != home).map(piece => PiecePair.of(home, piece)),
+    points: @corners,
+  }
+}
+
+// Whether each corner of a split id is in a finding, at the place of a point that has that id.
+pub spec fn reports_splits(found: [Finding], pile: Pile, originals: [Size]) -> Bool {
+  every a in 0..originals.size {
+    every b in 0..originals.size {
+      if are_split(pile, originals, a, b) {
+        any finding in found {
+          finding.kind == :split_point
+            and finding.points.has(a)
+            and finding.at is some(at)
+            and is_place_of(at, pile, pile.point_ids[a])
+        }
+      }
+    }
+  }
+}
+
+pub spec fn is_place_of(at: Point, pile: Pile, id: Size) -> Bool {
+  any point, other in pile.point_ids { other == id and identical(at, pile.mesh.points[point]) }
 }

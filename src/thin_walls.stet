@@ -2,10 +2,14 @@
 // points, so its faces are open, and lie against the other side's.
 import graph { UnionFind }
 import ./bounds { Bounds, PointTree }
-import ./faces
+import ./faces { face_center }
+import ./figures { box_around }
+import ./findings { Finding }
 import ./mesh { Mesh }
 import ./open_faces { OpenFace }
+import ./pile { Pile }
 import ./plates { Plate, min_wall_width, plate_of }
+import ./stitch { Stitched }
 
 // Two positions in the open faces. The first is the earlier cell's.
 pub type Sides = [Size; 2]
@@ -61,4 +65,15 @@ fn join_up(pairs: [Sides], open: [OpenFace]) -> List<List<Sides>> {
   }
 
   pairs.group_by(pair => sets.find(open[pair[0]].side.face[0])).values()
+}
+
+pub fn finding(pile: Pile, stitched: Stitched, open: [OpenFace], wall: [Sides]) -> Finding {
+  names = wall[0].map(face => stitched.cell_name(pile, open[face].side.cell))
+  both_sides = wall.flat_map(pair => pair.map(face => open[face].side.face))
+  Finding {
+    kind: :thin_wall,
+    at: face_center(stitched.mesh, both_sides[0]),
+    detail: "{names.join(" and ")} are on its two sides, and it has "
+      + "{wall.size.with_noun("face")} {box_around(stitched.mesh, both_sides)}",
+  }
 }

@@ -2,7 +2,9 @@
 // points, so its cells weren't neighbors until then.
 import graph { UnionFind }
 import ./borders
-import ./faces { CellFace, MatchedFace }
+import ./faces { CellFace, Faces, MatchedFace, face_center }
+import ./figures { extent }
+import ./findings { Finding }
 import ./pile { Pile }
 import ./stitch { Stitched }
 
@@ -30,11 +32,7 @@ spec fn can_show_wall(pile: Pile, a: Int, b: Int) -> Bool {
 
 // Each wall is a list of faces. Those are in the order of their cells, and the walls are in the
 // order of their first faces.
-pub fn closed_walls(
-  pile: Pile,
-  stitched: Stitched,
-  matched: [MatchedFace],
-) -> List<List<MatchedFace>> {
+fn closed_walls(pile: Pile, stitched: Stitched, matched: [MatchedFace]) -> List<List<MatchedFace>> {
   proved require stitched.has_no_cell_twice()
   claim every pair in matched {
     if is_closed(pile, stitched, pair) {
@@ -114,4 +112,50 @@ fn join_up(closed: [MatchedFace]) -> List<List<MatchedFace>> {
   }
 
   walls.values()
+}
+
+pub fn inspect(pile: Pile, stitched: Stitched, matching: Faces) -> List<Finding> {
+  proved require stitched.has_no_cell_twice()
+  claim reports_walls(result, pile, stitched, matching.matched)
+
+  closed_walls(pile, stitched, matching.matched).map(wall => wall_finding(pile, stitched, wall))
+}
+
+fn wall_finding(pile: Pile, stitched: Stitched, wall: [MatchedFace]) -> Finding {
+  claim result.kind == :closed_wall and result.at is not none
+  claim every pair in wall { marks_both(result, stitched, pair) }
+
+  sides = wall.map(pair => [stitched.cell_sources[pair.first], stitched.cell_sources[pair.second]])
+  names = sides[0].map(cell => pile.cell_name(cell))
+  Finding {
+    kind: :closed_wall,
+    at: face_center(stitched.mesh, wall[0].face),
+    detail: "{names.join(" and ")} were joined across it, and it has "
+      + extent(stitched.mesh, wall.map(pair => pair.face), "face"),
+    seams: Set.of(sides.flat_map(cells => pile.seams_between(cells))).keys(),
+    cells: sides.map(cells => cells[0]) + sides.map(cells => cells[1]),
+  }
+}
+
+// Whether each closed face is in a finding, which marks both its cells.
+pub spec fn reports_walls(
+  found: [Finding],
+  pile: Pile,
+  stitched: Stitched,
+  matched: [MatchedFace],
+) -> Bool {
+  every pair in matched {
+    if is_closed(pile, stitched, pair) {
+      any finding in found {
+        finding.kind == :closed_wall
+          and finding.at is not none
+          and marks_both(finding, stitched, pair)
+      }
+    }
+  }
+}
+
+spec fn marks_both(finding: Finding, stitched: Stitched, pair: MatchedFace) -> Bool {
+  finding.cells.has(stitched.cell_sources[pair.first])
+    and finding.cells.has(stitched.cell_sources[pair.second])
 }
