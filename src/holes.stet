@@ -1,7 +1,7 @@
 // Finds the spaces that a mesh encloses. Its open faces join up into closed shells. Each connected
 // part of the mesh has one shell that's its outside, and any others are around holes.
 import graph { UnionFind }
-import ./faces { CellFace, Faces }
+import ./faces { CellFace }
 import ./fans { Edge, Wing }
 import ./geometry { corners_of }
 import ./mesh { Mesh }
@@ -9,17 +9,6 @@ import ./mesh { Mesh }
 // The faces are positions in the open ones. The volume is negative around an empty space, and
 // positive around cells.
 pub data Shell { faces: List<Size>, volume: F64 }
-
-// Gives each cell a number, which is the same for cells that are connected through their faces.
-pub fn parts(cell_count: Size, matching: Faces) -> List<Size> {
-  var sets = UnionFind.new()
-  for pair in matching.matched { _ = sets.union(pair.first, pair.second) }
-  for _, sharers in matching.overshared {
-    for cell in sharers { _ = sets.union(sharers[0], cell) }
-  }
-
-  sets.labels(cell_count)
-}
 
 // Returns the shells that aren't the outside of the mesh, with the largest hole first. One with a
 // positive volume is where cells overlap.

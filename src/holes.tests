@@ -1,12 +1,13 @@
 import random
 import ./geometry { center_of }
 import ./mesh { Cell, Point }
+import ./parts
 import ./samples { at, block, slit, split }
 
 // The number of cells that would fill each hole, largest first. A block's cells are all a sixth.
 fn hole_sizes(mesh: Mesh) -> List<F64> {
   matching = faces.match_faces(mesh.cells)
-  inner_shells(mesh, matching.open, parts(mesh.cells.size, matching))
+  inner_shells(mesh, matching.open, parts.of_cells(mesh.cells.size, matching))
     .map(shell => (-6.0 * shell.volume).round())
 }
 
@@ -135,7 +136,7 @@ test "if the surface is whole, every other open face is on a hole or an overlap"
   for edit point in mesh.points { point.x = point.x * thickness + point.y * lean }
 
   // A part that floats inside is reported as detached, and its own faces needn't be.
-  part_of = parts(mesh.cells.size, matching)
+  part_of = parts.of_cells(mesh.cells.size, matching)
   var anchored = Set<Size>()
   for face, open in matching.open {
     if is_outer[face] { anchored.add(part_of[open.cell]) }

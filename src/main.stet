@@ -5,9 +5,9 @@
 import cli
 import io
 import system
-import ./findings { Checks }
 import ./grid_xml { Contents, GridXml, NotAGrid, RawGrid }
 import ./index { BadIndex }
+import ./inspection { Checks }
 import ./outcome { Outcome }
 import ./piece { BadPiece, ReadOptions, is_at_time }
 import ./pile { Pile }

@@ -1,7 +1,8 @@
 // Works out all that a run gives back, from the pile. The spec's rules are claimed here, of the
 // mesh that's saved, the report that's printed and the exit code.
 import ./faces { Face, MatchedFace, cells_with, face_center }
-import ./findings { Checks }
+import ./findings
+import ./inspection { Checks }
 import ./marks
 import ./mesh { Mesh, Point }
 import ./pile { Pile }
@@ -109,13 +110,13 @@ pub fn of(pile: Pile, distance: F64?, checks: Checks) -> Outcome {
   }
 
   // A run that lists fewer obstacles than were given never exits with 0.
-  spec listed = findings.inspect(pile, plain, faces.match_faces(plain.mesh.cells), checks)
+  spec listed = inspection.inspect(pile, plain, faces.match_faces(plain.mesh.cells), checks)
   claim result.exit_code == 1 or spaces.obstacles_in(listed) >= checks.obstacles
   claim every finding in listed { has_line_for(result.report, finding) }
 
   stitched = stitch.stitch(pile, distance)
   matching = faces.match_faces(stitched.mesh.cells)
-  found = findings.inspect(pile, stitched, matching, checks)
+  found = inspection.inspect(pile, stitched, matching, checks)
   all_seams = seams.survey(pile, stitched, matching, found)
   Outcome {
     mesh: marks.marked_mesh(pile, stitched, found),

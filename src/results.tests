@@ -1,6 +1,7 @@
 // Runs pieces through all that's between reading and saving, and reads the results, for the tests.
 import ./faces
-import ./findings { Checks, Finding, inspect }
+import ./findings { Finding }
+import ./inspection { Checks, inspect }
 import ./mesh { Field, Mesh }
 import ./outcome { Outcome }
 import ./piece { Piece }

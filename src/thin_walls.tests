@@ -1,8 +1,8 @@
 // These go by the report, and by README.md's words for what a thin wall is.
 import random
 import ./figures { place }
-import ./holes
 import ./mesh { Point }
+import ./parts
 import ./piece { Piece }
 import ./results { cell_marks, kinds_in, lines_for, outcome_of, point_marks }
 import ./samples {
@@ -230,11 +230,11 @@ test "a clean cut comes back with the solver's own points, and its baffles open"
   expect done.mesh.cells.map(cell => cell.map(n => saved_ids[n])).sorted()
     == whole.mesh.cells.map(cell => cell.map(n => F64(whole.point_ids[n]))).sorted()
 
-  parts = Set.of(holes.parts(108, faces.match_faces(whole.mesh.cells))).size
+  part_count = Set.of(parts.of_cells(108, faces.match_faces(whole.mesh.cells))).size
   expect done.report.lines()[1]
-    == if parts == 1 {
+    == if part_count == 1 {
       "No problems."
     } else {
-      "Problems: {(parts - 1).with_noun("detached part")}."
+      "Problems: {(part_count - 1).with_noun("detached part")}."
     }
 }

@@ -1,8 +1,11 @@
 import random
 import ./figures { place }
+import ./findings { Kind }
 import ./piece { Piece }
 import ./results { findings_in }
 import ./samples { at, block, cut, lower, pile_of, scalar, tent, upper }
+import ./stitch
+import ./vtu
 
 fn lines(pieces: [Piece]) -> List<Text> {
   findings_in(pieces).map(finding => {
