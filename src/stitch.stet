@@ -27,6 +27,9 @@ pub fn Stitched.piece_of(self, pile: Pile, cell: Size) -> Int {
 
 // The same for every cell, which is quicker than asking again at each of its faces.
 pub fn Stitched.cell_pieces(self, pile: Pile) -> List<Int> {
+  claim result.size == @cell_sources.size
+  claim every cell, source in @cell_sources { result[cell] == pile.cell_origin(source).piece }
+
   List.filled_by(@cell_sources.size, cell => @piece_of(pile, cell))
 }
 

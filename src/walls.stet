@@ -72,7 +72,7 @@ fn closed_faces(pile: Pile, stitched: Stitched, matched: [MatchedFace]) -> List<
     }
   }
 
-  suspects.filter(pair => sides_of(pair).all(side => bare.has(side)))
+  suspects.filter(pair => bare.has(sides_of(pair)[0]) and bare.has(sides_of(pair)[1]))
 }
 
 // Whether the two cells had this face in common before unifying. That's true of nearly all, and is
