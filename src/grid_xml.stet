@@ -25,6 +25,9 @@ pub type Contents =
 
 pub data NotAGrid { reason: Text }
 
+// Why a grid's time, or one of its pieces, is refused. main puts the name in front.
+pub data BadGrid { reason: Text }
+
 pub port GridXml {
   parse(document: [u8]) readonly -> Contents fails NotAGrid
 }

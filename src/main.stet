@@ -5,11 +5,11 @@
 import cli
 import io
 import system
-import ./grid_xml { Contents, GridXml, NotAGrid, RawGrid }
+import ./grid_xml { BadGrid, Contents, GridXml, NotAGrid, RawGrid }
 import ./index { BadIndex }
 import ./inspection { Checks }
 import ./outcome { Outcome }
-import ./piece { BadPiece, ReadOptions, is_at_time }
+import ./piece { ReadOptions, is_at_time }
 import ./pile { Pile }
 import ./values { Tolerances }
 import ./vtu
@@ -150,13 +150,13 @@ fn add_pieces(edit pile: Pile, file_name: Str, grid: RawGrid, options: ReadOptio
 
   {
     if piece.decode_time(grid.field_data) is some(time) { pile.add_time(file_name, time) }
-  } catch BadPiece(e) {
+  } catch BadGrid(e) {
     fail Failure.bad_input("{file_name}: {e.reason}")
   }
 
   for position, raw in grid.pieces {
     name = if grid.pieces.size == 1 { "{file_name}" } else { "{file_name}#{position}" }
-    pile.add(name, piece.decode(raw, options)) catch BadPiece(e) {
+    pile.add(name, piece.decode(raw, options)) catch BadGrid(e) {
       fail Failure.bad_input("{name}: {e.reason}")
     }
   }

@@ -1,8 +1,12 @@
 // Turns the text of a Piece element into a mesh, and refuses one that doesn't add up.
-import ./grid_xml { RawArray, RawPiece }
+import ./data_arrays {
+  array_named, check_exact, check_range, check_width, count_in, declared_type, decode_field,
+  finite_numbers, integer_at, integers_named, is_read_from, layout_type, problem, spells,
+}
+import ./grid_xml { BadGrid, RawArray, RawPiece }
 import ./mesh {
-  Cell, Field, Mesh, NumberType, Point, cell_of, fits, have_different_names, have_rows, index_mark,
-  is_in_range, piece_mark, problems_mark, tetrahedron_type, time_name,
+  Cell, Field, Mesh, Point, cell_of, have_different_names, have_rows, index_mark, is_in_range,
+  piece_mark, problems_mark, tetrahedron_type, time_name,
 }
 
 // What one processor wrote. A borrowed cell or point is a copy of one that a neighbor owns.
@@ -31,13 +35,8 @@ pub data ReadOptions {
 // The moment that a file was saved at, and how the file spells it.
 pub data Time { value: F64, text: Text }
 
-pub data BadPiece { reason: Text }
-
 // Within this, no area or volume overflows, and nor does its square.
 const max_coordinate = 1e50
-
-// Values are held as F64s, which have every integer up to this.
-const max_exact_integer = 1 << 53
 
 const ghost_type = "vtkGhostType"
 const ghost_levels = "vtkGhostLevels"  // VTK wrote this before version 6.3.
@@ -123,62 +122,6 @@ pub fn decode_time(field_data: [RawArray]) -> Time? {
   Time { value: values[0], text: array.text.trim() }
 }
 
-fn count_in(attribute: Str, text: Str) -> Int {
-  some(count) = text.trim().parse_digits(10)
-    else fail BadPiece { reason: "{attribute} isn't a count" }
-  u32.of(count) else fail BadPiece { reason: "{attribute} is over {u32.max_value()}" }
-}
-
-fn array_named(section: [RawArray], name: Str) -> read RawArray {
-  claim if succeeds {
-    every array in section { array.name != name or array == result }
-  }
-
-  if section.count(array => array.name == name) > 1 {
-    fail BadPiece { reason: "it has two arrays named {name}" }
-  }
-
-  section.first_where(array => array.name == name)
-    else fail BadPiece { reason: "it has no array named {name}" }
-}
-
-fn integers_named(section: [RawArray], name: Str, count: Int) -> List<Int> {
-  claim if succeeds { result.size == count }
-  claim if succeeds {
-    every i, n in result { integer_at(section, name, i) == n }
-  }
-
-  array = array_named(section, name)
-  check_width(array, 1)
-  number_type = layout_type(array)
-  whole = integers(array, count)
-  if whole.first_where(n => not number_type.has_room_for(F64(n))) is some(n) {
-    fail misfit(array, "{n}")
-  }
-
-  whole
-}
-
-// The time and the arrays that lay the mesh out don't keep their type, so they may leave it unsaid.
-fn layout_type(array: RawArray) -> NumberType {
-  if array.number_type.is_empty() { return :float64 }
-  declared_type(array) else fail problem(array, "isn't numeric")
-}
-
-fn declared_type(array: RawArray) -> NumberType? {
-  NumberType.all.first_where(known => known.vtk_name == array.number_type)
-}
-
-fn declared_width(array: RawArray) -> Int? {
-  if array.components.is_empty() { none } else { count_in("NumberOfComponents", array.components) }
-}
-
-fn check_width(array: RawArray, width: Int) {
-  if declared_width(array) is some(declared) and declared != width {
-    fail problem(array, "should have {width.with_noun("component")}, but declares {declared}")
-  }
-}
-
 fn decode_cells(section: [RawArray], cell_count: Int, point_count: Int) -> List<Cell> {
   claim if succeeds {
     every i, cell in result {
@@ -194,20 +137,20 @@ fn decode_cells(section: [RawArray], cell_count: Int, point_count: Int) -> List<
 
   for index, kind in integers_named(section, "types", cell_count) {
     if kind != tetrahedron_type {
-      fail BadPiece { reason: "cell {index} isn't a four-cornered solid: its VTK type is {kind}" }
+      fail BadGrid { reason: "cell {index} isn't a four-cornered solid: its VTK type is {kind}" }
     }
   }
 
   for index, end in integers_named(section, "offsets", cell_count) {
     if end != 4 * (index + 1) {
-      fail BadPiece { reason: "the offsets don't give cell {index} four corners" }
+      fail BadGrid { reason: "the offsets don't give cell {index} four corners" }
     }
   }
 
   corners = integers_named(section, "connectivity", 4 * cell_count)
   for at, corner in corners {
     if not (0 <= corner < point_count) {
-      fail BadPiece { reason: "cell {at / 4} uses point {corner}, which doesn't exist" }
+      fail BadGrid { reason: "cell {at / 4} uses point {corner}, which doesn't exist" }
     }
   }
 
@@ -222,12 +165,12 @@ fn decode_points(section: [RawArray], count: Int) -> List<Point> {
   claim if succeeds { result.size == count }
   claim if succeeds { section.size == 1 and are_points_in(result, section[0]) }
 
-  [array] = section else fail BadPiece { reason: "Points has to hold one array" }
+  [array] = section else fail BadGrid { reason: "Points has to hold one array" }
   check_width(array, 3)
   number_type = layout_type(array)
   xyz = finite_numbers(array, number_type, 3 * count)
   if xyz.find_where(x => not (x.abs() <= max_coordinate)) is some(at) {
-    fail BadPiece { reason: "point {at / 3} has a coordinate beyond {max_coordinate}" }
+    fail BadGrid { reason: "point {at / 3} has a coordinate beyond {max_coordinate}" }
   }
 
   check_range(array, number_type, xyz)
@@ -240,7 +183,7 @@ fn decode_ids(section: [RawArray], name: Str, count: Int) -> List<Size> {
   }
 
   array = section.first_where(each => each.name == name)
-    else fail BadPiece { reason: "it lacks the point field {name}, which should hold its ids" }
+    else fail BadGrid { reason: "it lacks the point field {name}, which should hold its ids" }
   if declared_type(array)?.is_integer != true {
     fail problem(array, "should hold ids, but isn't of an integer type")
   }
@@ -283,7 +226,7 @@ fn decode_fields(section: [RawArray], count: Int, options: ReadOptions) -> List<
   for array in section {
     if not options.keeps(array.name) { continue }
     if fields.any(field => field.name == array.name) {
-      fail BadPiece { reason: "it has two arrays named {array.name}" }
+      fail BadGrid { reason: "it has two arrays named {array.name}" }
     }
 
     fields.push(decode_field(array, count))
@@ -292,109 +235,7 @@ fn decode_fields(section: [RawArray], count: Int, options: ReadOptions) -> List<
   fields
 }
 
-fn decode_field(array: RawArray, count: Int) -> Field {
-  proved require count > 0
-  claim if succeeds {
-    every values in result.components { values.size == count }
-  }
-
-  claim if succeeds { is_read_from(result, array) }
-
-  // The text has to back up the width, or a small file could fill the memory.
-  claim if succeeds { result.components.size <= array.text.bytes.word_list().size }
-
-  number_type = declared_type(array)
-    else fail problem(array, "isn't numeric, so leave it out by naming the others with --field")
-  width = declared_width(array) else 1
-  if width == 0 { fail problem(array, "has no components") }
-  size = count.checked_mul(width) else fail problem(array, "has too many components")
-
-  values = if number_type.is_integer {
-    exact_integers(array, size)
-  } else {
-    // A run that has diverged writes NaN and infinity, and those are its values.
-    numbers(array, size, word => word.to_float() else word.to_inf_or_nan())
-  }
-
-  check_range(array, number_type, values)
-  components = List.filled_by(width, k => List.filled_by(count, row => values[row * width + k]))
-  Field { name: array.name, number_type, components }
-}
-
-fn check_range(array: RawArray, number_type: NumberType, values: [F64]) {
-  if values.first_where(value => not number_type.has_room_for(value)) is some(value) {
-    fail misfit(array, "{value}")
-  }
-}
-
-fn finite_numbers(array: RawArray, number_type: NumberType, count: Int) -> List<F64> {
-  if number_type.is_integer {
-    exact_integers(array, count)
-  } else {
-    numbers(array, count, word => word.to_float())
-  }
-}
-
-fn exact_integers(array: RawArray, count: Int) -> List<F64> {
-  whole = integers(array, count)
-  check_exact(array, whole)
-  whole.map(n => F64(n))
-}
-
-fn check_exact(array: RawArray, whole: [Int]) {
-  if whole.first_where(n => not (-max_exact_integer <= n <= max_exact_integer)) is some(n) {
-    fail problem(array, "holds {n}, which is too large to keep exactly")
-  }
-}
-
-fn integers(array: RawArray, count: Int) -> List<Int> {
-  numbers(array, count, word => word.to_int())
-}
-
-// The list grows with the text, so a false count can't make it large.
-fn numbers<T>(array: RawArray, count: Int, parse: fn([u8]) -> T?) -> List<T> {
-  spec words = array.text.bytes.word_list()
-  claim if succeeds { result.size == count and words.size == count }
-  claim if succeeds {
-    every i, value in result { parse(words[i]) is some(x) and identical(value, x) }
-  }
-
-  if array.format != "ascii" { fail problem(array, "isn't plain text, so save it as ASCII") }
-
-  var values = List<T>()
-  for word in array.text.bytes.words() {
-    value = parse(word) else fail problem(array, "can't hold {word.first_items(40).utf8_lossy()}")
-    values.push(value)
-  }
-
-  if values.size != count {
-    noun = if count == 1 { "number" } else { "numbers" }
-    fail problem(array, "should have {count} {noun}, but has {values.size}")
-  }
-
-  values
-}
-
-fn misfit(array: RawArray, number: Str) -> BadPiece {
-  problem(array, "holds {number}, which doesn't fit its type, {array.number_type}")
-}
-
-fn problem(array: RawArray, what: Str) -> BadPiece {
-  BadPiece {
-    reason: if array.name.is_empty() {
-      "an unnamed array {what}"
-    } else {
-      "the array {array.name} {what}"
-    },
-  }
-}
-
 // The rest says what the text means, for the claims above.
-
-spec fn integer_at(section: [RawArray], name: Str, position: Int) -> Int? {
-  array = try section.first_where(each => each.name == name)
-  (try array.text.bytes.word_list().get(position)).to_int()
-}
 
 pub spec fn has_time(field_data: [RawArray]) -> Bool {
   any array in field_data { array.name == "TimeValue" }
@@ -440,28 +281,5 @@ spec fn are_read_from(fields: [Field], section: [RawArray], options: ReadOptions
     if options.keeps(array.name) {
       any field in fields { is_read_from(field, array) }
     }
-  }
-}
-
-// An array lists each row's components together.
-spec fn is_read_from(field: Field, array: RawArray) -> Bool {
-  words = array.text.bytes.word_list()
-  width = field.components.size
-  field.name == array.name
-    and field.number_type.vtk_name == array.number_type
-    and every k, values in field.components {
-      values.size * width == words.size and every row, value in values {
-        words.get(row * width + k) is some(word)
-          and spells(word, value, field.number_type)
-          and fits(value, field.number_type)
-      }
-    }
-}
-
-spec fn spells(word: [u8], value: F64, number_type: NumberType) -> Bool {
-  if number_type.is_integer {
-    word.to_int() is some(n) and n.abs() <= 1 << 53 and identical(value, F64(n))
-  } else {
-    (word.to_float() else word.to_inf_or_nan()) is some(x) and identical(value, x)
   }
 }

@@ -23,7 +23,7 @@ fn read(document: Str, options: ReadOptions = ReadOptions {}) -> Piece {
 }
 
 fn refusal(before: Str, after: Str) -> Text {
-  _ = read(two_cells.replace(before, after)) catch BadPiece(e) { return e.reason }
+  _ = read(two_cells.replace(before, after)) catch BadGrid(e) { return e.reason }
   "accepted"
 }
 
@@ -46,7 +46,7 @@ test "each way of marking borrowed cells" {
   expect read(custom).is_borrowed_cell == [false, false]
   marked = read(custom, ReadOptions { ghost_field: "halo" })
   expect marked.is_borrowed_cell == [false, true] and marked.mesh.cell_fields.size == 1
-  expect read(two_cells, ReadOptions { ghost_field: "halo" }) fails BadPiece {
+  expect read(two_cells, ReadOptions { ghost_field: "halo" }) fails BadGrid {
     reason: "it has no array named halo",
   }
 }
@@ -216,7 +216,7 @@ test "ids have to be there, and be one integer each that isn't negative" {
   )
 
   options = ReadOptions { id_field: "id", fields: if each(false, true) { ["p"] } else { [] } }
-  _ = read(with_ids(arrays), options) catch BadPiece(e) {
+  _ = read(with_ids(arrays), options) catch BadGrid(e) {
     expect e.reason == reason
     return
   }
@@ -225,5 +225,5 @@ test "ids have to be there, and be one integer each that isn't negative" {
 }
 
 test "a cell field can't be the ids" {
-  expect read(two_cells, ReadOptions { id_field: "vtkGhostType" }) fails BadPiece { .. }
+  expect read(two_cells, ReadOptions { id_field: "vtkGhostType" }) fails BadGrid { .. }
 }

@@ -1,10 +1,11 @@
 // All the pieces laid end to end, before anything is unified or dropped. The rest of the program
 // names a piece's point or cell by its position here.
 import ./geometry { center_of, corners_of }
+import ./grid_xml { BadGrid }
 import ./mesh {
   Field, Mesh, NumberType, Point, cell_of, have_different_names, have_rows, time_name,
 }
-import ./piece { BadPiece, Piece, Time }
+import ./piece { Piece, Time }
 
 pub type Pile {
   pub readonly names: List<Text> = [],
@@ -71,7 +72,7 @@ pub fn Pile.add_time(edit self, file_name: Str, take time: Time) {
   }
 
   if time.value != first.value {
-    fail BadPiece {
+    fail BadGrid {
       reason: "its {time_name} is {time.text}, but that of {first_name} is {first.text}",
     }
   }
@@ -144,7 +145,7 @@ pub fn Pile.add(edit self, name: Str, take piece: Piece) {
   first_point = @mesh.points.size
   first_cell = @mesh.cells.size
   if first_point + piece.mesh.points.size > u32.max_value() {
-    fail BadPiece { reason: "the pieces have over {u32.max_value()} points in all" }
+    fail BadGrid { reason: "the pieces have over {u32.max_value()} points in all" }
   }
 
   // A piece with no cells adds only its name, even if it has points.
@@ -235,16 +236,16 @@ fn check_same_fields(kind: Str, earlier: [Field], added: [Field]) {
   advice = "so name the fields to keep with --field"
   for field in earlier {
     other = added.first_where(each => each.name == field.name)
-      else fail BadPiece { reason: "it lacks the {kind} field {field.name}, {advice}" }
+      else fail BadGrid { reason: "it lacks the {kind} field {field.name}, {advice}" }
     if other.components.size != field.components.size {
-      fail BadPiece {
+      fail BadGrid {
         reason: "its {kind} field {field.name} has {other.components.size.with_noun("component", "components")}, and not {field.components.size}",
       }
     }
   }
 
   if added.first_where(field => earlier.all(each => each.name != field.name)) is some(extra) {
-    fail BadPiece { reason: "earlier pieces lack its {kind} field {extra.name}, {advice}" }
+    fail BadGrid { reason: "earlier pieces lack its {kind} field {extra.name}, {advice}" }
   }
 }
 
