@@ -123,7 +123,10 @@ fn integers(array: RawArray, count: Int) -> List<Int> {
 // The list grows with the text, so a false count can't make it large.
 fn numbers<T>(array: RawArray, count: Int, parse: fn([u8]) -> T?) -> List<T> {
   spec words = array.text.bytes.word_list()
-  claim if succeeds { result.size == count and words.size == count }
+  claim if succeeds {
+    array.format == "ascii" and result.size == count and words.size == count
+  }
+
   claim if succeeds {
     every i, value in result { parse(words[i]) is some(x) and identical(value, x) }
   }

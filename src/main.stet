@@ -9,8 +9,9 @@ import ./grid_xml { BadGrid, Contents, GridXml, NotAGrid, RawGrid }
 import ./index { BadIndex }
 import ./inspection { Checks }
 import ./outcome { Outcome }
-import ./piece { ReadOptions, is_at_time }
+import ./piece { ReadOptions }
 import ./pile { Pile }
+import ./times { Time, is_at_time }
 import ./values { Tolerances }
 import ./vtu
 
@@ -129,7 +130,10 @@ fn read_input(input: Input, out: Path) -> Contents {
   GridXml.parse(document) catch NotAGrid(e) { fail Failure.bad_input("{input.name}: {e.reason}") }
 }
 
-fn add_pieces(edit pile: Pile, file_name: Str, grid: RawGrid, options: ReadOptions) {
+// What's been read so far: the files' pieces, and their time if any had one.
+data Loaded { pile: Pile, time: Time? }
+
+fn add_pieces(edit loaded: Loaded, file_name: Str, grid: RawGrid, options: ReadOptions) {
   // Each of the file's pieces is decoded and added, and a refusal is never passed over.
   claim before piece.decode(raw, how) {
     how == options and grid.pieces.get(piece.decode.calls.size) == raw
@@ -145,29 +149,33 @@ fn add_pieces(edit pile: Pile, file_name: Str, grid: RawGrid, options: ReadOptio
   }
 
   claim if succeeds {
-    pile.keeps_time_of(old pile) and is_at_time(grid.field_data, pile.time())
+    times.keeps(loaded.time, old loaded.time) and is_at_time(grid.field_data, loaded.time)
   }
 
-  {
-    if piece.decode_time(grid.field_data) is some(time) { pile.add_time(file_name, time) }
-  } catch BadGrid(e) {
+  times.take_in(edit loaded.time, file_name, grid.field_data) catch BadGrid(e) {
     fail Failure.bad_input("{file_name}: {e.reason}")
   }
 
   for position, raw in grid.pieces {
     name = if grid.pieces.size == 1 { "{file_name}" } else { "{file_name}#{position}" }
-    pile.add(name, piece.decode(raw, options)) catch BadGrid(e) {
+    loaded.pile.add(name, piece.decode(raw, options)) catch BadGrid(e) {
       fail Failure.bad_input("{name}: {e.reason}")
     }
   }
 }
 
 // An index goes with any time, and so does a grid that has none.
-spec fn goes_with(contents: Contents, time: F64?) -> Bool {
+spec fn goes_with(contents: Contents, time: Time?) -> Bool {
   if contents is :grid(grid) { is_at_time(grid.field_data, time) }
 }
 
-fn add_listed(edit pile: Pile, index_name: Str, sources: [Text], out: Path, options: ReadOptions) {
+fn add_listed(
+  edit loaded: Loaded,
+  index_name: Str,
+  sources: [Text],
+  out: Path,
+  options: ReadOptions,
+) {
   // The listed files are read in order, each one's pieces are added, and none is passed over.
   claim before index.listed_names(name, listing) { name == index_name and listing == sources }
   claim before read_input(input, _) {
@@ -193,8 +201,8 @@ fn add_listed(edit pile: Pile, index_name: Str, sources: [Text], out: Path, opti
   }
 
   claim if succeeds {
-    pile.keeps_time_of(old pile)
-      and every GridXml.parse returned contents { goes_with(contents, pile.time()) }
+    times.keeps(loaded.time, old loaded.time)
+      and every GridXml.parse returned contents { goes_with(contents, loaded.time) }
   }
 
   names = index.listed_names(index_name, sources) catch BadIndex(e) {
@@ -204,11 +212,11 @@ fn add_listed(edit pile: Pile, index_name: Str, sources: [Text], out: Path, opti
   for name in names {
     :grid(grid) = read_input(Input.listed(name), out)
       else fail Failure.bad_input("{index_name}: it lists {name}, which is another index")
-    add_pieces(edit pile, name, grid, options)
+    add_pieces(edit loaded, name, grid, options)
   }
 }
 
-fn add_file(edit pile: Pile, file: cli.File, out: Path, options: Options) {
+fn add_file(edit loaded: Loaded, file: cli.File, out: Path, options: Options) {
   claim if succeeds { io.is_same_file(file.path(), out) returned false }
 
   // The file's own pieces are added, or those that it lists. Without --out, it has to be an index.
@@ -230,18 +238,18 @@ fn add_file(edit pile: Pile, file: cli.File, out: Path, options: Options) {
   claim if add_listed never called { read_input.calls.size <= 1 and add_pieces.calls.size <= 1 }
 
   claim if succeeds {
-    pile.keeps_time_of(old pile)
-      and every GridXml.parse returned contents { goes_with(contents, pile.time()) }
+    times.keeps(loaded.time, old loaded.time)
+      and every GridXml.parse returned contents { goes_with(contents, loaded.time) }
   }
 
   match read_input(Input.named(file), out) {
     :grid(_) if options.out is none => fail Failure.bad_input(out_is_needed)
-    :grid(grid) => add_pieces(edit pile, file.text(), grid, options.reading())
-    :index(sources) => add_listed(edit pile, file.text(), sources, out, options.reading())
+    :grid(grid) => add_pieces(edit loaded, file.text(), grid, options.reading())
+    :index(sources) => add_listed(edit loaded, file.text(), sources, out, options.reading())
   }
 }
 
-fn read_pile(options: Options, out: Path) -> Pile {
+fn load(options: Options, out: Path) -> Loaded {
   claim before io.read(path, _) { io.is_same_file(path, out) returned false }
   claim if succeeds { io.read never failed }
   claim if succeeds {
@@ -256,21 +264,22 @@ fn read_pile(options: Options, out: Path) -> Pile {
 
   // Files with different times are never joined.
   claim if succeeds {
-    every GridXml.parse returned contents { goes_with(contents, result.time()) }
+    every GridXml.parse returned contents { goes_with(contents, result.time) }
   }
 
   // This comes first, so that a piece isn't blamed when it's compared with the output.
   _ = io.stat(out) catch e { fail Failure.write_failed("{e.unquoted()}") }
 
-  var pile = Pile.new()
-  for file in options.pieces { add_file(edit pile, file, out, options) }
+  var loaded = Loaded { pile: Pile.new(), time: none }
+  for file in options.pieces { add_file(edit loaded, file, out, options) }
 
-  if pile.is_borrowed_cell.all(is_borrowed => is_borrowed) {
+  if loaded.pile.is_borrowed_cell.all(is_borrowed => is_borrowed) {
     fail Failure.bad_input("no piece owns any cells")
   }
 
-  check_field_names(pile, options.fields + options.field_tolerances.map(((name, _)) => name))
-  pile
+  field_names = options.fields + options.field_tolerances.map(((name, _)) => name)
+  check_field_names(loaded.pile, field_names)
+  loaded
 }
 
 fn check_field_names(pile: Pile, names: [Text]) {
@@ -286,26 +295,30 @@ fn run(options: Options) -> u8 {
   // Nothing is written until every piece has been read, and found not to be the output.
   claim never uses files except [files.read, io.save_with]
   claim before io.save_with(path, _, _) {
-    last output_path returned chosen and path == chosen and read_pile(out: path) returned _
+    last output_path returned chosen and path == chosen and load(out: path) returned _
   }
 
   claim before io.save_with(_, _, _) { io.read never failed }
-  claim never uses io.read except [read_pile]
-  claim read_pile.calls.size <= 1
+  claim never uses io.read except [load]
+  claim load.calls.size <= 1
   claim before output_path(given) { identical(given, options) }
-  claim before read_pile(given, _) { identical(given, options) }
+  claim before load(given, _) { identical(given, options) }
 
   // What's saved, printed and returned is the outcome for those pieces and options.
   claim before outcome.of(pile, distance, checks) {
-    last read_pile returned all
-      and identical(pile, all)
+    last load returned all
+      and identical(pile, all.pile)
       and identical(distance, options.distance)
       and identical(checks, options.checks())
   }
 
-  claim before vtu.write(mesh, _) { last outcome.of returned done and identical(mesh, done.mesh) }
-  claim before vtu.write(mesh, _) {
-    every GridXml.parse returned contents { goes_with(contents, mesh.time) }
+  claim before vtu.write(mesh, _, _) {
+    last outcome.of returned done and identical(mesh, done.mesh)
+  }
+
+  claim before vtu.write(_, time, _) { last load returned all and identical(time, all.time) }
+  claim before vtu.write(_, time, _) {
+    every GridXml.parse returned contents { goes_with(contents, time) }
   }
 
   claim if succeeds { io.save_with returned _ and vtu.write returned _ }
@@ -314,9 +327,9 @@ fn run(options: Options) -> u8 {
   }
 
   out = output_path(options)
-  Outcome { mesh, report, exit_code } =
-    outcome.of(read_pile(options, out), options.distance, options.checks())
-  io.save_with(out, add => vtu.write(mesh, add)) catch e {
+  Loaded { pile, time } = load(options, out)
+  Outcome { mesh, report, exit_code } = outcome.of(pile, options.distance, options.checks())
+  io.save_with(out, add => vtu.write(mesh, time, add)) catch e {
     fail Failure.write_failed("{e.unquoted()}")
   }
 

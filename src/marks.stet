@@ -61,7 +61,6 @@ pub fn marked_mesh(pile: Pile, stitched: Stitched, found: [Finding]) -> Mesh {
 pub spec fn only_adds_marks(marked: Mesh, plain: Mesh) -> Bool {
   identical(marked.points, plain.points)
     and marked.cells == plain.cells
-    and identical(marked.time, plain.time)
     and has_three_more(marked.point_fields, plain.point_fields)
     and has_three_more(marked.cell_fields, plain.cell_fields)
 }

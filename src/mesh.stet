@@ -27,9 +27,6 @@ pub spec fn times_in(cell: Cell, corner: u32) -> Int {
 // VTK's number for a linear tetrahedron.
 pub const tetrahedron_type = 10
 
-// The array in a grid's FieldData that holds its time.
-pub const time_name = "TimeValue"
-
 // The fields that this program adds to the mesh that it saves.
 pub const piece_mark = "stitch_piece"
 pub const index_mark = "stitch_index"
@@ -83,8 +80,6 @@ pub data Mesh {
   cells: List<Cell> = [],
   point_fields: List<Field> = [],
   cell_fields: List<Field> = [],
-  // Only a stitched mesh has this. Until then it's the file's, and not a piece's.
-  time: F64? = none,
 }
 
 pub spec fn is_in_range(point: Point) -> Bool {

@@ -1,12 +1,12 @@
 // Turns the text of a Piece element into a mesh, and refuses one that doesn't add up.
 import ./data_arrays {
-  array_named, check_exact, check_range, check_width, count_in, declared_type, decode_field,
-  finite_numbers, integer_at, integers_named, is_read_from, layout_type, problem, spells,
+  check_exact, check_range, check_width, count_in, declared_type, decode_field, finite_numbers,
+  integer_at, integers_named, is_read_from, layout_type, problem, spells,
 }
 import ./grid_xml { BadGrid, RawArray, RawPiece }
 import ./mesh {
   Cell, Field, Mesh, Point, cell_of, have_different_names, have_rows, index_mark, is_in_range,
-  piece_mark, problems_mark, tetrahedron_type, time_name,
+  piece_mark, problems_mark, tetrahedron_type,
 }
 
 // What one processor wrote. A borrowed cell or point is a copy of one that a neighbor owns.
@@ -31,9 +31,6 @@ pub data ReadOptions {
   ghost_field: Text? = none,  // A cell field that's nonzero in borrowed cells, in place of VTK's.
   id_field: Text? = none,     // A point field that holds the solver's ids.
 }
-
-// The moment that a file was saved at, and how the file spells it.
-pub data Time { value: F64, text: Text }
 
 // Within this, no area or volume overflows, and nor does its square.
 const max_coordinate = 1e50
@@ -107,19 +104,6 @@ pub fn decode(raw: RawPiece, options: ReadOptions) -> Piece {
     is_borrowed_point: ghost_marks(raw.point_data, point_count),
     point_ids,
   }
-}
-
-pub fn decode_time(field_data: [RawArray]) -> Time? {
-  claim if succeeds { (result is not none) == has_time(field_data) }
-  claim if succeeds and result is some(time) { is_at_time(field_data, time.value) }
-
-  if not field_data.any(array => array.name == time_name) { return none }
-  array = array_named(field_data, time_name)
-  check_width(array, 1)
-  number_type = layout_type(array)
-  values = finite_numbers(array, number_type, 1)
-  check_range(array, number_type, values)
-  Time { value: values[0], text: array.text.trim() }
 }
 
 fn decode_cells(section: [RawArray], cell_count: Int, point_count: Int) -> List<Cell> {
@@ -236,24 +220,6 @@ fn decode_fields(section: [RawArray], count: Int, options: ReadOptions) -> List<
 }
 
 // The rest says what the text means, for the claims above.
-
-pub spec fn has_time(field_data: [RawArray]) -> Bool {
-  any array in field_data { array.name == "TimeValue" }
-}
-
-// Whether any TimeValue that's there is just one number in ASCII, which equals this time.
-pub spec fn is_at_time(field_data: [RawArray], time: F64?) -> Bool {
-  every array in field_data {
-    if array.name == "TimeValue" {
-      words = array.text.bytes.word_list()
-      array.format == "ascii"
-        and words.size == 1
-        and time is some(value)
-        and value.is_finite()
-        and (words[0].to_float() == value or (words[0].to_int() is some(n) and F64(n) == value))
-    }
-  }
-}
 
 spec fn is_marked_as_borrowed(section: [RawArray], options: ReadOptions, cell: Int) -> Bool {
   if options.ghost_field is some(name) { return integer_at(section, name, cell) != 0 }

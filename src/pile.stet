@@ -2,10 +2,8 @@
 // names a piece's point or cell by its position here.
 import ./geometry { center_of, corners_of }
 import ./grid_xml { BadGrid }
-import ./mesh {
-  Field, Mesh, NumberType, Point, cell_of, have_different_names, have_rows, time_name,
-}
-import ./piece { Piece, Time }
+import ./mesh { Field, Mesh, NumberType, Point, cell_of, have_different_names }
+import ./piece { Piece }
 
 pub type Pile {
   pub readonly names: List<Text> = [],
@@ -13,7 +11,6 @@ pub type Pile {
   pub readonly is_borrowed_cell: List<Bool> = [],
   pub readonly is_borrowed_point: List<Bool> = [],
   pub readonly point_ids: List<Size> = [],
-  first_timed: (Text, Time)? = none,  // The first file that had a time, and that time.
   first_cells: List<Size> = [],
   first_points: List<Size> = [],
 }
@@ -55,29 +52,6 @@ pub fn PiecePair.among(pieces: [Int]) -> List<PiecePair> {
 
 pub fn Pile.new() -> Pile { Pile {} }
 
-pub fn Pile.time(self) -> F64? { @first_timed.map(((_, time)) => time.value) }
-
-pub spec fn Pile.keeps_time_of(self, earlier: Pile) -> Bool {
-  earlier.time() is none or identical(@time(), earlier.time())
-}
-
-pub fn Pile.add_time(edit self, file_name: Str, take time: Time) {
-  spec before = (old self).time()
-  claim fails == (before is some(earlier) and earlier != (old time).value)
-  claim identical(@time(), some(before else (old time).value))
-
-  (first_name, first) = @first_timed else {
-    @first_timed = (copy file_name, time)
-    return
-  }
-
-  if time.value != first.value {
-    fail BadGrid {
-      reason: "its {time_name} is {time.text}, but that of {first_name} is {first.text}",
-    }
-  }
-}
-
 pub fn Pile.add(edit self, name: Str, take piece: Piece) {
   proved require piece.adds_up()
 
@@ -91,7 +65,6 @@ pub fn Pile.add(edit self, name: Str, take piece: Piece) {
   spec is_added = succeeds and not added.cells.is_empty()
 
   claim if succeeds { @names == old @names + [name] } else { identical(self, old self) }
-  claim identical(@time(), (old self).time())
   claim if not is_added {
     identical(@mesh, before)
       and @is_borrowed_cell == old @is_borrowed_cell

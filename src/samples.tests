@@ -207,7 +207,7 @@ pub fn document(piece: Piece) -> List<u8> {
     mesh.point_fields.push(Field { ..ids, number_type: :int64 })
   }
 
-  vtu.write(mesh, chunk => bytes.extend(chunk))
+  vtu.write(mesh, none, chunk => bytes.extend(chunk))
   bytes
 }
 

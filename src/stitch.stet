@@ -94,7 +94,6 @@ pub fn stitch(pile: Pile, distance: F64?) -> Stitched {
   // Every value is one that a piece held.
   claim are_selections(result.mesh.cell_fields, pile.mesh.cell_fields, kept)
   claim are_selections(result.mesh.point_fields, pile.mesh.point_fields, result.point_sources)
-  claim identical(result.mesh.time, pile.time())
 
   point_originals = unify.unify_points(pile, distance)
   unified = pile.mesh.cells.map(cell => renumbered(cell, point_originals))
@@ -109,7 +108,6 @@ pub fn stitch(pile: Pile, distance: F64?) -> Stitched {
     cells,
     point_fields: pile.mesh.point_fields.map(field => field.select(point_sources)),
     cell_fields: pile.mesh.cell_fields.map(field => field.select(cell_sources)),
-    time: pile.time(),
   }
 
   Stitched { mesh, point_sources, cell_sources, point_originals, cell_originals }

@@ -1,15 +1,16 @@
 // Writes a mesh as a VTK unstructured grid in plain text. Each number is written with the fewest
 // digits that read back as exactly that number.
-import ./mesh { Field, Mesh, tetrahedron_type, time_name }
+import ./mesh { Field, Mesh, tetrahedron_type }
+import ./times { Time, time_name }
 
-pub fn write<E>(mesh: Mesh, add: fn([u8]) fails E) {
+pub fn write<E>(mesh: Mesh, time: Time?, add: fn([u8]) fails E) {
   add(`<?xml version="1.0" encoding="UTF-8"?>` + "\n")
   add(`<VTKFile type="UnstructuredGrid" version="0.1" byte_order="LittleEndian">` + "\n")
   add("<UnstructuredGrid>\n")
-  if mesh.time is some(time) {
+  if time is some(Time { value, .. }) {
     add("<FieldData>\n")
     add("<DataArray type=\"Float64\" Name=\"{time_name}\" NumberOfTuples=\"1\" format=\"ascii\">\n")
-    add("{number_text(time)}\n</DataArray>\n</FieldData>\n")
+    add("{number_text(value)}\n</DataArray>\n</FieldData>\n")
   }
 
   add("<Piece NumberOfPoints=\"{mesh.points.size}\" NumberOfCells=\"{mesh.cells.size}\">\n")

@@ -3,7 +3,7 @@ import ./samples { at, block, lower, pieces_in, scalar, upper }
 
 fn read_back(mesh: Mesh) -> Mesh {
   var document = List<u8>()
-  write(mesh, bytes => document.extend(bytes))
+  write(mesh, none, bytes => document.extend(bytes))
   piece.decode(pieces_in(document)[0], ReadOptions {}).mesh
 }
 
@@ -45,6 +45,7 @@ test "the file is laid out as VTK's, with each field's own type" {
   var document = List<u8>()
   write(
     Mesh { ..lower().mesh, point_fields: [zone], cell_fields: [flow] },
+    none,
     bytes => document.extend(bytes),
   )
   expect document.utf8_lossy() == """
