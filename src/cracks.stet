@@ -3,7 +3,6 @@
 // unless the pieces' ids or borrowed cells show that the two are the sides of a wall.
 import graph { UnionFind }
 import ./borders
-import ./bounds { PointTree }
 import ./faces { face_center }
 import ./figures { extent, measure }
 import ./findings { Finding }
@@ -12,6 +11,7 @@ import ./mesh { Mesh, Point }
 import ./open_faces { OpenFace }
 import ./pile { PiecePair, Pile }
 import ./plates { Plate, min_wall_width, plate_of }
+import ./point_tree { PointTree }
 import ./stitch { Stitched }
 
 // The middle of the near face is this far from the far one, and is behind it if the two are back to

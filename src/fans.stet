@@ -49,24 +49,38 @@ fn Fan.middle(self) -> F64 {
 }
 
 // Joins each exit to the next fan's entrance. The fans are in the order of their middles, since
-// their faces would tie across a hairline crack.
+// their faces would tie across a hairline crack. But a fan can be stretched past its neighbor's
+// middle, so the two faces of an empty wedge are joined to each other, whatever that order says.
+//
+// Say that the edge is on a flat wall, with cells from 0 to 180 degrees and the outside beyond:
+//
+//   fan   entrance  exit  middle  next by middles  next in the end
+//   B           50   100      75  A                B
+//   A            0   170      85  C                C
+//   C          100   180     140  B                A
+//
+// The outside is an empty wedge from C's exit to A's entrance. By middles, C would lead to B, and
+// the overlap there would pass for part of the outside. So C is given A, and B, which led to A,
+// gets what C had. Each entrance is then still joined to one exit.
 fn join_fans(edit sets: UnionFind, fans: [Fan]) {
   var next = List<Size>.filled_by(fans.size, i => (i + 1) % fans.size)
-
-  // A fan can be stretched past its neighbor's middle, so an empty wedge outranks that order.
   for (before, after) in empty_wedges(fans) {
-    // If one fan covers all the others, it has run through them into a space that one of them
-    // borders, unless its own two faces are on one shell.
-    if before == after and sets.find(fans[before].exit) != sets.find(fans[after].entrance) {
-      continue
-    }
-
-    if next[before] != after {
-      next.swap(before, next.find(after) else panic("each fan comes after one"))
-    }
+    if next[before] == after { continue }  // This is usual, and spares the search below.
+    if before == after and has_run_through(edit sets, fans[before]) { continue }
+    next.swap(before, next.find(after) else panic("each fan comes after one"))
   }
 
   for i, fan in fans { _ = sets.union(fan.exit, fans[next[i]].entrance) }
+}
+
+// This is asked of a fan that covers all the others, and so is on both sides of the empty wedge.
+// Say that A is from 0 to 180 degrees, and B from 60 to 120. The angles allow two readings:
+// - A's faces are both on the space beyond, and B is an overlap within A. Then other edges have
+//   joined A's faces into one shell, and each fan's exit goes with its own entrance.
+// - A was stretched right through B, into a space that B borders. Then A's faces are on different
+//   shells, which the wedge would merge, so the order of the middles stands.
+fn has_run_through(edit sets: UnionFind, fan: Fan) -> Bool {
+  sets.find(fan.exit) != sets.find(fan.entrance)
 }
 
 // The positions of the fans before and after each wedge that no fan covers.

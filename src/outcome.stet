@@ -6,7 +6,7 @@ import ./inspection { Checks }
 import ./marks
 import ./mesh { Mesh, Point }
 import ./pile { Pile }
-import ./report { has_line, has_line_for }
+import ./report { has_line }
 import ./seams
 import ./spaces
 import ./splits
@@ -112,15 +112,22 @@ pub fn of(pile: Pile, distance: F64?, checks: Checks) -> Outcome {
   // A run that lists fewer obstacles than were given never exits with 0.
   spec listed = inspection.inspect(pile, plain, faces.match_faces(plain.mesh.cells), checks)
   claim result.exit_code == 1 or spaces.obstacles_in(listed) >= checks.obstacles
-  claim every finding in listed { has_line_for(result.report, finding) }
+  claim every finding in listed { has_line(result.report, finding.kind.label, finding.at) }
 
   stitched = stitch.stitch(pile, distance)
   matching = faces.match_faces(stitched.mesh.cells)
   found = inspection.inspect(pile, stitched, matching, checks)
   all_seams = seams.survey(pile, stitched, matching, found)
+  text = report.text(pile, stitched, all_seams, found)
+
+  // The proofs about places go through without this step, but only by a long search.
+  prove every finding in found {
+    if finding.at is some(at) { has_line(text, finding.kind.label, at) }
+  }
+
   Outcome {
     mesh: marks.marked_mesh(pile, stitched, found),
-    report: report.text(pile, stitched, all_seams, found),
+    report: text,
     exit_code: if findings.problems(found).is_empty() { 0 } else { 1 },
   }
 }

@@ -9,10 +9,7 @@ import ./seams { Seam }
 import ./stitch { Stitched }
 
 pub fn text(pile: Pile, stitched: Stitched, all_seams: [Seam], found: [Finding]) -> Text {
-  claim every finding in found { has_line_for(result, finding) }
-  claim every finding in found {
-    if finding.at is some(at) { has_line(result, finding.kind.label, at) }
-  }
+  claim every finding in found { has_line(result, finding.kind.label, finding.at) }
 
   cells = stitched.mesh.cells.size.with_noun("cell")
   points = stitched.mesh.points.size.with_noun("point")
@@ -25,7 +22,7 @@ pub fn text(pile: Pile, stitched: Stitched, all_seams: [Seam], found: [Finding])
   if not found.is_empty() { report.add("\n") }
   for done, finding in found {
     invariant found.is_empty() or report.ends_with("\n")
-    invariant every i in 0..done { has_line_for(report, found[i]) }
+    invariant every i in 0..done { has_line(report, found[i].kind.label, found[i].at) }
 
     line = line_of(finding)
     report.add(line)
@@ -34,23 +31,18 @@ pub fn text(pile: Pile, stitched: Stitched, all_seams: [Seam], found: [Finding])
   report
 }
 
-// Whether some line begins with this problem and its place.
-pub spec fn has_line(report: Str, label: Str, at: Point) -> Bool {
-  report.contains("\n{label} at {place(at)}: ")
+// Whether some line begins with this label, and with this place if there is one.
+pub spec fn has_line(report: Str, label: Str, at: Point?) -> Bool {
+  report.contains("\n{heading(label, at)}")
 }
 
-// The same for any finding, which may have no place.
-pub spec fn has_line_for(report: Str, finding: Finding) -> Bool {
-  report.contains("\n{heading(finding)}")
-}
-
-spec fn heading(finding: Finding) -> Str {
-  at = finding.at else return "{finding.kind.label}: "
-  "{finding.kind.label} at {place(at)}: "
+spec fn heading(label: Str, at: Point?) -> Str {
+  point = at else return "{label}: "
+  "{label} at {place(point)}: "
 }
 
 fn line_of(finding: Finding) -> Text {
-  claim result.starts_with(heading(finding)) and result.ends_with("\n")
+  claim result.starts_with(heading(finding.kind.label, finding.at)) and result.ends_with("\n")
 
   // Names come from the input, and mustn't be able to forge or hide a line.
   detail = printf.replace_control_chars(finding.detail)

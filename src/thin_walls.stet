@@ -1,7 +1,7 @@
 // Finds the walls of no thickness that the ids have kept open. Each side of such a wall has its own
 // points, so its faces are open, and lie against the other side's.
 import graph { UnionFind }
-import ./bounds { Bounds, PointTree }
+import ./bounds { Bounds }
 import ./faces { face_center }
 import ./figures { box_around }
 import ./findings { Finding }
@@ -9,6 +9,7 @@ import ./mesh { Mesh }
 import ./open_faces { OpenFace }
 import ./pile { Pile }
 import ./plates { Plate, min_wall_width, plate_of }
+import ./point_tree { PointTree }
 import ./stitch { Stitched }
 
 // Two positions in the open faces. The first is the earlier cell's.

@@ -1,9 +1,10 @@
 // Decides which of the pieces' points are the same point.
-import ./bounds { Bounds, PointTree }
+import ./bounds { Bounds }
 import ./copies { are_originals }
 import ./geometry { corners_of, distance_to_triangle }
 import ./mesh { Cell, Mesh, Point, is_in_range }
 import ./pile { Pile }
+import ./point_tree { PointTree }
 
 part proofs/unify
 
