@@ -39,8 +39,9 @@ pub fn find(pile: Pile, stitched: Stitched, open: [OpenFace], width: F64?) -> Li
   for far, plate in plates {
     reach = max(usual_width * plate.scale, width else 0.0)
     tree.each_near(plate.corners, plate.normal * reach, near => {
-      if open[near].piece != open[far].piece
-          and height_over(plates[near], plate, width) is some(height) {
+      // Few faces are over the plate, so asking that first spares a look at the others' pieces.
+      if height_over(plates[near], plate, width) is some(height)
+          and open[near].piece != open[far].piece {
         is_behind = height < -edge_slack * plates[near].scale
         is_clear = height > min_wall_width * min(plates[near].scale, plate.scale)
         facings.push(Facing { near, far, gap: height.abs(), is_behind, is_clear })
@@ -111,7 +112,9 @@ fn buried_faces(mesh: Mesh, open: [OpenFace], suspects: [Size]) -> Set<Size> {
 }
 
 // Returns none unless the plate's middle is over the other, and near enough to be on a crack.
-fn height_over(plate: Plate, other: Plate, width: F64?) -> F64? {
+// A wide search spends most of its time here, and is a few percent slower if this or `is_under` is
+// a call.
+inline fn height_over(plate: Plate, other: Plate, width: F64?) -> F64? {
   if plate.normal.dot(other.normal) > max_normal_product { return none }
 
   middle = center_of(plate.corners)
@@ -121,7 +124,7 @@ fn height_over(plate: Plate, other: Plate, width: F64?) -> F64? {
   height
 }
 
-fn is_under(plate: Plate, point: Point) -> Bool {
+inline fn is_under(plate: Plate, point: Point) -> Bool {
   [a, b, c] = plate.corners
   slack = edge_slack * (b - a).cross(c - a).length()
   [(a, b), (b, c), (c, a)].all(

@@ -7,7 +7,7 @@ import ./stitch { Stitched }
 
 pub data OpenFace {
   side: CellFace,
-  piece: Int,
+  piece: u32,
   is_vouched: Bool,  // The ids vouch for it, since there are ids, and it has no split corner.
   is_thin_side: Bool = false,  // It's a side of a thin wall. `thin_walls.mark_sides` sets this.
 }
@@ -22,6 +22,6 @@ pub fn of(
   open.map(side => {
     is_vouched = pile.has_ids()
       and not side.face.any(corner => split_ids.has(pile.point_ids[stitched.point_sources[corner]]))
-    OpenFace { side, piece: stitched.piece_of(pile, side.cell), is_vouched }
+    OpenFace { side, piece: u32(stitched.piece_of(pile, side.cell)), is_vouched }
   })
 }
